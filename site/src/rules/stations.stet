@@ -1,0 +1,92 @@
+// A station is a piece of equipment. This file says where one stands, and how far its dust goes.
+import ./allergens { Allergen, Powder }
+import ./grid { Area, Square }
+
+pub const max_reach = 10
+
+pub type StationId = distinct Int
+pub type Name = Text where not it.is_blank()
+
+// How far dust travels from a station's edge, in squares.
+pub type Reach = Int where 0 <= it <= max_reach
+
+pub table Kind | label: Str      | length: Int | depth: Int {
+  mixer        | "Mixer"         | 2           | 2
+  bench        | "Bench"         | 4           | 2
+  rack         | "Cooling rack"  | 3           | 2
+  grinder      | "Grinder"       | 2           | 2
+  sieve        | "Sieve"         | 2           | 2
+  oven         | "Oven"          | 3           | 2
+  packing      | "Packing table" | 3           | 2
+}
+
+pub fn Kind.width(self, is_turned: Bool) -> Int {
+  if is_turned { @depth } else { @length }
+}
+
+pub fn Kind.height(self, is_turned: Bool) -> Int {
+  if is_turned { @length } else { @depth }
+}
+
+// `powders`, `reach` and `is_cleaned` are the technologist's assumptions. The last says that the
+// station is cleaned between products, so that one leaves nothing on it for the next.
+pub data Station {
+  name: Name,
+  kind: Kind,
+  corner: Square,
+  is_turned: Bool = false,
+  powders: List<Powder> = [],
+  reach: Reach = 2,
+  is_cleaned: Bool = false,
+}
+  where corner.x + kind.width(is_turned) <= grid.columns,
+    corner.y + kind.height(is_turned) <= grid.rows
+
+pub fn Station.area(self) -> Area {
+  Area {
+    left: @corner.x,
+    top: @corner.y,
+    right: @corner.x + @kind.width(@is_turned) - 1,
+    bottom: @corner.y + @kind.height(@is_turned) - 1,
+  }
+}
+
+// Returns the station with its top left corner at `corner`, or as near as the walls allow.
+pub fn Station.placed(self, corner: Square, is_turned: Bool) -> Station {
+  claim result == Station { ..self, corner: result.corner, is_turned }
+
+  x = min(corner.x, grid.columns - @kind.width(is_turned))
+  y = min(corner.y, grid.rows - @kind.height(is_turned))
+  Station { ..self, corner: Square { x, y }, is_turned }
+}
+
+pub fn Station.sheds(self, allergen: Allergen) -> Bool {
+  @powders.any(powder => powder.allergen == allergen)
+}
+
+// Dust covers the station itself, and every square of which any part is nearer than the reach.
+pub fn Station.reaches(self, square: Square) -> Bool {
+  area = @area()
+  across = squares_between(square.x, area.left, area.right)
+  down = squares_between(square.y, area.top, area.bottom)
+  area.has(square) or across * across + down * down < @reach * @reach
+}
+
+fn squares_between(at: Int, low: Int, high: Int) -> Int { max(0, max(low - at, at - high) - 1) }
+
+// Whether dust reaches any part of the area.
+pub fn Station.reaches_into(self, area: Area) -> Bool {
+  claim result == any square: Square { area.has(square) and @reaches(square) }
+
+  @reaches(area.square_nearest(@corner))
+}
+
+// The squares that the plan shades.
+pub fn Station.zone(self) -> List<Square> { grid.all_squares.filter(square => @reaches(square)) }
+
+// A more cautious assumption never shrinks a zone.
+pub proof fn longer_reach_covers_more(station: Station, reach: Reach, square: Square) {
+  claim if reach >= station.reach and station.reaches(square) {
+    Station { ..station, reach }.reaches(square)
+  }
+}
