@@ -1,0 +1,90 @@
+// The whole plan, and every way to change it.
+import ./allergens { Allergen, Ingredient, Wording }
+import ./grid { Area, Square }
+import ./products { Product, ProductId, Step }
+import ./stations { Name, Station, StationId }
+
+pub type Bakery {
+  pub readonly stations: Map<StationId, Station> = Map(),
+  pub readonly products: Map<ProductId, Product> = Map(),
+}
+  // No two stations stand on the same square.
+  claim every a, first in @stations {
+    every b, second in @stations { a == b or not first.area().overlaps(second.area()) }
+  }
+  // A route only stops at stations that are on the floor.
+  claim every _, product in @products { can_follow(product.route, @stations) }
+
+// The first and third of these add one if the id is new.
+pub type Change =
+  | put_station(StationId, Station)
+  | remove_station(StationId)
+  | name_product(ProductId, Name)
+  | remove_product(ProductId)
+  | set_recipe(ProductId, List<Ingredient>)
+  | set_route(ProductId, List<Step>)
+  | reword(ProductId, Allergen, Wording)
+
+pub type Refusal = no_room | no_such_station | no_such_product
+
+pub fn Bakery.new() -> Bakery { Bakery {} }
+
+fn can_follow(route: [Step], stations: Map<StationId, Station>) -> Bool {
+  route.all(step => if step is :stop(id) { stations.has(id) } else { true })
+}
+
+pub fn Bakery.station_at(self, square: Square) -> StationId? {
+  for id, station in @stations {
+    if station.area().has(square) { return id }
+  }
+
+  none
+}
+
+// Whether the station with this id could stand in the area.
+pub fn Bakery.has_room(self, id: StationId, area: Area) -> Bool {
+  @stations.all((other_id, other) => other_id == id or not other.area().overlaps(area))
+}
+
+pub fn Bakery.apply(edit self, change: Change) {
+  claim if fails { identical(self, old self) }
+
+  // Nothing that's done to the floor, a route or a label alters any recipe.
+  claim if change is not (:set_recipe(_, _) | :remove_product(_)) {
+    every id, product in old @products { @products.get(id)?.recipe == product.recipe }
+  }
+
+  // A station goes wherever there's room for it.
+  claim if change is :put_station(id, station) and (old self).has_room(id, station.area()) {
+    succeeds and @stations.get(id) == station
+  }
+
+  match change {
+    :put_station(id, station) => {
+      if not @has_room(id, station.area()) { fail Refusal.no_room }
+      @stations[id] = station
+    }
+    :remove_station(id) => @remove_station(id)
+    :name_product(id, name) => @products.get_or_insert(id, Product { name }).name = name
+    :remove_product(id) => @products.retain((other, _) => other != id)
+    :set_recipe(id, recipe) => {
+      edit product = @products.get(id) else fail Refusal.no_such_product
+      product.recipe = recipe
+    }
+    :set_route(id, route) => {
+      if not can_follow(route, @stations) { fail Refusal.no_such_station }
+      edit product = @products.get(id) else fail Refusal.no_such_product
+      product.route = route
+    }
+    :reword(id, allergen, wording) => {
+      edit product = @products.get(id) else fail Refusal.no_such_product
+      product.reword(allergen, wording)
+    }
+  }
+}
+
+// The routes that stopped there go straight on to their next step.
+fn Bakery.remove_station(edit self, id: StationId) {
+  for _, edit product in @products { product.route.retain(step => step != :stop(id)) }
+  @stations.retain((other, _) => other != id)
+}

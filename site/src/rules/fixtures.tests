@@ -1,0 +1,40 @@
+// Small bakeries for the tests, whose answers can be worked out by hand.
+import ./allergens { Ingredient }
+import ./bakery { Bakery }
+import ./grid { Square, X, Y }
+import ./products { ProductId, Step }
+import ./stations { Station, StationId }
+
+pub const mixer = StationId(1)
+pub const oven = StationId(2)
+pub const grinder = StationId(3)
+pub const loaf = ProductId(1)
+pub const tart = ProductId(2)
+
+pub fn at(x: X, y: Y) -> Square { Square { x, y } }
+
+// The loaf goes straight along the top row, from the mixer to the oven. The grinder is far below.
+pub fn small_bakery() -> Bakery {
+  var bakery = Bakery()
+  bakery.apply(:put_station(mixer, Station { name: "Mixer", kind: :mixer, corner: at(0, 0) }))
+  bakery.apply(:put_station(oven, Station { name: "Oven", kind: :oven, corner: at(20, 0) }))
+  bakery.apply(:put_station(grinder, Station {
+    name: "Grinder",
+    kind: :grinder,
+    corner: at(10, 10),
+    powders: [:almond],
+  }))
+
+  add_product(edit bakery, loaf, [:flour, :salt], [:stop(mixer), :stop(oven)])
+  bakery
+}
+
+pub fn add_product(edit bakery: Bakery, id: ProductId, recipe: [Ingredient], route: [Step]) {
+  bakery.apply(:name_product(id, if id == loaf { "Loaf" } else { "Tart" }))
+  bakery.apply(:set_recipe(id, recipe))
+  bakery.apply(:set_route(id, route))
+}
+
+pub fn move(edit bakery: Bakery, id: StationId, corner: Square) {
+  bakery.apply(:put_station(id, bakery.stations[id].placed(corner, false)))
+}
