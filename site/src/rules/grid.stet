@@ -15,6 +15,8 @@ pub table Heading | dx: Int | dy: Int {
   north           | 0       | -1
 }
 
+pub fn Heading.opposite(self) -> Heading { Heading.all[(Int(self) + 2) % 4] }
+
 pub const all_squares: List<Square> =
   List.filled_by(columns * rows, i => Square { x: i % columns, y: i / columns })
 

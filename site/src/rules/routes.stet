@@ -1,0 +1,42 @@
+// Lays a route's steps out on the floor.
+import ./bakery { Bakery }
+import ./grid { Square }
+import ./products { Step }
+import ./walking
+
+// The squares that a product crosses between one step of its route and the next.
+pub type Stretch = List<Square>
+
+// A bend that a station has been put on steps aside to the nearest open square.
+pub fn square_of(bakery: Bakery, step: Step) -> Square {
+  match step {
+    :stop(id) => bakery.stations[id].area().middle()
+    :bend(square) if bakery.station_at(square) is none => square
+    :bend(square) => {
+      open = grid.all_squares.filter(other => bakery.station_at(other) is none)
+      open.min_by(other => walking.distance(square, other)) else square
+    }
+  }
+}
+
+pub fn stretches(bakery: Bakery, route: [Step]) -> List<Stretch> {
+  claim result.size == max(route.size - 1, 0)
+  claim every i in 0..result.size {
+    result[i].first() == square_of(bakery, route[i])
+      and result[i].last() == square_of(bakery, route[i + 1])
+  }
+
+  var found = List<Stretch>()
+  for i in 1..route.size {
+    found.push(
+      stretch_between(bakery, square_of(bakery, route[i - 1]), square_of(bakery, route[i]))
+    )
+  }
+
+  found
+}
+
+fn stretch_between(bakery: Bakery, from: Square, to: Square) -> Stretch {
+  areas = bakery.stations.map((_, station) => station.area())
+  walking.walk(from, to, areas.filter(area => not area.has(from) and not area.has(to)))
+}
