@@ -83,6 +83,12 @@ pub fn Bakery.apply(edit self, change: Change) {
   }
 }
 
+pub fn Bakery.after(self, change: Change) -> Bakery {
+  var changed = self
+  changed.apply(change)
+  changed
+}
+
 // The routes that stopped there go straight on to their next step.
 fn Bakery.remove_station(edit self, id: StationId) {
   for _, edit product in @products { product.route.retain(step => step != :stop(id)) }

@@ -1,0 +1,141 @@
+// Finds every way in which an allergen could reach a product.
+import ./allergens { Allergen }
+import ./bakery { Bakery }
+import ./products { Product, ProductId }
+import ./routes { Stretch }
+import ./stations { Station, StationId }
+
+// Each cause names a place on the plan: a station, or a stretch by its position in the route.
+pub type Cause =
+  | shared(station: StationId, other: ProductId)
+  | dusted(station: StationId, source: StationId)
+  | crossed(stretch: Int, source: StationId)
+
+// The station that the allergen comes from.
+pub fn Cause.origin(self) -> StationId {
+  match self {
+    :shared(origin, _) | :dusted(_, origin) | :crossed(_, origin) => origin
+  }
+}
+
+// This is the definition of contact, which `causes` is proved to follow.
+pub spec fn is_cause(
+  bakery: Bakery,
+  id: ProductId,
+  stretches: [Stretch],
+  allergen: Allergen,
+  cause: Cause,
+) -> Bool {
+  product = bakery.products.get(id) else return false
+  match cause {
+    :shared(stop, other_id) => {
+      station = bakery.stations.get(stop) else return false
+      other = bakery.products.get(other_id) else return false
+      other_id != id
+        and other.is_made_with(allergen)
+        and other.stops_at(stop)
+        and product.stops_at(stop)
+        and not station.is_cleaned
+    }
+    :dusted(stop, source_id) => {
+      station = bakery.stations.get(stop) else return false
+      source = bakery.stations.get(source_id) else return false
+      product.stops_at(stop) and source.sheds(allergen) and source.reaches_into(station.area())
+    }
+    :crossed(index, source_id) => {
+      stretch = stretches.get(index) else return false
+      source = bakery.stations.get(source_id) else return false
+      source.sheds(allergen) and stretch.any(square => source.reaches(square))
+    }
+  }
+}
+
+pub fn causes(
+  bakery: Bakery,
+  id: ProductId,
+  stretches: [Stretch],
+  allergen: Allergen,
+) -> List<Cause> {
+  require bakery.products.has(id)
+
+  // No cause is made up, and none is missed.
+  claim every cause: Cause {
+    result.has(cause) == is_cause(bakery, id, stretches, allergen, cause)
+  }
+
+  product = bakery.products[id]
+  var found = List<Cause>()
+  for station_id, station in bakery.stations {
+    invariant every cause: Cause {
+      found.has(cause)
+        == (not _rest.has(cause.origin()) and is_cause(bakery, id, stretches, allergen, cause))
+    }
+
+    if product.stops_at(station_id) and not station.is_cleaned {
+      found.append(shared_uses(bakery, id, station_id, allergen))
+    }
+
+    if station.sheds(allergen) {
+      found.append(dusted_stops(bakery, product, station_id, station))
+      found.append(crossings(stretches, station_id, station))
+    }
+  }
+
+  found
+}
+
+fn shared_uses(bakery: Bakery, id: ProductId, stop: StationId, allergen: Allergen) -> List<Cause> {
+  claim every cause: Cause {
+    result.has(cause)
+      == (cause is :shared(at, other_id)
+        and at == stop
+        and other_id != id
+        and bakery.products.get(other_id) is some(other)
+        and other.stops_at(stop)
+        and other.is_made_with(allergen))
+  }
+
+  others = bakery.products.keys().filter(other_id => {
+    other = bakery.products[other_id]
+    other_id != id and other.stops_at(stop) and other.is_made_with(allergen)
+  })
+
+  others.map(other => Cause.shared(stop, other))
+}
+
+fn dusted_stops(
+  bakery: Bakery,
+  product: Product,
+  source_id: StationId,
+  source: Station,
+) -> List<Cause> {
+  claim every cause: Cause {
+    result.has(cause)
+      == (cause is :dusted(stop, from)
+        and from == source_id
+        and product.stops_at(stop)
+        and bakery.stations.get(stop) is some(station)
+        and source.reaches_into(station.area()))
+  }
+
+  stops = bakery.stations.keys()
+    .filter(stop => product.stops_at(stop) and source.reaches_into(bakery.stations[stop].area()))
+  stops.map(stop => Cause.dusted(stop, source_id))
+}
+
+fn crossings(stretches: [Stretch], source_id: StationId, source: Station) -> List<Cause> {
+  claim every cause: Cause {
+    result.has(cause)
+      == (cause is :crossed(index, from)
+        and from == source_id
+        and stretches.get(index) is some(stretch)
+        and stretch.any(square => source.reaches(square)))
+  }
+
+  var found = List<Cause>()
+  for index, stretch in stretches {
+    if stretch.any(square => source.reaches(square)) { found.push(:crossed(index, source_id)) }
+  }
+
+  found
+}

@@ -1,0 +1,47 @@
+import ./fixtures { add_product, at, grinder, loaf, mixer, move, oven, small_bakery, tart }
+import ./stations { Station }
+
+fn almond_in_loaf(bakery: Bakery) -> Cell { row_for(bakery, loaf).cell(:almond) }
+
+test "a route has contact as soon as a zone takes in one of its squares" {
+  var bakery = small_bakery()
+  move(edit bakery, grinder, at(10, 3))
+  expect almond_in_loaf(bakery).mark == :untraced
+  move(edit bakery, grinder, at(10, 2))
+  expect almond_in_loaf(bakery).causes == [:crossed(0, grinder)]
+}
+
+test "dust on the far edge of a stop counts, even if it's cleaned and the route misses the zone" {
+  var bakery = small_bakery()
+  bakery.apply(:put_station(mixer, Station { ..bakery.stations[mixer], is_cleaned: true }))
+  move(edit bakery, grinder, at(0, 3))
+  expect almond_in_loaf(bakery).causes == [:dusted(mixer, grinder)]
+}
+
+test "a mark stays until its last cause is gone" {
+  var bakery = small_bakery()
+  add_product(edit bakery, tart, [:marzipan], [:stop(mixer)])
+  move(edit bakery, grinder, at(10, 2))
+  expect almond_in_loaf(bakery).causes == [:shared(mixer, tart), :crossed(0, grinder)]
+  move(edit bakery, grinder, at(10, 10))
+  expect almond_in_loaf(bakery).mark == :contact
+  bakery.apply(:put_station(mixer, Station { ..bakery.stations[mixer], is_cleaned: true }))
+  expect almond_in_loaf(bakery).mark == :untraced
+}
+
+test "a product with no route still has its ingredients" {
+  var bakery = small_bakery()
+  bakery.apply(:set_route(loaf, []))
+  expect rows(bakery)[0].gaps().map(cell => (cell.allergen, cell.mark)) == [(:wheat, :in_recipe)]
+}
+
+test "a warning covers contact, but an ingredient has to be declared" {
+  for (mark, gaps) in [
+    (Mark.in_recipe, [true, true, false]),
+    (Mark.contact, [true, false, false]),
+    (Mark.untraced, [false, false, false]),
+  ] {
+    expect Wording.all.map(wording => Cell { allergen: :egg, mark, causes: [], wording }.is_gap())
+      == gaps
+  }
+}
