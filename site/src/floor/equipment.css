@@ -1,0 +1,4 @@
+.body { fill: var(--steel); stroke: var(--steel-line); stroke-width: 1.5; filter: drop-shadow(0 2px 1px #0003) }
+.drawing { fill: none; stroke: var(--steel-line); stroke-width: 1.8; stroke-linecap: round; stroke-linejoin: round }
+text { fill: var(--foreground); font-size: 14.5px; font-weight: 600; text-anchor: middle }
+.drop { fill: light-dark(#3d8fd1, #7fbdf0) }

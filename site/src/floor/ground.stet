@@ -1,0 +1,54 @@
+// The tiles, the walls, and the dust that lies on the floor.
+import ../rules/allergens { Powder }
+import ../rules/grid
+import ../rules/stations { Station }
+import ./shapes { unit }
+
+const width = grid.columns * unit
+const height = grid.rows * unit
+
+pub view Ground() {
+  <defs>
+    <pattern id="tiles" width={unit} height={unit} patternUnits="userSpaceOnUse">
+      <rect class="tile" width={unit} height={unit}/>
+    </pattern>
+    for powder in Powder.all {
+      // Each powder's specks are offset, so that both show where two zones overlap.
+      <pattern
+        id="specks-{powder.name}"
+        class="specks powder-{powder.name}"
+        x={Int(powder) * 7}
+        width="20"
+        height="20"
+        patternUnits="userSpaceOnUse"
+      >
+        <circle cx="3" cy="4" r="1.3"/>
+        <circle cx="14" cy="8" r="0.9"/>
+        <circle cx="8" cy="15" r="1.1"/>
+      </pattern>
+    }
+  </defs>
+  <rect width={width} height={height} fill="url(#tiles)"/>
+  <rect class="wall" x="-2" y="-2" width={width + 4} height={height + 4} rx="3"/>
+  <g class="ruler" aria-hidden="true">
+    for x in 0..grid.columns {
+      <text x={shapes.center(x)} y="-14">{grid.column_name(x)}</text>
+    }
+    for y in 0..grid.rows {
+      <text x="-16" y={shapes.center(y)}>"{y + 1}"</text>
+    }
+  </g>
+}
+
+pub view DustZone(source: Station) {
+  live squares = source.zone()
+  live tiles = shapes.tiles(@squares)
+
+  for powder in source.powders {
+    <g class="zone powder-{powder.name}">
+      <path class="wash" d={@tiles}/>
+      <path class="grain" d={@tiles}/>
+      <path class="rim" d={shapes.outline(@squares)}/>
+    </g>
+  }
+}

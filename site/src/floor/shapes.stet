@@ -1,0 +1,88 @@
+// Turns squares into the coordinates and paths of the plan's SVG.
+import ../rules/grid { Heading, Square }
+import ../rules/products { ProductId }
+
+// The side of a square, in the drawing's units.
+pub const unit = 40
+
+const lane_count = 7
+const lane_gap = 4
+const corner_radius = 12
+
+// A product's lane gives it a color, and keeps its line apart from others on the same squares.
+pub fn lane(id: ProductId) -> Int { Int(id).floor_mod(lane_count) }
+
+pub fn lane_offset(id: ProductId) -> Int { (lane(id) - lane_count / 2) * lane_gap }
+
+pub fn center(coordinate: Int) -> Int { coordinate * unit + unit / 2 }
+
+pub fn tiles(squares: [Square]) -> Text {
+  squares.map(square => "M{square.x * unit} {square.y * unit}h{unit}v{unit}h-{unit}z").join("")
+}
+
+// The edges that have one of the squares on just one side.
+pub fn outline(squares: [Square]) -> Text {
+  inside = Set.of(squares)
+  var path = ""
+  for square in squares {
+    for side in Heading.all {
+      if square.neighbor(side) is some(next) and inside.has(next) { continue }
+      path.add(edge(square, side))
+    }
+  }
+
+  path
+}
+
+fn edge(square: Square, side: Heading) -> Text {
+  (left, top) = (square.x * unit, square.y * unit)
+  match side {
+    :north => "M{left} {top}h{unit}"
+    :south => "M{left} {top + unit}h{unit}"
+    :west => "M{left} {top}v{unit}"
+    :east => "M{left + unit} {top}v{unit}"
+  }
+}
+
+// A line through the middles of the squares, with rounded corners, shifted by `offset` both ways.
+pub fn line(squares: [Square], offset: Int) -> Text {
+  first = squares.first() else return ""
+  var path = "M{point(first, first, offset)}"
+  for i in 1..squares.size - 1 {
+    (before, here, after) = (squares[i - 1], squares[i], squares[i + 1])
+    if before.x == after.x or before.y == after.y { continue }
+    path.add(
+      "L{point(here, before, offset)}Q{point(here, here, offset)} {point(here, after, offset)}"
+    )
+  }
+
+  last = squares[squares.size - 1]
+  path + "L{point(last, last, offset)}"
+}
+
+// The middle of a square, moved by a corner's radius toward a neighbor.
+fn point(square: Square, toward: Square, offset: Int) -> Text {
+  x = center(square.x) + (toward.x - square.x) * corner_radius
+  y = center(square.y) + (toward.y - square.y) * corner_radius
+  "{x + offset} {y + offset}"
+}
+
+// Breaks a name into at most two lines of `width` letters, since SVG doesn't wrap text.
+pub fn name_lines(name: Str, width: Size) -> List<Text> {
+  var lines = List<Text>()
+  for word in name.words() {
+    if edit lines.last() is some(last)
+        and (lines.size == 2 or last.char_count() + word.char_count() < width) {
+      last.add(" {word}")
+    } else {
+      lines.push(word)
+    }
+  }
+
+  lines.map(text => shortened(text, width))
+}
+
+fn shortened(text: Str, width: Size) -> Text {
+  if text.char_count() <= width { return text }
+  "{text.first_chars(width - 1)}…"
+}

@@ -1,0 +1,15 @@
+import ../rules/fixtures { at }
+
+expect line([at(0, 0), at(1, 0), at(2, 0), at(2, 1)], 0) == "M20 20L88 20Q100 20 100 32L100 60"
+expect line([at(1, 2)], 4) == "M64 104L64 104" and line([], 0) == ""
+expect tiles([at(1, 2)]) == "M40 80h40v40h-40z"
+
+test "an outline leaves out the edge between two squares" {
+  expect outline([at(0, 0), at(1, 0)]) == "M0 40h40M0 0v40M0 0h40M80 0v40M40 40h40M40 0h40"
+}
+
+test "a name is wrapped, and then cut short" {
+  expect name_lines("Deck oven", 9) == ["Deck oven"]
+  expect name_lines("Almond grinder", 9) == ["Almond", "grinder"]
+  expect name_lines("Crème brûlée torch bench", 9) == ["Crème", "brûlée t…"]
+}
