@@ -18,7 +18,7 @@
   --contact: light-dark(#9a5b00, #f0b25a);
 }
 
-body { background: var(--paper) }
+html, body { background: var(--paper) }
 
 /* Each powder and each product has one color, which the plan and the panels share. */
 .powder-flour { --dust: light-dark(#c9a227, #d9b945) }
@@ -32,3 +32,20 @@ body { background: var(--paper) }
 .lane-4 { --lane: light-dark(#4b3f8f, #aca0f2) }
 .lane-5 { --lane: light-dark(#0d8a76, #4fd1b9) }
 .lane-6 { --lane: light-dark(#56616b, #b4bfc9) }
+
+.swatch { flex: none; width: 10px; height: 10px; border-radius: 50%; background: var(--lane, var(--dust)) }
+
+.panel {
+  display: grid;
+  grid-template-columns: minmax(0, 1fr);
+  gap: 9px;
+  padding: 11px 14px 13px;
+  border: 1px solid var(--grout);
+  border-radius: 10px;
+  background: var(--card);
+  overflow-wrap: anywhere;
+}
+
+.panel :is(h2, h3, p, ul) { margin: 0 }
+.panel h2 { font-size: 18px }
+.panel > header { display: flex; flex-wrap: wrap; align-items: center; gap: 6px 8px }

@@ -1,6 +1,6 @@
 main {
   display: grid;
-  grid-template-columns: minmax(0, 1fr) clamp(470px, 37%, 600px);
+  grid-template-columns: minmax(0, 1fr) clamp(490px, 38%, 600px);
   gap: 10px 22px;
   align-items: start;
   max-width: 1640px;

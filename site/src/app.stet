@@ -1,4 +1,5 @@
 import ./floor/floor { Floor }
+import ./panels/matrix_table { MatrixTable }
 
 view Page() {
   <main>
@@ -8,8 +9,11 @@ view Page() {
         <p>"Move a station or a route, and see which allergen labels need another look."</p>
       </hgroup>
     </header>
-    <section class="workshop" aria-label="Floor">
+    <section aria-label="Floor">
       <Floor/>
+    </section>
+    <section aria-label="Labels">
+      <MatrixTable/>
     </section>
   </main>
 }

@@ -21,7 +21,7 @@ pub view Equipment(station: Station, ...g) {
   live area = station.area()
   live width = @area.width() * unit
   live height = @area.height() * unit
-  live lines = shapes.name_lines(station.name, @area.width() * letters_per_square - 1)
+  live lines = shapes.name_lines(station.name, @area.width() * letters_per_square - 2)
   live top = @height / 2 - @lines.size * line_height / 2
 
   <g class="station" transform="translate({@area.left * unit} {@area.top * unit})" ...>

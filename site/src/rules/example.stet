@@ -8,13 +8,13 @@ import ./stations { Kind, Name, Reach, Station, StationId }
 
 table Place | title: Name | kind: Kind | x: X | y: Y | powders: List<Powder> | reach: Reach
     | is_cleaned: Bool {
-  sieve        | "Flour sieve"    | :sieve   | 1  | 1  | [:flour]    | 2 | false
+  sieve        | "Flour sieve"    | :sieve   | 1  | 1  | [:flour]    | 2 | true
   spiral       | "Spiral mixer"   | :mixer   | 5  | 1  | [:flour]    | 2 | false
   bread_bench  | "Bread bench"    | :bench   | 9  | 1  | [:flour]    | 1 | false
   deck_oven    | "Deck oven"      | :oven    | 15 | 1  | []          | 2 | true
   bread_rack   | "Bread rack"     | :rack    | 20 | 1  | []          | 2 | false
-  pastry_bench | "Pastry bench"   | :bench   | 1  | 6  | [:flour]    | 1 | false
-  grinder      | "Almond grinder" | :grinder | 10 | 8  | [:almond]   | 3 | false
+  pastry_bench | "Pastry bench"   | :bench   | 1  | 6  | [:flour]    | 1 | true
+  grinder      | "Almond grinder" | :grinder | 10 | 8  | [:almond]   | 4 | false
   pastry_rack  | "Pastry rack"    | :rack    | 17 | 7  | []          | 2 | false
   packing      | "Packing table"  | :packing | 21 | 9  | []          | 2 | true
   whisk        | "Egg whisk"      | :mixer   | 1  | 10 | []          | 2 | false
