@@ -1,5 +1,8 @@
+import widgets/tooltips
 import ./floor/floor { Floor }
 import ./panels/matrix_table { MatrixTable }
+import ./panels/trace_panel { TracePanel }
+import ./state/selection
 
 view Page() {
   <main>
@@ -14,6 +17,8 @@ view Page() {
     </section>
     <section aria-label="Labels">
       <MatrixTable/>
+      if selection.traced is some(traced) { <TracePanel row={traced.row} cell={traced.cell}/> }
     </section>
+    <tooltips.Tooltips/>
   </main>
 }

@@ -2,3 +2,10 @@
 .drawing { fill: none; stroke: var(--steel-line); stroke-width: 1.8; stroke-linecap: round; stroke-linejoin: round }
 text { fill: var(--foreground); font-size: 14.5px; font-weight: 600; text-anchor: middle }
 .drop { fill: light-dark(#3d8fd1, #7fbdf0) }
+
+.lit .body {
+  fill: color-mix(in srgb, var(--lit) 24%, var(--floor));
+  stroke: var(--lit);
+  stroke-width: 4;
+  filter: drop-shadow(0 0 10px var(--lit));
+}

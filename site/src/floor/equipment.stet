@@ -1,5 +1,6 @@
 // The stations, as they're drawn on the plan.
-import ../rules/stations { Kind, Station }
+import ../rules/stations { Kind, Station, StationId }
+import ../state/selection
 import ./shapes { unit }
 
 const inset = 3
@@ -17,14 +18,19 @@ table drawing(kind: Kind) -> Str {
   :packing => "M-14-7 0-14 14-7V7L0 14-14 7zM-14-7 0 0 14-7M0 0V14M-7-10.5 7-3.5"
 }
 
-pub view Equipment(station: Station, ...g) {
+pub view Equipment(id: StationId, station: Station) {
   live area = station.area()
   live width = @area.width() * unit
   live height = @area.height() * unit
   live lines = shapes.name_lines(station.name, @area.width() * letters_per_square - 2)
   live top = @height / 2 - @lines.size * line_height / 2
 
-  <g class="station" transform="translate({@area.left * unit} {@area.top * unit})" ...>
+  <g
+    class="station"
+    class.lit={selection.lit_places.has(:station(id))}
+    aria-label={station.name}
+    transform="translate({@area.left * unit} {@area.top * unit})"
+  >
     <rect
       class="body"
       x={inset}

@@ -1,9 +1,10 @@
 // The plan of the floor, layer by layer.
 import ../rules/grid
 import ../state/plan
+import ../state/selection
 import ./equipment { Equipment }
 import ./ground { DustZone, Ground }
-import ./lines { RouteLine }
+import ./lines { LitStretches, RouteLine }
 import ./shapes { unit }
 
 // The margin holds the ruler, along the top and the left.
@@ -21,13 +22,14 @@ pub view Floor() {
   >
     <Ground/>
     for id, station in plan.shown.stations key id {
-      <DustZone source={station}/>
+      <DustZone id={id} source={station}/>
     }
     for row in plan.rows {
       <RouteLine id={row.id} stretches={row.stretches}/>
     }
     for id, station in plan.shown.stations key id {
-      <Equipment station={station}/>
+      <Equipment id={id} station={station}/>
     }
+    <LitStretches/>
   </svg>
 }

@@ -9,3 +9,5 @@
 .powder-flour .grain { fill: url(#specks-flour) }
 .powder-almond .grain { fill: url(#specks-almond) }
 .powder-hazelnut .grain { fill: url(#specks-hazelnut) }
+.zone { transition: opacity 150ms }
+.zone.faded { opacity: 0.35 }

@@ -1,7 +1,8 @@
 // The tiles, the walls, and the dust that lies on the floor.
 import ../rules/allergens { Powder }
 import ../rules/grid
-import ../rules/stations { Station }
+import ../rules/stations { Station, StationId }
+import ../state/selection
 import ./shapes { unit }
 
 const width = grid.columns * unit
@@ -40,12 +41,15 @@ pub view Ground() {
   </g>
 }
 
-pub view DustZone(source: Station) {
+pub view DustZone(id: StationId, source: Station) {
   live squares = source.zone()
   live tiles = shapes.tiles(@squares)
+  live is_blamed =
+    selection.lit_causes.any(cause => cause is not :shared(_, _) and cause.origin() == id)
+  live is_faded = not selection.lit_causes.is_empty() and not @is_blamed
 
   for powder in source.powders {
-    <g class="zone powder-{powder.name}">
+    <g class="zone powder-{powder.name}" class.faded={@is_faded}>
       <path class="wash" d={@tiles}/>
       <path class="grain" d={@tiles}/>
       <path class="rim" d={shapes.outline(@squares)}/>

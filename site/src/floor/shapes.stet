@@ -1,6 +1,7 @@
 // Turns squares into the coordinates and paths of the plan's SVG.
 import ../rules/grid { Heading, Square }
 import ../rules/products { ProductId }
+import ../rules/walking
 
 // The side of a square, in the drawing's units.
 pub const unit = 40
@@ -58,6 +59,18 @@ pub fn line(squares: [Square], offset: Int) -> Text {
 
   last = squares[squares.size - 1]
   path + "L{point(last, last, offset)}"
+}
+
+// A line with a break wherever the squares skip, as when a route leaves a zone and enters it again.
+pub fn broken_line(squares: [Square]) -> Text {
+  var path = "", start = 0
+  for end in 1..=squares.size {
+    if end < squares.size and walking.distance(squares[end - 1], squares[end]) == 1 { continue }
+    path.add(line(squares[start..end], 0))
+    start = end
+  }
+
+  path
 }
 
 // The middle of a square, moved by a corner's radius toward a neighbor.

@@ -2,6 +2,7 @@ import ../rules/fixtures { at }
 
 expect line([at(0, 0), at(1, 0), at(2, 0), at(2, 1)], 0) == "M20 20L88 20Q100 20 100 32L100 60"
 expect line([at(1, 2)], 4) == "M64 104L64 104" and line([], 0) == ""
+expect broken_line([at(0, 0), at(1, 0), at(3, 0)]) == "M20 20L60 20M140 20L140 20"
 expect tiles([at(1, 2)]) == "M40 80h40v40h-40z"
 
 test "an outline leaves out the edge between two squares" {

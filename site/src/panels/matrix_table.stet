@@ -7,6 +7,7 @@ import ../rules/matrix { Cell, Row }
 import ../rules/products { ProductId }
 import ../rules/sentences
 import ../state/plan
+import ../state/selection
 import ./marks { Legend, Sign }
 
 // The table sorts these, and each cell looks up the rest of its row.
@@ -49,12 +50,14 @@ view ProductCell(row: Row) {
 }
 
 view MarkCell(row: Row, cell: Cell) {
-  <span
-    class="mark"
-    role="img"
+  <button
+    class="plain mark"
     aria-label="{row.name}, {cell.allergen.name}"
     aria-description={sentences.summary(cell)}
+    aria-pressed={selection.is_traced(row.id, cell.allergen)}
+    data-tip="{cell.allergen.label}: {sentences.summary(cell)}"
+    on.click={selection.toggle_mark(row.id, cell.allergen)}
   >
     <Sign cell={cell}/>
-  </span>
+  </button>
 }

@@ -84,7 +84,12 @@ pub fn causes(
   found
 }
 
-fn shared_uses(bakery: Bakery, id: ProductId, stop: StationId, allergen: Allergen) -> List<Cause> {
+pub fn shared_uses(
+  bakery: Bakery,
+  id: ProductId,
+  stop: StationId,
+  allergen: Allergen,
+) -> List<Cause> {
   claim every cause: Cause {
     result.has(cause)
       == (cause is :shared(at, other_id)

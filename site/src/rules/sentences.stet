@@ -1,6 +1,11 @@
 // Puts the findings into words. They report contact, and never give a verdict on a product.
 import ./allergens { Wording }
-import ./matrix { Cell }
+import ./bakery { Bakery }
+import ./contact { Cause }
+import ./matrix { Cell, Row }
+import ./products { Step }
+import ./routes
+import ./tracing
 
 pub const caveat =
   "Contact follows from your assumptions. An empty cell doesn't rule an allergen out."
@@ -12,3 +17,61 @@ pub table label_says(wording: Wording) -> Str {
 }
 
 pub fn summary(cell: Cell) -> Text { "{cell.mark.label}, and {label_says(cell.wording)}" }
+
+// Joins words as in "wheat, milk and egg".
+pub fn listed(words: [Text]) -> Text {
+  if words.size < 2 { return words.join("") }
+  "{words[..words.size - 1].join(", ")} and {words[words.size - 1]}"
+}
+
+pub fn step(bakery: Bakery, shown: Step) -> Text {
+  match shown {
+    :stop(id) => bakery.stations[id].name
+    :bend(_) => routes.square_of(bakery, shown).name()
+  }
+}
+
+pub fn finding(bakery: Bakery, row: Row, cell: Cell) -> Text {
+  count = cell.causes.size
+  match cell.mark {
+    :in_recipe => {
+      ingredients = bakery.products[row.id].recipe.filter(item => item.allergen == cell.allergen)
+      names = listed(ingredients.map(item => item.label.lower_ascii()))
+      besides = if count > 0 { " It could also arrive by contact:" } else { "" }
+      "It's in the recipe, as {names}. No move can change that.{besides}"
+    }
+    :contact if count == 1 => "Contact is possible. Its one cause is lit on the plan."
+    :contact => "Contact is possible. The mark stays until the last of its {count} causes is gone."
+    :untraced => "No contact is traced under your assumptions. That doesn't rule it out."
+  }
+}
+
+pub fn cause(bakery: Bakery, row: Row, found: Cause) -> Text {
+  origin = bakery.stations[found.origin()].name
+  place = place_name(bakery, tracing.place_of(bakery, row.stretches, found))
+  match found {
+    :shared(_, other) => "Shares {place} with {bakery.products[other].name}"
+    :dusted(stop, source) if stop == source => "Stops at {place}, which raises the dust"
+    :dusted(_, _) => "Stops at {place}, in the dust from {origin}"
+    :crossed(index, _) => {
+      route = bakery.products[row.id].route
+      (from, to) = (step(bakery, route[index]), step(bakery, route[index + 1]))
+      "Crosses the dust from {origin} at {place}, between {from} and {to}"
+    }
+  }
+}
+
+fn place_name(bakery: Bakery, place: tracing.Place) -> Text {
+  match place {
+    :station(id) => bakery.stations[id].name
+    :squares([only]) => only.name()
+    :squares(squares) => "{squares[0].name()}–{squares[squares.size - 1].name()}"
+  }
+}
+
+pub fn set_aside(bakery: Bakery, row: Row, cell: Cell) -> Text? {
+  cleaned = tracing.set_aside(bakery, row.id, cell.allergen)
+  if cleaned.is_empty() or cell.mark == :in_recipe { return none }
+  names = listed(cleaned.map(id => step(bakery, :stop(id))))
+  "Sharing isn't counted at {names}, where you assume cleaning between products."
+}

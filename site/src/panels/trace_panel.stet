@@ -1,0 +1,41 @@
+// Explains the selected cell of the matrix.
+import icons { Icon }
+import ../rules/contact { Cause }
+import ../rules/matrix { Cell, Row }
+import ../rules/sentences
+import ../state/plan
+import ../state/selection
+import ./close_button { CloseButton }
+import ./marks { Sign }
+
+pub view TracePanel(row: Row, cell: Cell) {
+  <article id="trace" class="panel" aria-label="Selected mark">
+    <header>
+      <Sign cell={cell}/>
+      <h2>"{row.name} and {cell.allergen.name}"</h2>
+      <CloseButton aria-label="Close the mark" on.click={selection.close_trace()}/>
+    </header>
+    <p class="finding">{sentences.finding(plan.shown, row, cell)}</p>
+    if not cell.causes.is_empty() {
+      <ul>
+        for cause in cell.causes key cause {
+          <li><CauseButton cause={cause} text={sentences.cause(plan.shown, row, cause)}/></li>
+        }
+      </ul>
+    }
+    if sentences.set_aside(plan.shown, row, cell) is some(note) {
+      <p class="set-aside"><Icon name={icons.droplet}/>{note}</p>
+    }
+  </article>
+}
+
+view CauseButton(cause: Cause, text: Str) {
+  <button
+    class="plain cause"
+    aria-pressed={selection.cause == cause}
+    on.click={selection.toggle_cause(cause)}
+  >
+    <Icon name={if cause is :shared(_, _) { icons.link_2 } else { icons.wind }}/>
+    {text}
+  </button>
+}

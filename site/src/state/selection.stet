@@ -1,0 +1,49 @@
+// What has been picked out, in the matrix or on the plan. Each choice is kept as an id and looked
+// up afresh, so it follows the plan, and lapses when its subject is gone.
+import ../rules/allergens { Allergen }
+import ../rules/contact { Cause }
+import ../rules/matrix { Cell, Row }
+import ../rules/products { ProductId }
+import ../rules/tracing { Place }
+import ./plan
+
+pub data Trace { row: Row, cell: Cell }
+
+var chosen_mark: (ProductId, Allergen)? = none
+var chosen_cause: Cause? = none
+
+pub live traced = find_trace()
+pub live cause = @traced?.cell.causes.first_where(found => found == @chosen_cause)
+
+// All of a mark's causes are lit, unless one has been singled out.
+pub live lit_causes: List<Cause> = if @cause is some(only) {
+  [only]
+} else {
+  @traced?.cell.causes else []
+}
+
+pub live lit_places = find_places()
+
+fn find_trace() -> Trace? {
+  (id, allergen) = try @chosen_mark
+  row = try plan.row(id)
+  Trace { row, cell: row.cell(allergen) }
+}
+
+fn find_places() -> List<Place> {
+  row = @traced?.row else return []
+  @lit_causes.map(lit => tracing.place_of(plan.shown, row.stretches, lit))
+}
+
+pub fn is_traced(id: ProductId, allergen: Allergen) -> Bool { @chosen_mark == (id, allergen) }
+
+pub fn toggle_mark(id: ProductId, allergen: Allergen) {
+  @chosen_mark = if is_traced(id, allergen) { none } else { (id, allergen) }
+  @chosen_cause = none
+}
+
+pub fn toggle_cause(chosen: Cause) {
+  @chosen_cause = if @chosen_cause == chosen { none } else { chosen }
+}
+
+pub fn close_trace() { @chosen_mark = none }
