@@ -1,18 +1,27 @@
 import widgets/tooltips
 import ./floor/floor { Floor }
 import ./panels/matrix_table { MatrixTable }
+import ./panels/toolbar { Toolbar }
 import ./panels/trace_panel { TracePanel }
+import ./state/commands
+import ./state/plan
 import ./state/selection
 
 view Page() {
-  <main>
+  <main on.keydown={commands.press(event)}>
     <header>
       <hgroup>
         <h1>"Fennel Street Bakery"</h1>
         <p>"Move a station or a route, and see which allergen labels need another look."</p>
       </hgroup>
+      <Toolbar/>
     </header>
     <section aria-label="Floor">
+      if plan.is_unreadable {
+        <p class="alert warning" role="alert">
+          "Your saved plan couldn't be read, so this is the example bakery."
+        </p>
+      }
       <Floor/>
     </section>
     <section aria-label="Labels">

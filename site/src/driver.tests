@@ -19,3 +19,30 @@ fn sign(tab: BrowserTab, cell: Str) -> Text {
     .map(((_, letter)) => letter)
     .join("")
 }
+
+// Points at the middle of a square, such as "K9".
+pub fn point(tab: BrowserTab, square: Str) {
+  row = square[1..].to_int() else panic("a square's name ends in its row")
+  tab.point_at(css("#floor"), F64(Int(square[0] - 'A') * 40 + 20), F64(row * 40 - 20))
+}
+
+// Drags from one square to another, and doesn't let go.
+pub fn carry(tab: BrowserTab, from: Str, to: Str) {
+  point(tab, from)
+  tab.pointer_down()
+  point(tab, to)
+}
+
+pub fn drag(tab: BrowserTab, from: Str, to: Str) {
+  carry(tab, from, to)
+  tab.pointer_up()
+}
+
+// The square that a station's top left corner is drawn on.
+pub fn corner_of(tab: BrowserTab, station: Str) -> Text {
+  transform = tab.attribute(css(".station[aria-label='{station}']"), "transform") else ""
+  numbers = transform["translate(".size..transform.size - 1].words()
+    .list()
+    .filter_map(word => word.to_int())
+  "{Char(u8(65 + numbers[0] / 40))}{numbers[1] / 40 + 1}"
+}

@@ -1,5 +1,7 @@
 // The stations, as they're drawn on the plan.
+import ../rules/grid { Area }
 import ../rules/stations { Kind, Station, StationId }
+import ../state/arranging
 import ../state/selection
 import ./shapes { unit }
 
@@ -28,7 +30,14 @@ pub view Equipment(id: StationId, station: Station) {
   <g
     class="station"
     class.lit={selection.lit_places.has(:station(id))}
+    role="button"
+    tabindex="0"
     aria-label={station.name}
+    aria-description="At {station.corner.name()}. The arrow keys move it."
+    on.keydown.left.prevent={arranging.nudge(id, :west)}
+    on.keydown.right.prevent={arranging.nudge(id, :east)}
+    on.keydown.up.prevent={arranging.nudge(id, :north)}
+    on.keydown.down.prevent={arranging.nudge(id, :south)}
     transform="translate({@area.left * unit} {@area.top * unit})"
   >
     <rect
@@ -47,4 +56,15 @@ pub view Equipment(id: StationId, station: Station) {
       <path class="drop" d="M{@width - 14} 9c3 4 5 6 5 8.5a5 5 0 0 1-10 0c0-2.5 2-4.5 5-8.5z"/>
     }
   </g>
+}
+
+pub view Footprint(area: Area, ...rect) {
+  <rect
+    x={area.left * unit}
+    y={area.top * unit}
+    width={area.width() * unit}
+    height={area.height() * unit}
+    rx="10"
+    ...
+  />
 }

@@ -1,1 +1,3 @@
-svg { display: block; width: 100%; user-select: none }
+svg { display: block; width: 100%; user-select: none; touch-action: none }
+.dragging { cursor: grabbing }
+.refused { fill: var(--destructive); fill-opacity: 0.15; stroke: var(--destructive); stroke-width: 2; stroke-dasharray: 6 4 }

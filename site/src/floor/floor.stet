@@ -1,8 +1,9 @@
 // The plan of the floor, layer by layer.
-import ../rules/grid
+import ../rules/grid { Square }
 import ../state/plan
+import ../state/pointer
 import ../state/selection
-import ./equipment { Equipment }
+import ./equipment { Equipment, Footprint }
 import ./ground { DustZone, Ground }
 import ./lines { LitStretches, RouteLine }
 import ./shapes { unit }
@@ -16,9 +17,14 @@ const height = margin + grid.rows * unit + wall
 pub view Floor() {
   <svg
     id="floor"
+    class.dragging={pointer.is_dragging}
     viewBox="-{margin} -{margin} {width} {height}"
     role="group"
     aria-label="Floor plan"
+    on.pointerdown={if event.button == 0 { pointer.press(square_under(event), event.id) }}
+    on.pointermove={pointer.move(square_under(event), event.id)}
+    on.pointerup={pointer.release(event.id)}
+    on.pointercancel={pointer.cancel()}
   >
     <Ground/>
     for id, station in plan.shown.stations key id {
@@ -31,5 +37,13 @@ pub view Floor() {
       <Equipment id={id} station={station}/>
     }
     <LitStretches/>
+    if pointer.refused is some(area) { <Footprint class="refused" area={area}/> }
   </svg>
 }
+
+fn square_under(event: PointerEvent) -> Square {
+  scale = F64(width) / event.width
+  Square.nearest(squares_along(event.x * scale), squares_along(event.y * scale))
+}
+
+fn squares_along(units: F64) -> Int { (units.to_int_clamped(0, width) - margin).floor_div(unit) }

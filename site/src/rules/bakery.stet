@@ -1,4 +1,5 @@
 // The whole plan, and every way to change it.
+import json { Json }
 import ./allergens { Allergen, Ingredient, Wording }
 import ./grid { Area, Square }
 import ./products { Product, ProductId, Step }
@@ -15,7 +16,9 @@ pub type Bakery {
   // A route only stops at stations that are on the floor.
   claim every _, product in @products { can_follow(product.route, @stations) }
 
-// The first and third of these add one if the id is new.
+pub Bakery is Json
+
+// With a new id, `put_station` adds a station and `name_product` adds a product.
 pub type Change =
   | put_station(StationId, Station)
   | remove_station(StationId)

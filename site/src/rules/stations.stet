@@ -60,6 +60,10 @@ pub fn Station.placed(self, corner: Square, is_turned: Bool) -> Station {
   Station { ..self, corner: Square { x, y }, is_turned }
 }
 
+pub fn Station.shifted(self, dx: Int, dy: Int) -> Station {
+  @placed(Square.nearest(@corner.x + dx, @corner.y + dy), @is_turned)
+}
+
 pub fn Station.sheds(self, allergen: Allergen) -> Bool {
   @powders.any(powder => powder.allergen == allergen)
 }

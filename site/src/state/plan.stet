@@ -1,10 +1,87 @@
-// The plan that's on the screen, and the matrix that follows from it.
+// The plan, which is saved in the browser, and the matrix that follows from it.
+import json { Json }
+import storage
+import extra/undo
+import ../rules/bakery { Bakery, Change }
 import ../rules/example
 import ../rules/matrix { Row }
 import ../rules/products { ProductId }
 
-pub var shown = example.fennel_street()
+data Saved { bakery: Bakery }
+Saved is Json
 
+live store = storage.slot(
+  "bakery",
+  Saved { bakery: example.fennel_street() },
+  on.outside_change: follow_other_tab(),
+)
+
+var history = undo.History<Saved>.new()
+
+// A change that's shown but not yet saved, because a drag is under way.
+var trial: Change? = none
+
+// This goes up whenever the saved plan changes, so that a drag can tell that it's out of date.
+pub var revision = 0
+
+pub live saved = @store.value.bakery
+pub live shown = if @trial is some(change) { outcome(change) else @saved } else { @saved }
 pub live rows = matrix.rows(@shown)
+pub live can_undo = @history.can_undo()
+pub live can_redo = @history.can_redo()
+pub live is_unreadable = @store.is_unreadable
 
 pub fn row(id: ProductId) -> Row? { @rows.first_where(row => row.id == id) }
+
+fn outcome(change: Change) -> Bakery? {
+  @saved.after(change) catch _ { return none }
+}
+
+// Returns false, and does nothing, if the bakery refuses the change.
+pub fn make(change: Change) -> ignorable Bool {
+  bakery = outcome(change) else return false
+  save_step(Saved { ..@store.value, bakery })
+  true
+}
+
+// Returns false if the bakery refuses the change, and goes on showing the last one that it took.
+pub fn try_out(change: Change) -> ignorable Bool {
+  if outcome(change) is none { return false }
+  @trial = change
+  true
+}
+
+pub fn keep_trial() {
+  if @trial.take() is some(change) { make(change) }
+}
+
+pub fn drop_trial() { @trial = none }
+
+pub fn step_back() {
+  var value = copy @store.value
+  if @history.undo(edit value) { save(value) }
+}
+
+pub fn step_forward() {
+  var value = copy @store.value
+  if @history.redo(edit value) { save(value) }
+}
+
+fn save_step(next: Saved) {
+  if next == @store.value { return }
+  @history.record(@store.value)
+  save(next)
+}
+
+fn save(next: Saved) {
+  @store.set(next)
+  @trial = none
+  @revision += 1
+}
+
+// Undo would otherwise erase what the other tab did.
+fn follow_other_tab() {
+  @history.clear()
+  @trial = none
+  @revision += 1
+}

@@ -1,0 +1,27 @@
+// The keyboard's shortcuts.
+import widgets/shortcuts { Command }
+import ./plan
+import ./pointer
+import ./selection
+
+type Shortcut = undo | redo | back_out
+
+const commands: List<Command<Shortcut>> = [
+  Command { id: Shortcut.undo, label: "Undo", keys: "mod+z" },
+  Command { id: Shortcut.redo, label: "Redo", keys: "mod+shift+z" },
+  Command { id: Shortcut.back_out, label: "Cancel or close", keys: "escape" },
+]
+
+var listener = shortcuts.Listener()
+
+pub fn press(key: KeyEvent) {
+  match @listener.press(key, commands) else return {
+    :undo => plan.step_back()
+    :redo => plan.step_forward()
+    :back_out => back_out()
+  }
+}
+
+fn back_out() {
+  if pointer.is_dragging { pointer.cancel() } else { selection.close_trace() }
+}

@@ -1,0 +1,62 @@
+import test_tabs { css, open_tab }
+import ../driver { carry, corner_of, point, signs }
+
+with test_tabs
+
+test "the matrix follows the grinder before it's let go, and the drag is one step to undo" {
+  tab = open_tab("/")
+  carry(tab, "L10", "L8")
+  point(tab, "L6")
+  expect corner_of(tab, "Almond grinder") == "K5"
+  expect signs(tab, "Sesame bagel") == "R D! . R . . ."
+  expect signs(tab, "Meringue") == "E! .? . . E R ."
+  expect signs(tab, "Frangipane tart") == "R R E . R R E!"
+  tab.pointer_up()
+  tab.click("Undo")
+  expect corner_of(tab, "Almond grinder") == "K9" and tab.is_disabled("Undo")
+  tab.press("ctrl+shift+z")
+  expect corner_of(tab, "Almond grinder") == "K5"
+}
+
+test "a station that's dropped on another stays where it last had room" {
+  tab = open_tab("/")
+  carry(tab, "K9", "K12")
+  point(tab, "K14")
+  expect tab.attribute(css(".refused"), "y") == "520"
+  tab.pointer_up()
+  expect corner_of(tab, "Almond grinder") == "K12" and tab.count(css(".refused")) == 0
+}
+
+test "Escape abandons a drag, and so does Undo" {
+  tab = open_tab("/")
+  tab.press_in("Egg whisk", "left")
+  for key in ["escape", "ctrl+z"] {
+    carry(tab, "K9", "K5")
+    tab.press(key)
+    point(tab, "K6")
+    tab.pointer_up()
+    expect corner_of(tab, "Almond grinder") == "K9"
+  }
+
+  expect corner_of(tab, "Egg whisk") == "B11"
+}
+
+test "a second finger is ignored, and a touch that's interrupted moves nothing" {
+  tab = open_tab("/")
+  tab.finger_down(css("#floor"), 420.0, 340.0)
+  tab.finger_move(css("#floor"), 420.0, 180.0)
+  tab.finger_down(css("#floor"), 60.0, 420.0, finger: 2)
+  tab.finger_move(css("#floor"), 220.0, 420.0, finger: 2)
+  tab.finger_up(finger: 2)
+  expect corner_of(tab, "Almond grinder") == "K5" and corner_of(tab, "Egg whisk") == "B11"
+  tab.cancel_touch()
+  expect corner_of(tab, "Almond grinder") == "K9" and tab.is_disabled("Undo")
+}
+
+test "the arrow keys move a station, hop over another, and stop at a wall" {
+  tab = open_tab("/")
+  for _ in 0..3 { tab.press_in("Flour sieve", "right") }
+  expect corner_of(tab, "Flour sieve") == "H2"
+  for _ in 0..3 { tab.press("up") }
+  expect corner_of(tab, "Flour sieve") == "H1"
+}
