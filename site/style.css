@@ -49,3 +49,4 @@ html, body { background: var(--paper) }
 .panel :is(h2, h3, p, ul) { margin: 0 }
 .panel h2 { font: 700 19px/1.2 var(--font-heading) }
 .panel > header { display: flex; flex-wrap: wrap; align-items: center; gap: 6px 8px }
+.panel h3 { color: var(--muted-foreground); font: 600 11px var(--font-sans); letter-spacing: 0.05em; text-transform: uppercase }

@@ -1,6 +1,7 @@
 import widgets/tooltips
 import ./floor/floor { Floor }
 import ./panels/matrix_table { MatrixTable }
+import ./panels/review_panel { ReviewPanel }
 import ./panels/toolbar { Toolbar }
 import ./panels/trace_panel { TracePanel }
 import ./state/commands
@@ -27,6 +28,7 @@ view Page() {
     <section aria-label="Labels">
       <MatrixTable/>
       if selection.traced is some(traced) { <TracePanel row={traced.row} cell={traced.cell}/> }
+      <ReviewPanel/>
     </section>
     <tooltips.Tooltips/>
   </main>

@@ -30,6 +30,7 @@ pub view Floor() {
     for id, station in plan.shown.stations key id {
       <DustZone id={id} source={station}/>
     }
+    <Ghosts/>
     for row in plan.rows {
       <RouteLine id={row.id} stretches={row.stretches}/>
     }
@@ -39,6 +40,15 @@ pub view Floor() {
     <LitStretches/>
     if pointer.refused is some(area) { <Footprint class="refused" area={area}/> }
   </svg>
+}
+
+// Outlines where each station stood in the baseline, if it's no longer there.
+view Ghosts() {
+  for id, station in plan.baseline.stations key id {
+    if plan.shown.stations.get(id)?.area() != station.area() {
+      <Footprint class="former" area={station.area()}/>
+    }
+  }
 }
 
 fn square_under(event: PointerEvent) -> Square {

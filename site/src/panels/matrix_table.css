@@ -1,4 +1,4 @@
-.matrix > :global(div) { border: 0; border-radius: 0; background: none }
+.matrix > :global(div) { --background: var(--card); border: 0; border-radius: 0; background: none }
 .matrix :global(table) { width: 100%; min-width: 0 !important; table-layout: fixed }
 .matrix :global(:is(th, td)) { width: auto; height: auto; padding: 0; overflow: visible; text-align: center; vertical-align: middle }
 .matrix :global(th) { height: 24px; font-size: 11px; letter-spacing: -0.02em }
@@ -10,6 +10,25 @@
 button:hover { background: var(--secondary) }
 button[aria-pressed="true"] { background: color-mix(in srgb, var(--lit) 18%, transparent); box-shadow: inset 0 0 0 1.5px var(--lit) }
 button:focus-visible { outline-offset: -2px }
+h2 { flex: 1 0 auto }
+
+.tag {
+  position: absolute;
+  bottom: 0;
+  left: 0;
+  padding: 0 3px;
+  border-radius: 3px;
+  background: var(--primary);
+  color: var(--primary-foreground);
+  font: 700 8.5px/11px var(--font-sans);
+  text-transform: uppercase;
+}
+
+@media (prefers-reduced-motion: no-preference) {
+  .tag { transition: scale 250ms }
+  @starting-style { .tag { scale: 2.2 } }
+}
+
 .caveat { color: var(--muted-foreground); font-size: 12px }
 
 @media (max-width: 500px) {

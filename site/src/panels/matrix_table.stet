@@ -5,6 +5,7 @@ import ../floor/shapes
 import ../rules/allergens { Allergen }
 import ../rules/matrix { Cell, Row }
 import ../rules/products { ProductId }
+import ../rules/review
 import ../rules/sentences
 import ../state/plan
 import ../state/selection
@@ -25,6 +26,10 @@ pub view MatrixTable() {
   live table = data_table.table(@entries, entry => "{entry.id}", columns(), is_paged: false)
 
   <article class="panel matrix">
+    <header>
+      <h2>"Allergens"</h2>
+      <Totals/>
+    </header>
     <data_table.Table
       table={@table}
       label="Products and allergens"
@@ -45,11 +50,24 @@ pub view MatrixTable() {
   </article>
 }
 
+view Totals() {
+  <p class="row totals" role="status">
+    <span class="badge" class.primary={not plan.affected.is_empty()}>
+      "{plan.affected.size.with_noun("label", "labels")} affected"
+    </span>
+    <span class="badge" class.danger={plan.gap_count > 0}>
+      "{plan.gap_count.with_noun("mark", "marks")} missing from labels"
+    </span>
+  </p>
+}
+
 view ProductCell(row: Row) {
   <span class="product lane-{shapes.lane(row.id)}"><i class="swatch"></i>{row.name}</span>
 }
 
 view MarkCell(row: Row, cell: Cell) {
+  live has_changed = cell.mark != review.mark_in(plan.baseline_rows, row.id, cell.allergen)
+
   <button
     class="plain mark"
     aria-label="{row.name}, {cell.allergen.name}"
@@ -59,5 +77,10 @@ view MarkCell(row: Row, cell: Cell) {
     on.click={selection.toggle_mark(row.id, cell.allergen)}
   >
     <Sign cell={cell}/>
+    if @has_changed {
+      <span class="tag">
+        if cell.mark == :untraced { "gone" } else { "new" }
+      </span>
+    }
   </button>
 }

@@ -1,5 +1,6 @@
 // Explains the selected cell of the matrix.
 import icons { Icon }
+import ../rules/allergens { Wording }
 import ../rules/contact { Cause }
 import ../rules/matrix { Cell, Row }
 import ../rules/sentences
@@ -15,6 +16,7 @@ pub view TracePanel(row: Row, cell: Cell) {
       <h2>"{row.name} and {cell.allergen.name}"</h2>
       <CloseButton aria-label="Close the mark" on.click={selection.close_trace()}/>
     </header>
+    <WordingChoice row={row} cell={cell}/>
     <p class="finding">{sentences.finding(plan.shown, row, cell)}</p>
     if not cell.causes.is_empty() {
       <ul>
@@ -27,6 +29,23 @@ pub view TracePanel(row: Row, cell: Cell) {
       <p class="set-aside"><Icon name={icons.droplet}/>{note}</p>
     }
   </article>
+}
+
+view WordingChoice(row: Row, cell: Cell) {
+  <div class="row">
+    <span class.danger={cell.is_gap()}>"The label says"</span>
+    <div class="segmented" role="group" aria-label="The label says">
+      for wording in Wording.all {
+        <button
+          class="small"
+          aria-pressed={cell.wording == wording}
+          on.click={plan.make(:reword(row.id, cell.allergen, wording))}
+        >
+          {wording.label}
+        </button>
+      }
+    </div>
+  </div>
 }
 
 view CauseButton(cause: Cause, text: Str) {

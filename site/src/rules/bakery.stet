@@ -22,6 +22,7 @@ pub Bakery is Json
 pub type Change =
   | put_station(StationId, Station)
   | remove_station(StationId)
+  | restore_floor(Bakery)
   | name_product(ProductId, Name)
   | remove_product(ProductId)
   | set_recipe(ProductId, List<Ingredient>)
@@ -33,7 +34,11 @@ pub type Refusal = no_room | no_such_station | no_such_product
 pub fn Bakery.new() -> Bakery { Bakery {} }
 
 fn can_follow(route: [Step], stations: Map<StationId, Station>) -> Bool {
-  route.all(step => if step is :stop(id) { stations.has(id) } else { true })
+  route.all(step => is_on_floor(step, stations))
+}
+
+fn is_on_floor(step: Step, stations: Map<StationId, Station>) -> Bool {
+  if step is :stop(id) { stations.has(id) } else { true }
 }
 
 pub fn Bakery.station_at(self, square: Square) -> StationId? {
@@ -68,6 +73,7 @@ pub fn Bakery.apply(edit self, change: Change) {
       @stations[id] = station
     }
     :remove_station(id) => @remove_station(id)
+    :restore_floor(earlier) => @restore_floor(earlier)
     :name_product(id, name) => @products.get_or_insert(id, Product { name }).name = name
     :remove_product(id) => @products.retain((other, _) => other != id)
     :set_recipe(id, recipe) => {
@@ -96,4 +102,13 @@ pub fn Bakery.after(self, change: Change) -> Bakery {
 fn Bakery.remove_station(edit self, id: StationId) {
   for _, edit product in @products { product.route.retain(step => step != :stop(id)) }
   @stations.retain((other, _) => other != id)
+}
+
+// Brings back the stations and the routes, and keeps today's recipes and labels.
+fn Bakery.restore_floor(edit self, earlier: Bakery) {
+  @stations = earlier.stations
+  for id, edit product in @products {
+    if earlier.products.get(id) is some(former) { product.route = former.route }
+    product.route.retain(step => is_on_floor(step, earlier.stations))
+  }
 }

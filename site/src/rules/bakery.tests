@@ -1,4 +1,4 @@
-import ./fixtures { at, grinder, loaf, mixer, move, oven, small_bakery }
+import ./fixtures { add_product, at, grinder, loaf, mixer, move, oven, small_bakery, tart }
 
 test "a station can stand beside another, but not on it" {
   var bakery = small_bakery()
@@ -21,4 +21,16 @@ test "a wording that's taken back leaves the label as it was" {
   expect bakery.products[loaf].wording(:egg) == :may_contain
   bakery.apply(:reword(loaf, :egg, :nothing))
   expect bakery == small_bakery()
+}
+
+test "putting the floor back keeps the recipes, and drops stops at newer stations" {
+  var bakery = small_bakery()
+  rack = StationId(9)
+  bakery.apply(:put_station(rack, Station { name: "Rack", kind: :rack, corner: at(5, 5) }))
+  add_product(edit bakery, tart, [:eggs], [:stop(oven), :stop(rack)])
+  bakery.apply(:remove_station(mixer))
+  bakery.apply(:set_recipe(loaf, [:tahini]))
+  bakery.apply(:restore_floor(small_bakery()))
+  expect bakery.stations == small_bakery().stations and bakery.products[loaf].recipe == [:tahini]
+  expect bakery.products[loaf].stops_at(mixer) and bakery.products[tart].route == [:stop(oven)]
 }

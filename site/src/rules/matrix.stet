@@ -88,7 +88,7 @@ pub proof fn moving_keeps_ingredients(
   id: ProductId,
   allergen: Allergen,
 ) {
-  require change is :put_station(_, _) | :remove_station(_) | :set_route(_, _)
+  require change is :put_station(_, _) | :remove_station(_) | :restore_floor(_) | :set_route(_, _)
   require before.products.get(id) is some(product) and product.is_made_with(allergen)
   claim if before.after(change) returns after { after.products.has(id) }
   claim if before.after(change) returns after {

@@ -2,7 +2,7 @@
 import ./allergens { Wording }
 import ./bakery { Bakery }
 import ./contact { Cause }
-import ./matrix { Cell, Row }
+import ./matrix { Cell, Mark, Row }
 import ./products { Step }
 import ./routes
 import ./tracing
@@ -17,6 +17,22 @@ pub table label_says(wording: Wording) -> Str {
 }
 
 pub fn summary(cell: Cell) -> Text { "{cell.mark.label}, and {label_says(cell.wording)}" }
+
+table movement(was: Mark, now: Mark) -> Str {
+  :in_recipe | :in_recipe => "is in the recipe"
+  _          | :in_recipe => "is now in the recipe"
+  :in_recipe | :contact   => "has left the recipe, but contact is possible"
+  :in_recipe | :untraced  => "has left the recipe"
+  :contact   | :contact   => "contact is possible"
+  :untraced  | :contact   => "contact is now possible"
+  :contact   | :untraced  => "contact is no longer traced"
+  :untraced  | :untraced  => "contact isn't traced"
+}
+
+// Why a label needs another look. `was` is the cell's mark in the baseline.
+pub fn reason(was: Mark, cell: Cell) -> Text {
+  "{cell.allergen.label} {movement(was, cell.mark)}, and {label_says(cell.wording)}."
+}
 
 // Joins words as in "wheat, milk and egg".
 pub fn listed(words: [Text]) -> Text {

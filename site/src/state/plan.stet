@@ -6,15 +6,13 @@ import ../rules/bakery { Bakery, Change }
 import ../rules/example
 import ../rules/matrix { Row }
 import ../rules/products { ProductId }
+import ../rules/review
 
-data Saved { bakery: Bakery }
+// The baseline is the plan that changes are measured from.
+data Saved { bakery: Bakery, baseline: Bakery }
 Saved is Json
 
-live store = storage.slot(
-  "bakery",
-  Saved { bakery: example.fennel_street() },
-  on.outside_change: follow_other_tab(),
-)
+live store = storage.slot("bakery", first_visit(), on.outside_change: follow_other_tab())
 
 var history = undo.History<Saved>.new()
 
@@ -27,9 +25,21 @@ pub var revision = 0
 pub live saved = @store.value.bakery
 pub live shown = if @trial is some(change) { outcome(change) else @saved } else { @saved }
 pub live rows = matrix.rows(@shown)
+pub live gap_count = @rows.sum(row => row.gaps().size)
+
+pub live baseline = @store.value.baseline
+pub live baseline_rows = matrix.rows(@baseline)
+pub live affected = review.affected(@rows, @baseline_rows)
+pub live has_changes = @shown != @baseline
+pub live has_floor_changed = outcome(:restore_floor(@baseline)) != @shown
+
 pub live can_undo = @history.can_undo()
 pub live can_redo = @history.can_redo()
 pub live is_unreadable = @store.is_unreadable
+
+fn first_visit() -> Saved {
+  Saved { bakery: example.fennel_street(), baseline: example.fennel_street() }
+}
 
 pub fn row(id: ProductId) -> Row? { @rows.first_where(row => row.id == id) }
 
@@ -56,6 +66,9 @@ pub fn keep_trial() {
 }
 
 pub fn drop_trial() { @trial = none }
+
+pub fn take_baseline() { save_step(Saved { bakery: @saved, baseline: @saved }) }
+pub fn put_floor_back() { make(:restore_floor(@baseline)) }
 
 pub fn step_back() {
   var value = copy @store.value
