@@ -15,6 +15,7 @@
   --steel: light-dark(#eef1f2, #394044);
   --steel-line: light-dark(#66737a, #9aa8af);
   --lit: light-dark(#00b4d8, #3fd4f2);
+  --water: light-dark(#3d8fd1, #7fbdf0);
   --contact: light-dark(#9a5b00, #f0b25a);
 }
 

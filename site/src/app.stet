@@ -1,7 +1,10 @@
+import widgets/toasts
 import widgets/tooltips
 import ./floor/floor { Floor }
+import ./panels/assumptions_panel { AssumptionsPanel }
 import ./panels/matrix_table { MatrixTable }
 import ./panels/review_panel { ReviewPanel }
+import ./panels/station_panel { StationPanel }
 import ./panels/toolbar { Toolbar }
 import ./panels/trace_panel { TracePanel }
 import ./state/commands
@@ -24,6 +27,7 @@ view Page() {
         </p>
       }
       <Floor/>
+      <Inspector/>
     </section>
     <section aria-label="Labels">
       <MatrixTable/>
@@ -31,5 +35,14 @@ view Page() {
       <ReviewPanel/>
     </section>
     <tooltips.Tooltips/>
+    <toasts.ToastList/>
   </main>
+}
+
+view Inspector() {
+  if selection.station is some(id) {
+    <StationPanel key={id} id={id} station={plan.shown.stations[id]}/>
+  } else {
+    <AssumptionsPanel/>
+  }
 }

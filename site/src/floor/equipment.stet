@@ -34,6 +34,9 @@ pub view Equipment(id: StationId, station: Station) {
     tabindex="0"
     aria-label={station.name}
     aria-description="At {station.corner.name()}. The arrow keys move it."
+    aria-pressed={selection.station == id}
+    on.keydown.enter.prevent={selection.choose(:station(id))}
+    on.keydown.space.prevent={selection.choose(:station(id))}
     on.keydown.left.prevent={arranging.nudge(id, :west)}
     on.keydown.right.prevent={arranging.nudge(id, :east)}
     on.keydown.up.prevent={arranging.nudge(id, :north)}

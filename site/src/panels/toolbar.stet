@@ -1,9 +1,13 @@
 // The buttons at the top of the page.
 import icons { Icon }
+import widgets/menus
+import ../rules/stations { Kind }
+import ../state/arranging
 import ../state/plan
 
 pub view Toolbar() {
   <div class="row">
+    <AddMenu/>
     <button
       class="ghost icon"
       aria-label="Undo"
@@ -23,4 +27,13 @@ pub view Toolbar() {
       <Icon name={icons.redo_2}/>
     </button>
   </div>
+}
+
+view AddMenu() {
+  <menus.Menu class="ghost">
+    view label() { <Icon name={icons.plus}/> "Add" }
+    for kind in Kind.all {
+      <menus.MenuItem on.click={arranging.add(kind)}>{kind.label}</menus.MenuItem>
+    }
+  </menus.Menu>
 }

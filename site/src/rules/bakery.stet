@@ -2,18 +2,21 @@
 import json { Json }
 import ./allergens { Allergen, Ingredient, Wording }
 import ./grid { Area, Square }
+import ./names { Name }
 import ./products { Product, ProductId, Step }
-import ./stations { Name, Station, StationId }
+import ./stations { Station, StationId }
 
 pub type Bakery {
   pub readonly stations: Map<StationId, Station> = Map(),
   pub readonly products: Map<ProductId, Product> = Map(),
 }
   // No two stations stand on the same square.
+  // allow(slow-guard): Fewer than a hundred stations fit on the floor.
   claim every a, first in @stations {
     every b, second in @stations { a == b or not first.area().overlaps(second.area()) }
   }
   // A route only stops at stations that are on the floor.
+  // allow(slow-guard): This looks at each step of each route once.
   claim every _, product in @products { can_follow(product.route, @stations) }
 
 pub Bakery is Json

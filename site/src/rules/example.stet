@@ -3,8 +3,9 @@
 import ./allergens { Allergen, Ingredient, Powder }
 import ./bakery { Bakery }
 import ./grid { Square, X, Y }
+import ./names { Name }
 import ./products { ProductId, Step }
-import ./stations { Kind, Name, Reach, Station, StationId }
+import ./stations { Kind, Reach, Station, StationId }
 
 table Place | title: Name | kind: Kind | x: X | y: Y | powders: List<Powder> | reach: Reach
     | is_cleaned: Bool {

@@ -1,7 +1,8 @@
 // A product has a recipe, a label as it's printed today, and a route across the floor.
 import ./allergens { Allergen, Ingredient, Wording }
 import ./grid { Square }
-import ./stations { Name, StationId }
+import ./names { Name }
+import ./stations { StationId }
 
 pub type ProductId = distinct Int
 

@@ -5,10 +5,16 @@ import ./contact { Cause }
 import ./matrix { Cell, Mark, Row }
 import ./products { Step }
 import ./routes
+import ./stations { StationId }
 import ./tracing
 
 pub const caveat =
   "Contact follows from your assumptions. An empty cell doesn't rule an allergen out."
+
+pub const method =
+  "Each square is 0.5 m. A product carries its whole recipe to every stop, and goes round "
+    + "the stations between. Contact isn't passed on a second time, and hands, tools, drafts and "
+    + "suppliers aren't modeled."
 
 pub table label_says(wording: Wording) -> Str {
   :nothing     => "the label says nothing"
@@ -90,4 +96,10 @@ pub fn set_aside(bakery: Bakery, row: Row, cell: Cell) -> Text? {
   if cleaned.is_empty() or cell.mark == :in_recipe { return none }
   names = listed(cleaned.map(id => step(bakery, :stop(id))))
   "Sharing isn't counted at {names}, where you assume cleaning between products."
+}
+
+pub fn users(bakery: Bakery, id: StationId) -> Text {
+  products = bakery.products.values().filter(product => product.stops_at(id))
+  if products.is_empty() { return "No route stops here." }
+  "Used by {listed(products.map(product => product.name))}."
 }

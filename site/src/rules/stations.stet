@@ -1,11 +1,11 @@
 // A station is a piece of equipment. This file says where one stands, and how far its dust goes.
 import ./allergens { Allergen, Powder }
 import ./grid { Area, Square }
+import ./names { Name }
 
 pub const max_reach = 10
 
 pub type StationId = distinct Int
-pub type Name = Text where not it.is_blank()
 
 // How far dust travels from a station's edge, in squares.
 pub type Reach = Int where 0 <= it <= max_reach

@@ -1,7 +1,12 @@
 // Changes to the stations that are made with a key or a button.
-import ../rules/grid { Heading }
-import ../rules/stations { StationId }
+import widgets/toasts
+import ../rules/allergens { Powder }
+import ../rules/grid { Heading, Square }
+import ../rules/names { Name }
+import ../rules/stations { Kind, Reach, Station, StationId }
+import ../rules/walking
 import ./plan
+import ./selection
 
 // Moves a station by one square, or over whatever is in its way.
 pub fn nudge(id: StationId, heading: Heading) {
@@ -10,4 +15,73 @@ pub fn nudge(id: StationId, heading: Heading) {
     moved = station.shifted(heading.dx * distance, heading.dy * distance)
     if plan.make(:put_station(id, moved)) { return }
   }
+}
+
+// A new station goes as near to the middle of the floor as there's room.
+pub fn add(kind: Kind) {
+  id = unused_id()
+  station = Station {
+    name: unused_name(kind),
+    kind,
+    corner: Square { x: 0, y: 0 },
+    powders: usual_powders(kind),
+  }
+
+  middle = Square { x: grid.columns / 2, y: grid.rows / 2 }
+  for corner in grid.all_squares.sorted_by(square => walking.distance(square, middle)) {
+    if plan.make(:put_station(id, station.placed(corner, false))) {
+      return selection.choose(:station(id))
+    }
+  }
+
+  toasts.show("There's no room for another {kind.label.lower_ascii()}.")
+}
+
+table usual_powders(kind: Kind) -> List<Powder> {
+  :sieve   => [:flour]
+  :grinder => [:almond]
+  else     => []
+}
+
+// An id from the baseline isn't reused, or the new station would be taken for the old one.
+fn unused_id() -> StationId {
+  used = plan.saved.stations.keys() + plan.baseline.stations.keys()
+  StationId((used.map(id => Int(id)).max() else 0) + 1)
+}
+
+fn unused_name(kind: Kind) -> Name {
+  names.numbered(kind.label, plan.saved.stations.map((_, station) => station.name))
+}
+
+pub fn turn(id: StationId) {
+  station = plan.saved.stations[id]
+  if not plan.make(:put_station(id, station.placed(station.corner, not station.is_turned))) {
+    toasts.show("There's no room to turn it here.")
+  }
+}
+
+pub fn remove(id: StationId) {
+  routes = plan.saved.products.count((_, product) => product.stops_at(id))
+  toasts.show(
+    "Removed {plan.saved.stations[id].name} from the floor, and from {routes.with_noun("route", "routes")}."
+  )
+  plan.make(:remove_station(id))
+}
+
+pub fn rename(id: StationId, name: Name) {
+  plan.make(:put_station(id, Station { ..plan.saved.stations[id], name }))
+}
+
+pub fn set_cleaned(id: StationId, is_cleaned: Bool) {
+  plan.make(:put_station(id, Station { ..plan.saved.stations[id], is_cleaned }))
+}
+
+pub fn toggle_powder(id: StationId, toggled: Powder) {
+  station = plan.saved.stations[id]
+  powders = Powder.all.filter(powder => station.powders.has(powder) != (powder == toggled))
+  plan.make(:put_station(id, Station { ..station, powders }))
+}
+
+pub fn try_reach(id: StationId, reach: Reach) {
+  plan.try_out(:put_station(id, Station { ..plan.saved.stations[id], reach }))
 }

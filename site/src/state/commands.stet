@@ -23,5 +23,11 @@ pub fn press(key: KeyEvent) {
 }
 
 fn back_out() {
-  if pointer.is_dragging { pointer.cancel() } else { selection.close_trace() }
+  if pointer.is_dragging {
+    pointer.cancel()
+  } else if selection.traced is not none {
+    selection.close_trace()
+  } else {
+    selection.choose(none)
+  }
 }

@@ -2,6 +2,7 @@
 import ../rules/grid { Area, Square }
 import ../rules/stations { Station, StationId }
 import ./plan
+import ./selection
 
 type Held = station(StationId, Station)
 
@@ -31,6 +32,7 @@ pub fn press(square: Square, pointer: Int) {
 
 fn take_hold(square: Square) -> Held? {
   id = try plan.saved.station_at(square)
+  selection.choose(:station(id))
   :station(id, plan.saved.stations[id])
 }
 

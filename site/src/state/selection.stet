@@ -4,13 +4,23 @@ import ../rules/allergens { Allergen }
 import ../rules/contact { Cause }
 import ../rules/matrix { Cell, Row }
 import ../rules/products { ProductId }
+import ../rules/stations { StationId }
 import ../rules/tracing { Place }
 import ./plan
 
+pub type Item = station(StationId)
 pub data Trace { row: Row, cell: Cell }
 
+var chosen_item: Item? = none
 var chosen_mark: (ProductId, Allergen)? = none
 var chosen_cause: Cause? = none
+
+pub live station: StationId? = if @chosen_item is some(:station(id))
+    and plan.shown.stations.has(id) {
+  id
+} else {
+  none
+}
 
 pub live traced = find_trace()
 pub live cause = @traced?.cell.causes.first_where(found => found == @chosen_cause)
@@ -34,6 +44,8 @@ fn find_places() -> List<Place> {
   row = @traced?.row else return []
   @lit_causes.map(lit => tracing.place_of(plan.shown, row.stretches, lit))
 }
+
+pub fn choose(item: Item?) { @chosen_item = item }
 
 pub fn is_traced(id: ProductId, allergen: Allergen) -> Bool { @chosen_mark == (id, allergen) }
 

@@ -1,0 +1,79 @@
+// The selected station, and what the technologist assumes about it.
+import icons { Icon }
+import ../rules/allergens { Powder }
+import ../rules/grid
+import ../rules/sentences
+import ../rules/stations { Reach, Station, StationId }
+import ../state/arranging
+import ../state/plan
+import ../state/selection
+import ./close_button { CloseButton }
+import ./name_field { NameField }
+
+pub view StationPanel(id: StationId, station: Station) {
+  <article class="panel" aria-label="Selected station">
+    <header>
+      <NameField label="Station name" name={station.name} on.rename={arranging.rename(id, value)}/>
+      if station.kind.length != station.kind.depth {
+        <button class="ghost small" on.click={arranging.turn(id)}>
+          <Icon name={icons.rotate_cw}/>"Turn"
+        </button>
+      }
+      <button class="ghost small" on.click={arranging.remove(id)}>
+        <Icon name={icons.trash_2}/>"Remove"
+      </button>
+      <CloseButton aria-label="Close the station" on.click={selection.choose(none)}/>
+    </header>
+    <p class="muted users">{sentences.users(plan.shown, id)}</p>
+    <div class="columns">
+      <DustSettings id={id} station={station}/>
+      <div class="stack">
+        <h3>"Sharing"</h3>
+        <label>
+          <input
+            type="checkbox"
+            role="switch"
+            checked={station.is_cleaned}
+            on.change={arranging.set_cleaned(id, checked)}
+          />
+          "Cleaned between products"
+        </label>
+        <small class="muted">
+          "If you assume this, sharing the station isn't counted as contact. Dust that reaches it still is."
+        </small>
+      </div>
+    </div>
+  </article>
+}
+
+view DustSettings(id: StationId, station: Station) {
+  <div class="stack wide">
+    <h3>"Raises dust from"</h3>
+    <div class="row">
+      for powder in Powder.all {
+        <button
+          class="small powder powder-{powder.name}"
+          aria-pressed={station.powders.has(powder)}
+          on.click={arranging.toggle_powder(id, powder)}
+        >
+          <i class="swatch"></i>{powder.label}
+        </button>
+      }
+    </div>
+    if not station.powders.is_empty() {
+      <div class="reach">
+        <output>"Reach: " <b>{grid.in_meters(station.reach)}</b></output>
+        <input
+          type="range"
+          aria-label="Dust reach"
+          aria-valuetext={grid.in_meters(station.reach)}
+          min="0"
+          max={stations.max_reach}
+          value={station.reach}
+          on.input={arranging.try_reach(id, value)}
+          on.change={plan.keep_trial()}
+        />
+      </div>
+    }
+  </div>
+}
