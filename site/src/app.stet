@@ -3,6 +3,7 @@ import widgets/tooltips
 import ./floor/floor { Floor }
 import ./panels/assumptions_panel { AssumptionsPanel }
 import ./panels/matrix_table { MatrixTable }
+import ./panels/product_panel { ProductPanel }
 import ./panels/review_panel { ReviewPanel }
 import ./panels/station_panel { StationPanel }
 import ./panels/toolbar { Toolbar }
@@ -42,6 +43,8 @@ view Page() {
 view Inspector() {
   if selection.station is some(id) {
     <StationPanel key={id} id={id} station={plan.shown.stations[id]}/>
+  } else if selection.product is some(id) {
+    <ProductPanel key={id} id={id} product={plan.shown.products[id]}/>
   } else {
     <AssumptionsPanel/>
   }

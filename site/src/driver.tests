@@ -8,16 +8,17 @@ pub fn signs(tab: BrowserTab, product: Str) -> Text {
   Allergen.all.map(allergen => sign(tab, "[aria-label='{product}, {allergen.name}']")).join(" ")
 }
 
-const letters = [
-  (".mark-in_recipe", "R"), (".by-equipment", "E"), (".by-dust", "D"), (".mark-untraced", "."),
-  (".gap", "!"), (".mark-untraced.named", "?"),
-]
-
 fn sign(tab: BrowserTab, cell: Str) -> Text {
-  letters
-    .filter(((part, _)) => tab.count(css("{cell} {part}")) > 0)
-    .map(((_, letter)) => letter)
-    .join("")
+  classes = tab.attribute(css("{cell} .sign"), "class") else ""
+  gap = if classes.contains("gap") { "!" } else { "" }
+  if classes.contains("mark-in_recipe") { return "R{gap}" }
+  if classes.contains("mark-untraced") {
+    return if classes.contains("named") { ".?{gap}" } else { ".{gap}" }
+  }
+
+  "E".repeat(tab.count(css("{cell} .by-equipment")))
+    + "D".repeat(tab.count(css("{cell} .by-dust")))
+    + gap
 }
 
 // Points at the middle of a square, such as "K9".

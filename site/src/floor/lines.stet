@@ -5,7 +5,7 @@ import ../state/selection
 import ./shapes
 
 pub view RouteLine(id: ProductId, stretches: [Stretch]) {
-  live followed = selection.traced?.row.id
+  live followed = selection.followed
 
   <g
     class="route lane-{shapes.lane(id)}"
@@ -14,6 +14,9 @@ pub view RouteLine(id: ProductId, stretches: [Stretch]) {
   >
     for i, stretch in stretches key i {
       <path class="line" d={shapes.line(stretch, shapes.lane_offset(id))}/>
+      if @followed == id {
+        <path class="beads" d={shapes.line(stretch, shapes.lane_offset(id))}/>
+      }
     }
   </g>
 }

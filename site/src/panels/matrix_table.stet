@@ -62,7 +62,17 @@ view Totals() {
 }
 
 view ProductCell(row: Row) {
-  <span class="product lane-{shapes.lane(row.id)}"><i class="swatch"></i>{row.name}</span>
+  <button
+    class="plain product lane-{shapes.lane(row.id)}"
+    aria-pressed={selection.product == row.id}
+    on.click={selection.choose(if selection.product == row.id { none } else { :product(row.id) })}
+  >
+    <i class="swatch"></i>
+    <span>
+      {row.name}
+      if row.stretches.is_empty() { <small class="warning">"No route"</small> }
+    </span>
+  </button>
 }
 
 view MarkCell(row: Row, cell: Cell) {

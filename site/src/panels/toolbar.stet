@@ -3,6 +3,7 @@ import icons { Icon }
 import widgets/menus
 import ../rules/stations { Kind }
 import ../state/arranging
+import ../state/catalog
 import ../state/plan
 
 pub view Toolbar() {
@@ -35,5 +36,7 @@ view AddMenu() {
     for kind in Kind.all {
       <menus.MenuItem on.click={arranging.add(kind)}>{kind.label}</menus.MenuItem>
     }
+    <hr/>
+    <menus.MenuItem on.click={catalog.add()}>"New product"</menus.MenuItem>
   </menus.Menu>
 }

@@ -1,9 +1,9 @@
 // Puts the findings into words. They report contact, and never give a verdict on a product.
-import ./allergens { Wording }
+import ./allergens { Allergen, Wording }
 import ./bakery { Bakery }
 import ./contact { Cause }
 import ./matrix { Cell, Mark, Row }
-import ./products { Step }
+import ./products { Product, Step }
 import ./routes
 import ./stations { StationId }
 import ./tracing
@@ -102,4 +102,17 @@ pub fn users(bakery: Bakery, id: StationId) -> Text {
   products = bakery.products.values().filter(product => product.stops_at(id))
   if products.is_empty() { return "No route stops here." }
   "Used by {listed(products.map(product => product.name))}."
+}
+
+// The allergen statement, as it's printed today.
+pub fn label(product: Product) -> Text {
+  var parts = List<Text>()
+  for wording in [Wording.contains, Wording.may_contain] {
+    named = Allergen.all.filter(allergen => product.wording(allergen) == wording)
+    if not named.is_empty() {
+      parts.push("{wording.label} {listed(named.map(allergen => "{allergen.name}"))}.")
+    }
+  }
+
+  if parts.is_empty() { "It says nothing about allergens." } else { parts.join(" ") }
 }

@@ -8,7 +8,7 @@ import ../rules/stations { StationId }
 import ../rules/tracing { Place }
 import ./plan
 
-pub type Item = station(StationId)
+pub type Item = station(StationId) | product(ProductId)
 pub data Trace { row: Row, cell: Cell }
 
 var chosen_item: Item? = none
@@ -21,6 +21,16 @@ pub live station: StationId? = if @chosen_item is some(:station(id))
 } else {
   none
 }
+
+pub live product: ProductId? = if @chosen_item is some(:product(id))
+    and plan.shown.products.has(id) {
+  id
+} else {
+  none
+}
+
+// The product whose route stands out on the plan.
+pub live followed: ProductId? = if @traced is some(trace) { trace.row.id } else { @product }
 
 pub live traced = find_trace()
 pub live cause = @traced?.cell.causes.first_where(found => found == @chosen_cause)
@@ -45,13 +55,18 @@ fn find_places() -> List<Place> {
   @lit_causes.map(lit => tracing.place_of(plan.shown, row.stretches, lit))
 }
 
-pub fn choose(item: Item?) { @chosen_item = item }
+// This and `toggle_mark` keep the open mark and the open product on the same route.
+pub fn choose(item: Item?) {
+  if item is some(:product(id)) and id != @followed { close_trace() }
+  @chosen_item = item
+}
 
 pub fn is_traced(id: ProductId, allergen: Allergen) -> Bool { @chosen_mark == (id, allergen) }
 
 pub fn toggle_mark(id: ProductId, allergen: Allergen) {
   @chosen_mark = if is_traced(id, allergen) { none } else { (id, allergen) }
   @chosen_cause = none
+  if @product is not none { @chosen_item = :product(id) }
 }
 
 pub fn toggle_cause(chosen: Cause) {

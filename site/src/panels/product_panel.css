@@ -1,0 +1,15 @@
+.parts { display: grid; grid-template-columns: max-content minmax(0, 1fr); align-items: center; gap: 9px 14px }
+
+.steps { display: flex; flex-wrap: wrap; gap: 4px }
+
+.steps > :global(li) {
+  gap: 1px;
+  min-height: 0;
+  padding: 0 2px;
+  border: 0;
+  border-radius: 6px;
+  background: color-mix(in srgb, var(--lane) 13%, var(--card));
+  font-size: 12.5px;
+}
+
+.steps .plain { display: flex; align-items: center; justify-content: center; width: 24px; min-width: 0; height: 26px; min-height: 0; padding: 0; color: var(--muted-foreground) }

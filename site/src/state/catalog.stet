@@ -1,0 +1,33 @@
+// Changes to the products.
+import widgets/toasts
+import ../rules/names
+import ../rules/products { ProductId }
+import ./plan
+import ./selection
+
+pub fn add() {
+  // An id from the baseline isn't reused, or the new product would be compared with the old one.
+  used = plan.saved.products.keys() + plan.baseline.products.keys()
+  id = ProductId((used.map(other => Int(other)).max() else 0) + 1)
+  name = names.numbered("Product", plan.saved.products.map((_, product) => product.name))
+  plan.make(:name_product(id, name))
+  selection.choose(:product(id))
+}
+
+pub fn remove(id: ProductId) {
+  toasts.show("Removed {plan.saved.products[id].name}.")
+  plan.make(:remove_product(id))
+}
+
+pub fn remove_step(id: ProductId, index: Size) {
+  var route = plan.saved.products[id].route
+  route.remove(index)
+  plan.make(:set_route(id, route))
+}
+
+pub fn reorder_step(id: ProductId, from: Size, to: Size) {
+  var route = plan.saved.products[id].route
+  step = route.remove(from)
+  route.insert(to, step)
+  plan.make(:set_route(id, route))
+}
