@@ -2,6 +2,7 @@ import widgets/toasts
 import widgets/tooltips
 import ./floor/floor { Floor }
 import ./panels/assumptions_panel { AssumptionsPanel }
+import ./panels/draft_panel { DraftPanel }
 import ./panels/matrix_table { MatrixTable }
 import ./panels/product_panel { ProductPanel }
 import ./panels/review_panel { ReviewPanel }
@@ -9,6 +10,7 @@ import ./panels/station_panel { StationPanel }
 import ./panels/toolbar { Toolbar }
 import ./panels/trace_panel { TracePanel }
 import ./state/commands
+import ./state/drafting
 import ./state/plan
 import ./state/selection
 
@@ -41,7 +43,9 @@ view Page() {
 }
 
 view Inspector() {
-  if selection.station is some(id) {
+  if drafting.draft is some(draft) and drafting.preview is some(row) {
+    <DraftPanel row={row} steps={draft.steps}/>
+  } else if selection.station is some(id) {
     <StationPanel key={id} id={id} station={plan.shown.stations[id]}/>
   } else if selection.product is some(id) {
     <ProductPanel key={id} id={id} product={plan.shown.products[id]}/>

@@ -27,6 +27,14 @@ pub fn point(tab: BrowserTab, square: Str) {
   tab.point_at(css("#floor"), F64(Int(square[0] - 'A') * 40 + 20), F64(row * 40 - 20))
 }
 
+pub fn click_squares(tab: BrowserTab, squares: [Str]) {
+  for square in squares {
+    point(tab, square)
+    tab.pointer_down()
+    tab.pointer_up()
+  }
+}
+
 // Drags from one square to another, and doesn't let go.
 pub fn carry(tab: BrowserTab, from: Str, to: Str) {
   point(tab, from)

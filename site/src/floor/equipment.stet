@@ -2,6 +2,7 @@
 import ../rules/grid { Area }
 import ../rules/stations { Kind, Station, StationId }
 import ../state/arranging
+import ../state/drafting
 import ../state/selection
 import ./shapes { unit }
 
@@ -35,8 +36,8 @@ pub view Equipment(id: StationId, station: Station) {
     aria-label={station.name}
     aria-description="At {station.corner.name()}. The arrow keys move it."
     aria-pressed={selection.station == id}
-    on.keydown.enter.prevent={selection.choose(:station(id))}
-    on.keydown.space.prevent={selection.choose(:station(id))}
+    on.keydown.enter.prevent={pick(id)}
+    on.keydown.space.prevent={pick(id)}
     on.keydown.left.prevent={arranging.nudge(id, :west)}
     on.keydown.right.prevent={arranging.nudge(id, :east)}
     on.keydown.up.prevent={arranging.nudge(id, :north)}
@@ -59,6 +60,10 @@ pub view Equipment(id: StationId, station: Station) {
       <path class="drop" d="M{@width - 14} 9c3 4 5 6 5 8.5a5 5 0 0 1-10 0c0-2.5 2-4.5 5-8.5z"/>
     }
   </g>
+}
+
+fn pick(id: StationId) {
+  if drafting.is_drawing { drafting.add(:stop(id)) } else { selection.choose(:station(id)) }
 }
 
 pub view Footprint(area: Area, ...rect) {

@@ -1,11 +1,12 @@
 // The plan of the floor, layer by layer.
 import ../rules/grid { Square }
+import ../state/drafting
 import ../state/plan
 import ../state/pointer
 import ../state/selection
 import ./equipment { Equipment, Footprint }
 import ./ground { DustZone, Ground }
-import ./lines { LitStretches, RouteLine }
+import ./lines { LitStretches, Routes, StepMarkers }
 import ./shapes { unit }
 
 // The margin holds the ruler, along the top and the left.
@@ -17,6 +18,7 @@ const height = margin + grid.rows * unit + wall
 pub view Floor() {
   <svg
     id="floor"
+    class.drawing={drafting.is_drawing}
     class.dragging={pointer.is_dragging}
     viewBox="-{margin} -{margin} {width} {height}"
     role="group"
@@ -24,6 +26,7 @@ pub view Floor() {
     on.pointerdown={if event.button == 0 { pointer.press(square_under(event), event.id) }}
     on.pointermove={pointer.move(square_under(event), event.id)}
     on.pointerup={pointer.release(event.id)}
+    on.pointerleave={pointer.leave()}
     on.pointercancel={pointer.cancel()}
   >
     <Ground/>
@@ -31,13 +34,12 @@ pub view Floor() {
       <DustZone id={id} source={station}/>
     }
     <Ghosts/>
-    for row in plan.rows {
-      <RouteLine id={row.id} stretches={row.stretches}/>
-    }
+    <Routes/>
     for id, station in plan.shown.stations key id {
       <Equipment id={id} station={station}/>
     }
     <LitStretches/>
+    <StepMarkers/>
     if pointer.refused is some(area) { <Footprint class="refused" area={area}/> }
   </svg>
 }

@@ -10,3 +10,9 @@
 
 .glow { opacity: 0.34; filter: drop-shadow(0 0 8px var(--lit)); pointer-events: none }
 .lit-stretch { fill: none; stroke: var(--lit); stroke-width: 32; stroke-linecap: round }
+
+.next { stroke: var(--lane); stroke-width: 4; stroke-dasharray: 2 9 }
+.markers { pointer-events: none }
+.bend { fill: var(--floor); stroke: var(--lane); stroke-width: 4 }
+.stop circle { fill: var(--lane); stroke: var(--floor); stroke-width: 2 }
+.stop text { fill: var(--floor); font-size: 14px; font-weight: 700; text-anchor: middle; dominant-baseline: central }

@@ -1,23 +1,93 @@
 // The routes, as they're drawn on the plan.
-import ../rules/products { ProductId }
+import ../rules/products { ProductId, Step }
 import ../rules/routes { Stretch }
+import ../rules/stations { StationId }
+import ../state/drafting { Draft }
+import ../state/plan
+import ../state/pointer
 import ../state/selection
-import ./shapes
+import ./shapes { unit }
 
-pub view RouteLine(id: ProductId, stretches: [Stretch]) {
-  live followed = selection.followed
+type Emphasis = usual | followed | faded
 
+fn emphasis_of(id: ProductId) -> Emphasis {
+  if drafting.is_drawing { return :faded }
+  followed = selection.followed else return :usual
+  if followed == id { :followed } else { :faded }
+}
+
+pub view Routes() {
+  for row in plan.rows {
+    <RouteLine id={row.id} stretches={row.stretches} emphasis={emphasis_of(row.id)}/>
+  }
+  if drafting.preview is some(row) {
+    <RouteLine id={row.id} stretches={row.stretches} emphasis={:followed}/>
+  }
+  if drafting.draft is some(draft) { <NextStretch draft={draft}/> }
+}
+
+view RouteLine(id: ProductId, stretches: [Stretch], emphasis: Emphasis) {
   <g
     class="route lane-{shapes.lane(id)}"
-    class.followed={@followed == id}
-    class.faded={@followed is some(other) and other != id}
+    class.followed={emphasis == :followed}
+    class.faded={emphasis == :faded}
   >
     for i, stretch in stretches key i {
-      <path class="line" d={shapes.line(stretch, shapes.lane_offset(id))}/>
-      if @followed == id {
-        <path class="beads" d={shapes.line(stretch, shapes.lane_offset(id))}/>
+      line = shapes.line(stretch, shapes.lane_offset(id))
+      <path class="line" d={line}/>
+      if emphasis == :followed { <path class="beads" d={line}/> }
+    }
+  </g>
+}
+
+// Shows where a click would take the route.
+view NextStretch(draft: Draft) {
+  last = draft.steps.last() else return
+  next = routes.step_at(plan.saved, pointer.hovered else return)
+  stretch = routes.stretches(plan.saved, [last, next])[0]
+
+  <path
+    class="route next lane-{shapes.lane(draft.product)}"
+    d={shapes.line(stretch, shapes.lane_offset(draft.product))}
+  />
+}
+
+pub view StepMarkers() {
+  if drafting.draft is some(draft) {
+    <Markers id={draft.product} route={draft.steps}/>
+  } else if selection.followed is some(id) {
+    <Markers id={id} route={plan.shown.products[id].route}/>
+  }
+}
+
+view Markers(id: ProductId, route: [Step]) {
+  <g class="markers lane-{shapes.lane(id)}">
+    for i, step in route key i {
+      match step {
+        :stop(station) => <StopNumber station={station} earlier={route[..i]}/>
+        :bend(_) => {
+          square = routes.square_of(plan.shown, step)
+          offset = shapes.lane_offset(id)
+          <circle
+            class="bend"
+            cx={shapes.center(square.x) + offset}
+            cy={shapes.center(square.y) + offset}
+            r="8"
+          />
+        }
       }
     }
+  </g>
+}
+
+// If the route returns to a station, the later number goes beside the earlier one.
+view StopNumber(station: StationId, earlier: [Step]) {
+  corner = plan.shown.stations[station].corner
+  visits = earlier.count(step => step == :stop(station))
+
+  <g class="stop" transform="translate({corner.x * unit + 6 + visits * 22} {corner.y * unit + 6})">
+    <circle r="12"/>
+    <text>"{earlier.count(step => step is :stop(_)) + 1}"</text>
   </g>
 }
 

@@ -7,6 +7,7 @@ import ../rules/matrix { Cell, Row }
 import ../rules/products { ProductId }
 import ../rules/review
 import ../rules/sentences
+import ../state/drafting
 import ../state/plan
 import ../state/selection
 import ./marks { Legend, Sign }
@@ -64,6 +65,7 @@ view Totals() {
 view ProductCell(row: Row) {
   <button
     class="plain product lane-{shapes.lane(row.id)}"
+    disabled={drafting.is_drawing}
     aria-pressed={selection.product == row.id}
     on.click={selection.choose(if selection.product == row.id { none } else { :product(row.id) })}
   >

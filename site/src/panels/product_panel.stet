@@ -7,6 +7,7 @@ import ../rules/allergens { Ingredient }
 import ../rules/products { Product, ProductId, Step }
 import ../rules/sentences
 import ../state/catalog
+import ../state/drafting
 import ../state/plan
 import ../state/selection
 import ./close_button { CloseButton }
@@ -21,6 +22,9 @@ pub view ProductPanel(id: ProductId, product: Product) {
         name={product.name}
         on.rename={plan.make(:name_product(id, value))}
       />
+      <button class="small" on.click={drafting.begin(id)}>
+        <Icon name={icons.route}/>"Draw a new route"
+      </button>
       <button class="ghost small" on.click={catalog.remove(id)}>
         <Icon name={icons.trash_2}/>"Remove"
       </button>

@@ -4,6 +4,7 @@ import widgets/menus
 import ../rules/stations { Kind }
 import ../state/arranging
 import ../state/catalog
+import ../state/drafting
 import ../state/plan
 
 pub view Toolbar() {
@@ -31,7 +32,7 @@ pub view Toolbar() {
 }
 
 view AddMenu() {
-  <menus.Menu class="ghost">
+  <menus.Menu class="ghost" disabled={drafting.is_drawing}>
     view label() { <Icon name={icons.plus}/> "Add" }
     for kind in Kind.all {
       <menus.MenuItem on.click={arranging.add(kind)}>{kind.label}</menus.MenuItem>

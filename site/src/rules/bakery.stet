@@ -40,7 +40,7 @@ fn can_follow(route: [Step], stations: Map<StationId, Station>) -> Bool {
   route.all(step => is_on_floor(step, stations))
 }
 
-fn is_on_floor(step: Step, stations: Map<StationId, Station>) -> Bool {
+pub fn is_on_floor(step: Step, stations: Map<StationId, Station>) -> Bool {
   if step is :stop(id) { stations.has(id) } else { true }
 }
 

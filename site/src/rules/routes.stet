@@ -7,6 +7,11 @@ import ./walking
 // The squares that a product crosses between one step of its route and the next.
 pub type Stretch = List<Square>
 
+// The step that a click on this square means.
+pub fn step_at(bakery: Bakery, square: Square) -> Step {
+  if bakery.station_at(square) is some(id) { :stop(id) } else { :bend(square) }
+}
+
 // A bend that a station has been put on steps aside to the nearest open square.
 pub fn square_of(bakery: Bakery, step: Step) -> Square {
   match step {

@@ -1,5 +1,6 @@
 // The keyboard's shortcuts.
 import widgets/shortcuts { Command }
+import ./drafting
 import ./plan
 import ./pointer
 import ./selection
@@ -16,6 +17,7 @@ var listener = shortcuts.Listener()
 
 pub fn press(key: KeyEvent) {
   match @listener.press(key, commands) else return {
+    :undo if drafting.is_drawing => drafting.take_back()
     :undo => plan.step_back()
     :redo => plan.step_forward()
     :back_out => back_out()
@@ -25,6 +27,8 @@ pub fn press(key: KeyEvent) {
 fn back_out() {
   if pointer.is_dragging {
     pointer.cancel()
+  } else if drafting.is_drawing {
+    drafting.cancel()
   } else if selection.traced is not none {
     selection.close_trace()
   } else {

@@ -1,6 +1,8 @@
 // What a pointer does on the plan. A drag is tried out as it goes, and saved when it's let go.
 import ../rules/grid { Area, Square }
+import ../rules/routes
 import ../rules/stations { Station, StationId }
+import ./drafting
 import ./plan
 import ./selection
 
@@ -17,6 +19,8 @@ data Drag {
 
 var latest: Drag? = none
 
+pub var hovered: Square? = none
+
 // A drag is void once the plan has changed under it, as by Undo or from another tab.
 live drag = if @latest?.revision == plan.revision { @latest } else { none }
 
@@ -26,6 +30,7 @@ pub live is_dragging = @drag is not none
 
 pub fn press(square: Square, pointer: Int) {
   if @is_dragging { return }
+  if drafting.is_drawing { return drafting.add(routes.step_at(plan.saved, square)) }
   held = take_hold(square) else return
   @latest = Drag { held, pointer, revision: plan.revision, from: square, at: square }
 }
@@ -37,6 +42,7 @@ fn take_hold(square: Square) -> Held? {
 }
 
 pub fn move(square: Square, pointer: Int) {
+  @hovered = square
   var moved = @drag else return
   if moved.pointer != pointer or moved.at == square { return }
   moved.at = square
@@ -55,6 +61,8 @@ pub fn release(pointer: Int) {
   @latest = none
   plan.keep_trial()
 }
+
+pub fn leave() { @hovered = none }
 
 pub fn cancel() {
   @latest = none

@@ -1,0 +1,53 @@
+import test_tabs { BrowserTab, css, open_tab }
+import ../driver { click_squares, signs }
+
+with test_tabs
+
+fn start_drawing(product: Str) -> BrowserTab {
+  tab = open_tab("/")
+  tab.click(product)
+  tab.click("Draw a new route")
+  tab
+}
+
+test "a route along the bottom wall trades almond dust for hazelnut, once it's finished" {
+  tab = start_drawing("Meringue")
+  click_squares(tab, ["B11", "B16", "Q16", "Q15"])
+  expect tab.texts(css(".so-far")) == ["Egg whisk → B16 → Q16 → Cake oven"]
+  expect tab.texts(css(".met")) == ["Possible contact so far: hazelnut."]
+  expect tab.texts(css(".stop")) == ["1", "2"] and tab.count(css(".bend")) == 2
+  expect signs(tab, "Meringue") == "E! D . . E R ."
+  tab.click("Finish route")
+  expect signs(tab, "Meringue") == ". .? D! . .? R ."
+}
+
+test "a double click is one step, and one stop isn't a route" {
+  tab = start_drawing("Meringue")
+  click_squares(tab, ["B11", "C12", "E10"])
+  expect tab.texts(css(".so-far")) == ["Egg whisk → E10"] and tab.is_disabled("Finish route")
+  tab.press("ctrl+z")
+  tab.press_in("Cake rack", "enter")
+  expect tab.texts(css(".so-far")) == ["Egg whisk → Cake rack"] and tab.is_enabled("Finish route")
+  tab.press("escape")
+  expect tab.count(css(".step")) == 4 and tab.is_disabled("Undo")
+}
+
+test "a draft loses a station that's undone" {
+  tab = open_tab("/")
+  for target in ["Add", "Mixer", "Meringue", "Draw a new route", "Mixer 1", "Cake oven", "Undo"] {
+    tab.click(target)
+  }
+
+  expect tab.texts(css(".so-far")) == ["Cake oven"]
+}
+
+test "a draft ends with its product, and doesn't come back with the next" {
+  tab = open_tab("/")
+  for target in [
+    "Add", "New product", "Draw a new route", "Cake oven", "Undo", "Add", "New product",
+  ] {
+    tab.click(target)
+  }
+
+  expect tab.is_visible("It has no route, so no contact can be traced.")
+}
