@@ -1,4 +1,5 @@
 svg { display: block; width: 100%; user-select: none; touch-action: none }
+.over-route { cursor: grab }
 svg.drawing, svg.drawing :global(.station) { cursor: crosshair }
 .dragging { cursor: grabbing }
 .refused { fill: var(--destructive); fill-opacity: 0.15; stroke: var(--destructive); stroke-width: 2; stroke-dasharray: 6 4 }

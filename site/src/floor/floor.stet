@@ -18,6 +18,7 @@ const height = margin + grid.rows * unit + wall
 pub view Floor() {
   <svg
     id="floor"
+    class.over-route={pointer.is_over_route}
     class.drawing={drafting.is_drawing}
     class.dragging={pointer.is_dragging}
     viewBox="-{margin} -{margin} {width} {height}"

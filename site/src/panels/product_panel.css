@@ -1,4 +1,4 @@
-.parts { display: grid; grid-template-columns: max-content minmax(0, 1fr); align-items: center; gap: 9px 14px }
+.parts { display: grid; grid-template-columns: max-content minmax(0, 1fr); align-items: baseline; gap: 9px 14px }
 
 .steps { display: flex; flex-wrap: wrap; gap: 4px }
 

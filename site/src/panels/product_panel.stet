@@ -81,6 +81,9 @@ view Steps(id: ProductId, route: [Step]) {
         </button>
       }
     </Sortable>
+    <small class="muted">
+      "Drag its line on the plan to bend it, or onto a station to stop there."
+    </small>
   </div>
 }
 

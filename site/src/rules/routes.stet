@@ -45,3 +45,23 @@ fn stretch_between(bakery: Bakery, from: Square, to: Square) -> Stretch {
   areas = bakery.stations.map((_, station) => station.area())
   walking.walk(from, to, areas.filter(area => not area.has(from) and not area.has(to)))
 }
+
+// A route that has been taken hold of, with an opening for the step that's being dragged.
+pub data Grip { before: List<Step>, after: List<Step> }
+
+// Takes hold of the bend on this square, or else of the stretch that crosses it.
+pub fn grip_at(bakery: Bakery, route: [Step], square: Square) -> Grip? {
+  if route.find_where(step => step is :bend(_) and square_of(bakery, step) == square)
+      is some(bend) {
+    return Grip { before: route[..bend], after: route[bend + 1..] }
+  }
+
+  index = try stretches(bakery, route).find_where(stretch => stretch.has(square))
+  Grip { before: route[..index + 1], after: route[index + 1..] }
+}
+
+// A step that's dragged onto its neighbor merges with it.
+pub fn Grip.through(self, step: Step) -> List<Step> {
+  if @before.last() == step or @after.first() == step { return @before + @after }
+  @before + [step] + @after
+}

@@ -1,5 +1,5 @@
 import test_tabs { css, open_tab }
-import ../driver { carry, corner_of, point, signs }
+import ../driver { carry, corner_of, drag, point, signs }
 
 with test_tabs
 
@@ -59,4 +59,30 @@ test "the arrow keys move a station, hop over another, and stop at a wall" {
   expect corner_of(tab, "Flour sieve") == "H2"
   for _ in 0..3 { tab.press("up") }
   expect corner_of(tab, "Flour sieve") == "H1"
+}
+
+test "a route's line is pulled into a bend, which can be moved again or merged into a stop" {
+  tab = open_tab("/")
+  drag(tab, "N7", "N6")
+  drag(tab, "N6", "E4")
+  expect tab.texts(css(".step"))[1..4] == ["Pastry bench", "E4", "Deck oven"]
+  expect signs(tab, "Croissant") == "R . . . R R ."
+  drag(tab, "E4", "P2")
+  expect tab.count(css(".step")) == 5 and signs(tab, "Croissant") == "R D! . . R R ."
+}
+
+test "where routes run together, the selected one is pulled, and it stops where it's dropped" {
+  tab = open_tab("/")
+  tab.click("Sesame bagel")
+  drag(tab, "W5", "S8")
+  expect signs(tab, "Sesame bagel") == "R . . R E! E! ."
+  expect signs(tab, "Sourdough loaf") == "R . . E . . ."
+}
+
+test "a line that's put back where it was gains no bend" {
+  tab = open_tab("/")
+  carry(tab, "N7", "N5")
+  point(tab, "N7")
+  tab.pointer_up()
+  expect tab.value("Product name") == "Croissant" and tab.is_disabled("Undo")
 }
