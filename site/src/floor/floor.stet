@@ -8,6 +8,7 @@ import ./equipment { Equipment, Footprint }
 import ./ground { DustZone, Ground }
 import ./lines { LitStretches, Routes, StepMarkers }
 import ./shapes { unit }
+import ./spot_map { SpotMap }
 
 // The margin holds the ruler, along the top and the left.
 const margin = 28
@@ -36,6 +37,7 @@ pub view Floor() {
     }
     <Ghosts/>
     <Routes/>
+    if selection.station is some(id) { <SpotMap id={id} station={plan.shown.stations[id]}/> }
     for id, station in plan.shown.stations key id {
       <Equipment id={id} station={station}/>
     }

@@ -3,9 +3,11 @@ import icons { Icon }
 import ../rules/allergens { Powder }
 import ../rules/grid
 import ../rules/sentences
+import ../rules/spots
 import ../rules/stations { Reach, Station, StationId }
 import ../state/arranging
 import ../state/plan
+import ../state/scouting
 import ../state/selection
 import ./close_button { CloseButton }
 import ./name_field { NameField }
@@ -14,6 +16,9 @@ pub view StationPanel(id: StationId, station: Station) {
   <article class="panel" aria-label="Selected station">
     <header>
       <NameField label="Station name" name={station.name} on.rename={arranging.rename(id, value)}/>
+      <button class="small" aria-pressed={scouting.is_on} on.click={scouting.toggle()}>
+        <Icon name={icons.radar}/>"Try every spot"
+      </button>
       if station.kind.length != station.kind.depth {
         <button class="ghost small" on.click={arranging.turn(id)}>
           <Icon name={icons.rotate_cw}/>"Turn"
@@ -24,6 +29,7 @@ pub view StationPanel(id: StationId, station: Station) {
       </button>
       <CloseButton aria-label="Close the station" on.click={selection.choose(none)}/>
     </header>
+    if scouting.is_on { <ScoutReport id={id} station={station}/> }
     <p class="muted users">{sentences.users(plan.shown, id)}</p>
     <div class="columns">
       <DustSettings id={id} station={station}/>
@@ -44,6 +50,27 @@ pub view StationPanel(id: StationId, station: Station) {
       </div>
     </div>
   </article>
+}
+
+view ScoutReport(id: StationId, station: Station) {
+  live fewer = scouting.found.count(spot => spot.change < 0)
+  live more = scouting.found.count(spot => spot.change > 0)
+
+  <div class="scout">
+    <p role="status">
+      if scouting.is_complete {
+        "Each dot is a spot for its middle, so click one to try it. The total of contact marks "
+        "falls at {@fewer} of the {scouting.found.size}, and rises at {@more}."
+      } else {
+        "Trying every spot…"
+      }
+    </p>
+    if scouting.is_complete and spots.best(scouting.found, station.corner) is some(best) {
+      <button class="small" on.click={arranging.move_to(id, best.corner)}>
+        "Move it for {-best.change} fewer"
+      </button>
+    }
+  </div>
 }
 
 view DustSettings(id: StationId, station: Station) {

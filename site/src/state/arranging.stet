@@ -53,6 +53,11 @@ fn unused_name(kind: Kind) -> Name {
   names.numbered(kind.label, plan.saved.stations.map((_, station) => station.name))
 }
 
+pub fn move_to(id: StationId, corner: Square) {
+  station = plan.saved.stations[id]
+  plan.make(:put_station(id, station.placed(corner, station.is_turned)))
+}
+
 pub fn turn(id: StationId) {
   station = plan.saved.stations[id]
   if not plan.make(:put_station(id, station.placed(station.corner, not station.is_turned))) {
