@@ -1,34 +1,53 @@
 // The buttons at the top of the page.
+import browser
 import icons { Icon }
+import widgets/dialog
 import widgets/menus
+import ../rules/report
 import ../rules/stations { Kind }
 import ../state/arranging
 import ../state/catalog
 import ../state/drafting
 import ../state/plan
 
+fn download_sheet() {
+  Files.download(File([report.sheet(plan.saved, plan.baseline)], "label-review.txt"))
+}
+
+action ask_to_start_over() {
+  skip if running
+
+  detail = "The example bakery will replace your stations, products and labels."
+  if await dialog.confirm("Start over?", detail, accept: "Replace my plan", is_destructive: true) {
+    drafting.cancel()
+    plan.start_over()
+  }
+}
+
 pub view Toolbar() {
   <div class="row">
     <AddMenu/>
-    <button
-      class="ghost icon"
-      aria-label="Undo"
-      data-tip="Undo"
+    <button class="ghost" on.click={download_sheet()}>
+      <Icon name={icons.download}/>"Review sheet"
+    </button>
+    <Tool
+      label="Undo"
+      icon={icons.undo_2}
       disabled={not plan.can_undo}
       on.click={plan.step_back()}
-    >
-      <Icon name={icons.undo_2}/>
-    </button>
-    <button
-      class="ghost icon"
-      aria-label="Redo"
-      data-tip="Redo"
+    />
+    <Tool
+      label="Redo"
+      icon={icons.redo_2}
       disabled={not plan.can_redo}
       on.click={plan.step_forward()}
-    >
-      <Icon name={icons.redo_2}/>
-    </button>
+    />
+    <Tool label="Start over" icon={icons.refresh_ccw} on.click={ask_to_start_over()}/>
   </div>
+}
+
+view Tool(label: Str, icon: icons.Drawing, ...button) {
+  <button class="ghost icon" aria-label={label} data-tip={label} ...><Icon name={icon}/></button>
 }
 
 view AddMenu() {

@@ -68,6 +68,7 @@ pub fn keep_trial() {
 pub fn drop_trial() { @trial = none }
 
 pub fn take_baseline() { save_step(Saved { bakery: @saved, baseline: @saved }) }
+pub fn start_over() { save_step(first_visit()) }
 pub fn put_floor_back() { make(:restore_floor(@baseline)) }
 
 pub fn step_back() {

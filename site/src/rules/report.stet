@@ -1,0 +1,48 @@
+// The review sheet, which is plain text to file with the labels.
+import ./bakery { Bakery }
+import ./grid
+import ./matrix { Row }
+import ./review
+import ./sentences
+import ./stations { Station }
+
+pub fn sheet(bakery: Bakery, baseline: Bakery) -> Text {
+  (rows, earlier) = (matrix.rows(bakery), matrix.rows(baseline))
+  affected = review.affected(rows, earlier).map(row => row.name)
+  var lines: List<Text> = [
+    "ALLERGEN LABEL REVIEW",
+    "This reports contact under the assumptions below. It doesn't rule any allergen out.",
+    "Labels affected since the baseline: {if affected.is_empty() { "none" } else { sentences.listed(affected) }}.",
+  ]
+
+  for row in rows { lines.append(product_lines(bakery, row, earlier)) }
+  lines.append(["", "ASSUMPTIONS", sentences.method])
+  for _, station in bakery.stations { lines.push(station_line(station)) }
+  lines.join("\n") + "\n"
+}
+
+fn product_lines(bakery: Bakery, row: Row, earlier: [Row]) -> List<Text> {
+  product = bakery.products[row.id]
+  steps = product.route.map(step => sentences.step(bakery, step))
+  route = if steps.is_empty() { "none, so no contact can be traced" } else { steps.join(" → ") }
+  var lines: List<Text> = ["", row.name, "Label: {sentences.label(product)}", "Route: {route}"]
+  for cell in row.cells {
+    was = review.mark_in(earlier, row.id, cell.allergen)
+    if was == :untraced and cell.mark == :untraced { continue }
+    lines.push("{if cell.is_gap() { "!" } else { "-" }} {sentences.reason(was, cell)}")
+    if cell.mark != :contact { continue }
+    for cause in cell.causes { lines.push("    {sentences.cause(bakery, row, cause)}") }
+  }
+
+  lines
+}
+
+fn station_line(station: Station) -> Text {
+  var line = "- {station.name}, at {station.corner.name()}."
+  for powder in station.powders {
+    line.add(" {powder.dust} reaches {grid.in_meters(station.reach)}.")
+  }
+
+  if station.is_cleaned { line.add(" Cleaned between products.") }
+  line
+}
