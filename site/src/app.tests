@@ -1,4 +1,5 @@
 import test_tabs { css, open_tab }
+import ./driver { drag, signs }
 
 with test_tabs
 
@@ -14,4 +15,38 @@ test "the first screen has the stations, their dust and the routes" {
   // The cake mixer's dust is a block of four squares by four, from C13.
   hazelnut = tab.attribute(css(".zone.powder-hazelnut .wash"), "d") else ""
   expect hazelnut.starts_with("M80 480h") and hazelnut.bytes.count(byte => byte == 'M') == 16
+}
+
+test "a product whose last contact has gone isn't called safe" {
+  tab = open_tab("/")
+  tab.click("Croissant, almond")
+  drag(tab, "K9", "K12")
+  expect signs(tab, "Croissant") == "R . . . R R ." and tab.count(css(".lit-stretch")) == 0
+  screen = tab.screen().lower_ascii()
+  expect screen.contains("that doesn't rule it out")
+  expect not screen.contains("safe") and not screen.contains("free")
+}
+
+test "the page says so when there are no products" {
+  tab = open_tab("/")
+  for name in tab.texts(css(".product")) {
+    tab.click(name)
+    tab.click("Remove")
+  }
+
+  expect tab.is_visible("There are no products yet.") and tab.count(css(".route")) == 0
+}
+
+test "every panel fits a phone" {
+  tab = open_tab("/")
+  tab.resize(360, 740)
+  for target in ["Hazelnut torte, almond", "Cake bench", "Frangipane tart", "Draw a new route"] {
+    tab.click(target)
+    expect not tab.overflows_horizontally(css("html, .panel"))
+  }
+}
+
+test "random use never panics" {
+  set_time_limit(120s)
+  open_tab("/").run_random_steps(80)
 }
