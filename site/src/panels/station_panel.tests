@@ -62,3 +62,14 @@ test "a blank name is put back, and a name that's left by clicking elsewhere is 
   drag(tab, "K9", "K5")
   expect corner_of(tab, "Big whisk") == "B11" and corner_of(tab, "Almond grinder") == "K5"
 }
+
+test "Escape abandons a reach that's still being slid" {
+  tab = open_tab("/")
+  tab.click("Almond grinder")
+  tab.point_at("Dust reach", 3.0, 8.0)
+  tab.pointer_down()
+  expect signs(tab, "Croissant") == "R . . . R R ."
+  tab.press("escape")
+  tab.pointer_up()
+  expect signs(tab, "Croissant") == "R D! . . R R ." and tab.is_disabled("Undo")
+}

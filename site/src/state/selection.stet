@@ -59,6 +59,9 @@ fn find_places() -> List<Place> {
 pub fn choose(item: Item?) {
   if item is some(:product(id)) and id != @followed { close_trace() }
   @chosen_item = item
+
+  // A slider that goes with its panel never reports that it was let go.
+  plan.drop_trial()
 }
 
 pub fn is_traced(id: ProductId, allergen: Allergen) -> Bool { @chosen_mark == (id, allergen) }
