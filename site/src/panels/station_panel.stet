@@ -102,5 +102,8 @@ view DustSettings(id: StationId, station: Station) {
         />
       </div>
     }
+    if sentences.dust_left_out(plan.shown, id) is some(note) {
+      <small class="warning left-out">{note}</small>
+    }
   </div>
 }

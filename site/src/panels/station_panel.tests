@@ -73,3 +73,12 @@ test "Escape abandons a reach that's still being slid" {
   tab.pointer_up()
   expect signs(tab, "Croissant") == "R D! . . R R ." and tab.is_disabled("Undo")
 }
+
+test "a powder that comes to a bench in a recipe is pointed out, until it's given dust" {
+  tab = open_tab("/")
+  tab.click("Pastry bench")
+  expect tab.texts(css(".left-out"))
+    == ["You assume no dust here from the ground almonds in the recipes."]
+  tab.click("Ground almonds")
+  expect tab.count(css(".left-out")) == 0
+}

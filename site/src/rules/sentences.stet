@@ -1,5 +1,5 @@
 // Puts the findings into words. They report contact, and never give a verdict on a product.
-import ./allergens { Allergen, Wording }
+import ./allergens { Allergen, Powder, Wording }
 import ./bakery { Bakery }
 import ./contact { Cause }
 import ./matrix { Cell, Mark, Row }
@@ -102,6 +102,20 @@ pub fn users(bakery: Bakery, id: StationId) -> Text {
   products = bakery.products.values().filter(product => product.stops_at(id))
   if products.is_empty() { return "No route stops here." }
   "Used by {listed(products.map(product => product.name))}."
+}
+
+// A station's dust is an assumption, so this points out where the recipes put it in doubt.
+pub fn dust_left_out(bakery: Bakery, id: StationId) -> Text? {
+  station = bakery.stations[id]
+
+  // By these stages, a product has been mixed.
+  if station.kind is :oven | :rack | :packing { return none }
+  products = bakery.products.values().filter(product => product.stops_at(id))
+  brought =
+    Powder.all.filter(powder => products.any(product => product.recipe.has(powder.ingredient)))
+  left_out = brought.filter(powder => not station.powders.has(powder))
+  if left_out.is_empty() { return none }
+  "You assume no dust here from the {listed(left_out.map(powder => powder.label.lower_ascii()))} in the recipes."
 }
 
 // The allergen statement, as it's printed today.
