@@ -14,6 +14,19 @@ h1 { margin: 0; font-size: 25px }
 hgroup p { margin: 0; color: var(--muted-foreground) }
 section { display: grid; grid-template-columns: minmax(0, 1fr); gap: 10px }
 
+/* The plan stays in view as the panels scroll, since that's where a mark's causes light up. */
+@media (min-width: 1001px) {
+  section:first-of-type { position: sticky; top: 8px }
+}
+
 @media (max-width: 1000px) {
-  main { grid-template-columns: minmax(0, 1fr); padding-inline: 8px }
+  main { display: flex; flex-direction: column; align-items: stretch; max-width: 760px; padding-inline: 8px }
+  section { display: contents }
+  .inspector { order: 1 }
+  .review { order: 2 }
+}
+
+@media (max-width: 1000px) and (orientation: portrait) {
+  .plan { position: sticky; top: 0; z-index: 5; padding-bottom: 4px; background: var(--paper) }
+  section :global(:is(button, input)) { scroll-margin-top: min(70vw, 520px) }
 }

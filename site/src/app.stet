@@ -30,13 +30,13 @@ view Page() {
           "Your saved plan couldn't be read, so this is the example bakery."
         </p>
       }
-      <Floor/>
-      <Inspector/>
+      <div class="plan"><Floor/></div>
+      <div class="inspector"><Inspector/></div>
     </section>
     <section aria-label="Labels">
       <MatrixTable/>
       if selection.traced is some(traced) { <TracePanel row={traced.row} cell={traced.cell}/> }
-      <ReviewPanel/>
+      <div class="review"><ReviewPanel/></div>
     </section>
     <tooltips.Tooltips/>
     <toasts.ToastList/>

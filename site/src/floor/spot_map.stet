@@ -14,6 +14,7 @@ pub view SpotMap(id: StationId, station: Station) {
     for spot in scouting.found {
       <g
         class="spot"
+        role="presentation"
         class.fewer={spot.change < 0}
         class.more={spot.change > 0}
         transform="translate({spot.corner.x * unit} {spot.corner.y * unit})"

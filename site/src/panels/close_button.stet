@@ -1,5 +1,5 @@
 import icons { Icon }
 
 pub view CloseButton(...button) {
-  <button class="ghost icon small" ...><Icon name={icons.x}/></button>
+  <button class="ghost icon small end" ...><Icon name={icons.x}/></button>
 }

@@ -1,8 +1,8 @@
-.matrix { --background: var(--card) }
+.matrix :global(:is(thead tr, tr:not(:hover))) { --row-background: var(--card) }
 .matrix > :global(div) { border: 0; border-radius: 0; background: none }
 .matrix :global(table) { width: 100%; min-width: 0 !important; table-layout: fixed }
 .matrix :global(:is(th, td)) { width: auto; height: auto; padding: 0; overflow: visible; text-align: center; vertical-align: middle }
-.matrix :global(th) { height: 24px; font-size: 11px; letter-spacing: -0.02em }
+.matrix :global(th) { height: 24px; background: var(--card); font-size: 11px; letter-spacing: -0.02em }
 .matrix :global(:is(th, td):first-child) { width: 26%; text-align: start }
 
 .product, .mark { display: flex; align-items: center; width: 100%; min-height: 35px; border-radius: 6px }
@@ -34,5 +34,7 @@ h2 { flex: 1 0 auto }
 .caveat { color: var(--muted-foreground); font-size: 12px }
 
 @media (max-width: 500px) {
-  .matrix :global(th:not(:first-child)) { height: 54px; writing-mode: vertical-rl; text-align: end }
+  .product { font-size: 12px }
+  .matrix :global(:is(th, td):first-child) { width: 29% }
+  .matrix :global(th:not(:first-child)) { height: 54px; padding-bottom: 5px; writing-mode: vertical-rl; text-align: end }
 }

@@ -1,9 +1,12 @@
-.parts { display: grid; grid-template-columns: max-content minmax(0, 1fr); align-items: baseline; gap: 9px 14px }
+.parts { display: grid; grid-template-columns: max-content minmax(0, 1fr); align-items: start; gap: 7px 14px }
+.parts h3 { padding-top: 8px }
+.parts p { padding-top: 3px }
 
 .steps { display: flex; flex-wrap: wrap; gap: 4px }
 
 .steps > :global(li) {
-  gap: 1px;
+  flex-wrap: nowrap;
+  gap: 0;
   min-height: 0;
   padding: 0 2px;
   border: 0;
@@ -13,3 +16,4 @@
 }
 
 .steps .plain { display: flex; align-items: center; justify-content: center; width: 24px; min-width: 0; height: 26px; min-height: 0; padding: 0; color: var(--muted-foreground) }
+.steps :global(button:not(.plain)) { margin-block: -8px }
