@@ -19,6 +19,7 @@ pub data Row { key id: ProductId, name: Text, stretches: List<Stretch>, cells: L
 
 pub fn rows(bakery: Bakery) -> List<Row> {
   claim result.map(row => row.id) == bakery.products.keys()
+  claim every row in result { row == row_for(bakery, row.id) }
 
   bakery.products.keys().map(id => row_for(bakery, id))
 }
@@ -71,6 +72,10 @@ pub fn Row.cell(self, allergen: Allergen) -> read Cell { @cells[Int(allergen)] }
 pub fn Cell.is_gap(self) -> Bool {
   // A mark that the label is silent about is never let through.
   claim if @mark != :untraced and @wording == :nothing { result }
+
+  // Nor is a mere warning about an ingredient, and a full declaration is never flagged.
+  claim if @mark == :in_recipe and @wording == :may_contain { result }
+  claim if @mark == :untraced or @wording == :contains { not result }
 
   match @mark {
     :in_recipe => @wording != :contains

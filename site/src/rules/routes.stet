@@ -26,6 +26,7 @@ pub fn square_of(bakery: Bakery, step: Step) -> Square {
 
 pub fn stretches(bakery: Bakery, route: [Step]) -> List<Stretch> {
   claim result.size == max(route.size - 1, 0)
+  claim every stretch in result { walking.is_unbroken(stretch) }
   claim every i in 0..result.size {
     result[i].first() == square_of(bakery, route[i])
       and result[i].last() == square_of(bakery, route[i + 1])

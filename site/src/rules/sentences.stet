@@ -11,10 +11,9 @@ import ./tracing
 pub const caveat =
   "Contact follows from your assumptions. An empty cell doesn't rule an allergen out."
 
-pub const method =
-  "Each square is 0.5 m. A product carries its whole recipe to every stop, and goes round "
-    + "the stations between. Contact isn't passed on a second time, and hands, tools, drafts and "
-    + "suppliers aren't modeled."
+pub const method = "Each square is 0.5 m. A product carries its whole recipe to every stop, and "
+  + "finds a short way round any station in its path. Contact isn't passed on a second time, and "
+  + "hands, tools, drafts and suppliers aren't modeled."
 
 pub table label_says(wording: Wording) -> Str {
   :nothing     => "the label says nothing"

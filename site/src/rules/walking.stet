@@ -21,7 +21,7 @@ data Directions { first: Heading, after: List<Heading?> }
 pub fn walk(from: Square, to: Square, obstacles: [Area]) -> List<Square> {
   // A walk can't jump over a dust zone.
   claim result.first() == from and result.last() == to
-  claim every i in 1..result.size { distance(result[i - 1], result[i]) == 1 }
+  claim is_unbroken(result)
 
   directions = search(from, to, obstacles)
   var squares: List<Square> = [from], move = Move { square: from, heading: directions.first }
@@ -35,6 +35,10 @@ pub fn walk(from: Square, to: Square, obstacles: [Area]) -> List<Square> {
   }
 
   squares
+}
+
+pub spec fn is_unbroken(squares: [Square]) -> Bool {
+  every i in 1..squares.size { distance(squares[i - 1], squares[i]) == 1 }
 }
 
 pub fn distance(a: Square, b: Square) -> Int { (a.x - b.x).abs() + (a.y - b.y).abs() }
