@@ -3,10 +3,10 @@
 .followed .line { stroke-width: 7 }
 .faded { opacity: 0.25 }
 
-/* The beads travel the way that the product does. */
+/* For a few seconds, the beads travel the way that the product does. */
 .beads { stroke: var(--floor); stroke-width: 3; stroke-dasharray: 0 16 }
 @keyframes travel { to { stroke-dashoffset: -16 } }
-@media (prefers-reduced-motion: no-preference) { .beads { animation: travel 900ms linear infinite } }
+@media (prefers-reduced-motion: no-preference) { .beads { animation: travel 900ms linear 8 } }
 
 .glow { opacity: 0.34; filter: drop-shadow(0 0 8px var(--lit)); pointer-events: none }
 .lit-stretch { fill: none; stroke: var(--lit); stroke-width: 32; stroke-linecap: round }
