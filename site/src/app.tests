@@ -8,6 +8,10 @@ test "the first screen has the stations, their dust and the routes" {
   expect tab.count(css(".station")) == 14 and tab.count(css(".route")) == 6
   expect tab.count(css(".zone.powder-flour")) == 4 and tab.count(css(".zone.powder-almond")) == 1
 
+  // A drop marks a cleaned station. The sieve's name takes two lines.
+  expect tab.texts(css(".station:has(.drop) text"))
+    == ["Flour", "sieve", "Deck oven", "Pastry bench", "Packing table", "Cake oven"]
+
   // The croissant goes along row 7 from the pastry bench, and up column Q to the deck oven.
   expect tab.attribute(css(".route.lane-2 .line:nth-child(2)"), "d")
     == "M96 256L644 256Q656 256 656 244L656 56"

@@ -52,3 +52,9 @@ test "a new product says that it has no route" {
   tab.press("enter")
   expect tab.texts(css(".product")).last() == "Scone No route"
 }
+
+test "a new product isn't compared with one that was removed" {
+  tab = open_tab("/")
+  for target in ["Meringue", "Remove", "Add", "New product"] { tab.click(target) }
+  expect tab.texts(css(".totals .badge"))[0] == "0 labels affected"
+}

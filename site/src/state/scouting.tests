@@ -23,7 +23,10 @@ test "the dots foretell what a move does to the matrix" {
 
   // The dots are worked out again from the new place.
   expect becomes_true(10s, () => tab.has_text(css(".scout"), "Each dot"))
-  tab.click(css(".spot[transform='translate(400 160)']", text: "+2"))
+  expect tab.texts(css(".spot[transform='translate(400 160)']")) == ["+2"]
+  tab.point_at(css("#floor"), 440.0, 200.0)
+  tab.pointer_down()
+  tab.pointer_up()
   expect tab.count(css("td .mark-contact")) == 10 and corner_of(tab, "Almond grinder") == "K5"
 
   // The dots are for one station, so they go when another is selected.
