@@ -1,5 +1,6 @@
 import test_tabs { css, open_tab, role }
 import ../driver { signs }
+import ../rules/allergens { Allergen }
 
 with test_tabs
 
@@ -33,6 +34,23 @@ test "a new ingredient reaches the products that share equipment with it" {
     "Sourdough loaf Milk contact is now possible, and the label says nothing.",
     "Sesame bagel Milk is now in the recipe, and the label says nothing.",
   ]
+}
+
+test "each ingredient that can be picked marks its own allergen, and no other" {
+  set_time_limit(120s)
+  tab = open_tab("/")
+  tab.click("Add")
+  tab.click("New product")
+  for ingredient in Ingredient.all {
+    tab.type("Recipe", ingredient.label)
+    tab.click(role(:option, ingredient.label))
+    expected = Allergen.all.map(allergen => {
+      if allergens.sources(allergen).has(ingredient.label) { "R!" } else { "." }
+    })
+
+    expect signs(tab, "Product 1") == expected.join(" ")
+    tab.click("Undo")
+  }
 }
 
 test "a product can be removed while its mark is open" {

@@ -1,4 +1,6 @@
 // Rearranges the example at random, and compares the matrix with a slow and plain model of it.
+// The model takes the squares of each route from the code, and works out the rest by itself.
+import ./allergens
 import ./bakery { Change }
 import ./matrix { Mark, Row }
 import ./report
@@ -11,6 +13,7 @@ type Move =
   | assume(Place, Powder, Reach, is_cleaned: Bool)
   | remove(Place)
   | reroute(LineIndex, [Square; 3])
+  | rewrite(LineIndex, [Ingredient; 2])
   | restore
 
 fn change_for(bakery: Bakery, move: Move) -> Change? {
@@ -24,12 +27,27 @@ fn change_for(bakery: Bakery, move: Move) -> Change? {
     :remove(place) => :remove_station(place.id())
     :reroute(line, clicks) =>
       :set_route(ProductId(line), clicks.map(square => routes.step_at(bakery, square)))
+    :rewrite(line, recipe) => :set_recipe(ProductId(line), recipe)
     :restore => :restore_floor(fennel_street())
   }
 }
 
+table length_of(kind: Kind) -> Int {
+  :mixer or :grinder or :sieve => 2
+  :rack or :oven or :packing   => 3
+  :bench                       => 4
+}
+
 fn footprint(station: Station) -> List<Square> {
-  grid.all_squares.filter(square => station.area().has(square))
+  length = length_of(station.kind)
+  (width, height) = if station.is_turned { (2, length) } else { (length, 2) }
+  grid.all_squares.filter(square => {
+    0 <= square.x - station.corner.x < width and 0 <= square.y - station.corner.y < height
+  })
+}
+
+fn brings(recipe: [Ingredient], allergen: Allergen) -> Bool {
+  recipe.any(ingredient => allergens.sources(allergen).has(ingredient.label))
 }
 
 // Measures between the two squares' nearest edges.
@@ -40,18 +58,18 @@ fn is_within(reach: Reach, a: Square, b: Square) -> Bool {
 
 fn plain_mark(bakery: Bakery, row: Row, allergen: Allergen) -> Mark {
   product = bakery.products[row.id]
-  if product.is_made_with(allergen) { return :in_recipe }
+  if brings(product.recipe, allergen) { return :in_recipe }
   var visited = row.stretches.flat_map(stretch => stretch)
   for step in product.route {
     :stop(id) = step else continue
     visited.append(footprint(bakery.stations[id]))
     is_left_there =
-      bakery.products.any((_, other) => other.route.has(step) and other.is_made_with(allergen))
+      bakery.products.any((_, other) => other.route.has(step) and brings(other.recipe, allergen))
     if is_left_there and not bakery.stations[id].is_cleaned { return :contact }
   }
 
   for _, source in bakery.stations {
-    if not source.powders.map(powder => powder.allergen).has(allergen) { continue }
+    if not source.powders.any(powder => powder.dust == allergens.dust_of(allergen)) { continue }
     for from in footprint(source) {
       if visited.any(square => is_within(source.reach, from, square)) { return :contact }
     }
