@@ -1,4 +1,4 @@
-import test_tabs { css, open_tab }
+import test_tabs { css, open_tab, role }
 import ../driver { corner_of, drag, signs }
 
 with test_tabs
@@ -81,4 +81,13 @@ test "a powder that comes to a bench in a recipe is pointed out, until it's give
     == ["You assume no dust here from the ground almonds in the recipes."]
   tab.click("Ground almonds")
   expect tab.count(css(".left-out")) == 0
+}
+
+test "spelt flour is pointed out as flour" {
+  tab = open_tab("/")
+  tab.click("Meringue")
+  tab.type("Recipe", "spelt")
+  tab.click(role(:option, "Spelt flour"))
+  tab.click("Egg whisk")
+  expect tab.texts(css(".left-out")) == ["You assume no dust here from the flour in the recipes."]
 }

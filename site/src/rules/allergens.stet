@@ -32,10 +32,22 @@ pub table Ingredient | label: Str         | allergen: Allergen? {
 }
 
 // These are fine enough to drift through the air from a station that handles them.
-pub table Powder | label: Str         | dust: Str       | allergen: Allergen | ingredient: Ingredient {
-  flour          | "Flour"            | "Flour dust"    | :wheat             | :flour
-  almond         | "Ground almonds"   | "Almond dust"   | :almond            | :ground_almonds
-  hazelnut       | "Ground hazelnuts" | "Hazelnut dust" | :hazelnut          | :ground_hazelnuts
+pub table Powder | label: Str         | dust: Str       | allergen: Allergen {
+  flour          | "Flour"            | "Flour dust"    | :wheat
+  almond         | "Ground almonds"   | "Almond dust"   | :almond
+  hazelnut       | "Ground hazelnuts" | "Hazelnut dust" | :hazelnut
+}
+
+pub table powder_of(ingredient: Ingredient) -> Powder? {
+  :flour or :spelt  => :flour
+  :ground_almonds   => :almond
+  :ground_hazelnuts => :hazelnut
+  else              => none
+}
+
+// An ingredient's dust carries the same allergen as the ingredient does.
+claim every ingredient: Ingredient {
+  if powder_of(ingredient) is some(powder) { ingredient.allergen == powder.allergen }
 }
 
 // There is no case for "free from", since nothing that the page works out could support it.

@@ -34,3 +34,8 @@ test "each powder's dust carries its own allergen" {
     "Ground hazelnuts: Hazelnut dust, Hazelnut",
   ]
 }
+
+test "both flours and both ground nuts are powders" {
+  expect Ingredient.all.filter(item => powder_of(item) is not none).map(item => "{item.label}")
+    == ["Wheat flour", "Spelt flour", "Ground almonds", "Ground hazelnuts"]
+}

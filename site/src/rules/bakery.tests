@@ -34,3 +34,11 @@ test "putting the floor back keeps the recipes, and drops stops at newer station
   expect bakery.stations == small_bakery().stations and bakery.products[loaf].recipe == [:tahini]
   expect bakery.products[loaf].stops_at(mixer) and bakery.products[tart].route == [:stop(oven)]
 }
+
+test "a plan that the first version saved reads back the same, with all three powders" {
+  text = `{"stations":[[3,{"name":"Grinder","kind":"grinder","corner":{"x":10,"y":10},`
+    + `"is_turned":false,"powders":["flour","almond","hazelnut"],"reach":2,"is_cleaned":false}]],`
+    + `"products":[]}`
+  expect json.decode<Bakery>(text).stations[grinder]
+    == Station { ..small_bakery().stations[grinder], powders: [:flour, :almond, :hazelnut] }
+}

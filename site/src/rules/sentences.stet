@@ -110,9 +110,8 @@ pub fn dust_left_out(bakery: Bakery, id: StationId) -> Text? {
   // By these stages, a product has been mixed.
   if station.kind is :oven | :rack | :packing { return none }
   products = bakery.products.values().filter(product => product.stops_at(id))
-  brought =
-    Powder.all.filter(powder => products.any(product => product.recipe.has(powder.ingredient)))
-  left_out = brought.filter(powder => not station.powders.has(powder))
+  brought = products.flat_map(product => product.recipe.filter_map(allergens.powder_of))
+  left_out = Powder.all.filter(powder => brought.has(powder) and not station.powders.has(powder))
   if left_out.is_empty() { return none }
   "You assume no dust here from the {listed(left_out.map(powder => powder.label.lower_ascii()))} in the recipes."
 }
