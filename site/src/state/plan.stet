@@ -2,11 +2,14 @@
 import json { Json }
 import storage
 import extra/undo
+import widgets/toasts
 import ../rules/bakery { Bakery, Change }
 import ../rules/example
 import ../rules/matrix { Row }
 import ../rules/products { ProductId }
 import ../rules/review
+
+const caught_up = "Another tab had changed the plan, so that wasn't saved. Try it again."
 
 // The baseline is the plan that changes are measured from.
 data Saved { bakery: Bakery, baseline: Bakery }
@@ -88,6 +91,14 @@ fn save_step(next: Saved) {
 }
 
 fn save(next: Saved) {
+  // A frozen tab misses other tabs' saves, and a change to its old plan would erase them.
+  known = copy @store.value
+  @store.read_again()
+  if @store.value != known {
+    toasts.show(caught_up)
+    return
+  }
+
   @store.set(next)
   @trial = none
   @revision += 1

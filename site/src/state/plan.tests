@@ -1,4 +1,4 @@
-import test_tabs { open_tab, role }
+import test_tabs { css, open_tab, role }
 import ../driver { corner_of, drag, signs }
 
 with test_tabs
@@ -22,6 +22,37 @@ test "two tabs keep each other's work, even in the middle of a drag" {
   }
 
   expect first.is_disabled("Undo")
+}
+
+test "a tab that slept through another's save doesn't take an ingredient back out" {
+  set_time_limit(120s)
+  tab = open_tab("/")
+  drag(tab, "K9", "K5")
+  text = tab.stored(:local, "bakery") else ""
+  tab.store(:local, "bakery", text.replace("vanilla", "tahini"), is_heard: false)
+  match each("drag", "arrow key", "Undo", "Make this the baseline", "Put the floor back") {
+    "drag" => drag(tab, "K5", "L5")
+    "arrow key" => tab.press_in("Almond grinder", "right")
+    button => tab.click(button)
+  }
+
+  expect signs(tab, "Meringue") == "E! .? . R! E R ." and corner_of(tab, "Almond grinder") == "K5"
+  expect tab.is_visible(caught_up) and tab.is_disabled("Undo") and tab.is_disabled("Redo")
+  drag(tab, "K5", "L5")
+  tab.reload()
+  expect signs(tab, "Meringue") == "E! .? . R! E R ." and corner_of(tab, "Almond grinder") == "L5"
+}
+
+test "work goes on while the browser's storage is full, and is saved once there's room" {
+  tab = open_tab("/")
+  drag(tab, "K9", "K5")
+  tab.set_storage_full(true)
+  for target in ["Add", "Mixer", "Add", "Sieve"] { tab.click(target) }
+  expect tab.count(css(".station")) == 16 and not tab.is_visible(caught_up)
+  tab.set_storage_full(false)
+  drag(tab, "K5", "L5")
+  tab.reload()
+  expect tab.count(css(".station")) == 16 and corner_of(tab, "Almond grinder") == "L5"
 }
 
 test "a saved plan that breaks the rules is refused, and the page says so" {
