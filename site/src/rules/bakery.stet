@@ -45,6 +45,9 @@ pub fn is_on_floor(step: Step, stations: Map<StationId, Station>) -> Bool {
 }
 
 pub fn Bakery.station_at(self, square: Square) -> StationId? {
+  claim every id, station in @stations { (result == id) == station.stands_on(square) }
+  claim if result is some(id) { @stations.has(id) }
+
   for id, station in @stations {
     if station.area().has(square) { return id }
   }
@@ -54,6 +57,10 @@ pub fn Bakery.station_at(self, square: Square) -> StationId? {
 
 // Whether the station with this id could stand in the area.
 pub fn Bakery.has_room(self, id: StationId, area: Area) -> Bool {
+  claim result == every other_id, other in @stations {
+    other_id == id or not any square: Square { other.stands_on(square) and area.has(square) }
+  }
+
   @stations.all((other_id, other) => other_id == id or not other.area().overlaps(area))
 }
 

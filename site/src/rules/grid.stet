@@ -20,6 +20,12 @@ pub fn Heading.opposite(self) -> Heading { Heading.all[(Int(self) + 2) % 4] }
 pub const all_squares: List<Square> =
   List.filled_by(columns * rows, i => Square { x: i % columns, y: i / columns })
 
+pub proof fn is_listed(square: Square) {
+  claim all_squares.has(square)
+
+  prove all_squares[square.y * columns + square.x] == square
+}
+
 // Returns the square at these coordinates, or the nearest one if they're beyond a wall.
 pub fn Square.nearest(x: Int, y: Int) -> Square {
   Square { x: x.clamp(0, columns - 1), y: y.clamp(0, rows - 1) }
@@ -62,8 +68,11 @@ pub fn Area.square_nearest(self, target: Square) -> Square {
 }
 
 pub fn Area.overlaps(self, other: Area) -> Bool {
-  claim if not result {
-    every square: Square { not (@has(square) and other.has(square)) }
+  claim result == any square: Square { @has(square) and other.has(square) }
+
+  spec corner = Square { x: max(@left, other.left), y: max(@top, other.top) }
+  prove if @has(corner) and other.has(corner) {
+    any square: Square { @has(square) and other.has(square) }
   }
 
   @left <= other.right and other.left <= @right and @top <= other.bottom and other.top <= @bottom

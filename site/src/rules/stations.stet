@@ -42,7 +42,16 @@ pub data Station {
   where corner.x + kind.width(is_turned) <= grid.columns,
     corner.y + kind.height(is_turned) <= grid.rows
 
+// A station runs east from its corner for its kind's length, or south if it's turned.
+pub spec fn Station.stands_on(self, square: Square) -> Bool {
+  (east, south) = (square.x - @corner.x, square.y - @corner.y)
+  (along, across) = if @is_turned { (south, east) } else { (east, south) }
+  0 <= along < @kind.length and 0 <= across < @kind.depth
+}
+
 pub fn Station.area(self) -> Area {
+  claim every square: Square { result.has(square) == @stands_on(square) }
+
   Area {
     left: @corner.x,
     top: @corner.y,
@@ -61,19 +70,42 @@ pub fn Station.placed(self, corner: Square, is_turned: Bool) -> Station {
 }
 
 pub fn Station.shifted(self, dx: Int, dy: Int) -> Station {
+  claim result == Station { ..self, corner: result.corner }
+
   @placed(Square.nearest(@corner.x + dx, @corner.y + dy), @is_turned)
 }
 
 pub fn Station.sheds(self, allergen: Allergen) -> Bool {
+  claim result == match allergen {
+    :wheat => @powders.has(:flour)
+    :almond => @powders.has(:almond)
+    :hazelnut => @powders.has(:hazelnut)
+    :sesame | :milk | :egg | :soy => false
+  }
+
   @powders.any(powder => powder.allergen == allergen)
 }
 
 // Dust covers the station itself, and every square of which any part is nearer than the reach.
 pub fn Station.reaches(self, square: Square) -> Bool {
+  claim result == any own: Square { @stands_on(own) and drifts(own, square, @reach) }
+
   area = @area()
   across = squares_between(square.x, area.left, area.right)
   down = squares_between(square.y, area.top, area.bottom)
+  spec nearest = area.square_nearest(square)
+  prove @stands_on(nearest)
+  prove across == max((nearest.x - square.x).abs() - 1, 0)
+  prove down == max((nearest.y - square.y).abs() - 1, 0)
+  prove drifts(nearest, square, @reach)
+    == (area.has(square) or across * across + down * down < @reach * @reach)
   area.has(square) or across * across + down * down < @reach * @reach
+}
+
+// Whether dust gets from one square to another, measured between their nearest points.
+spec fn drifts(from: Square, to: Square, reach: Reach) -> Bool {
+  (across, down) = (max((from.x - to.x).abs() - 1, 0), max((from.y - to.y).abs() - 1, 0))
+  from == to or across * across + down * down < reach * reach
 }
 
 fn squares_between(at: Int, low: Int, high: Int) -> Int { max(0, max(low - at, at - high) - 1) }
@@ -86,7 +118,12 @@ pub fn Station.reaches_into(self, area: Area) -> Bool {
 }
 
 // The squares that the plan shades.
-pub fn Station.zone(self) -> List<Square> { grid.all_squares.filter(square => @reaches(square)) }
+pub fn Station.zone(self) -> List<Square> {
+  claim every square: Square { result.has(square) == @reaches(square) }
+
+  prove every square: Square { grid.all_squares.has(square) } by { grid.is_listed(square) }
+  grid.all_squares.filter(square => @reaches(square))
+}
 
 // A more cautious assumption never shrinks a zone.
 pub proof fn longer_reach_covers_more(station: Station, reach: Reach, square: Square) {

@@ -38,3 +38,21 @@ test "a station stops at the walls, whichever way it's turned" {
   expect bench.placed(far, false).area() == Area { left: 20, top: 14, right: 23, bottom: 15 }
   expect bench.placed(far, true).area() == Area { left: 22, top: 12, right: 23, bottom: 15 }
 }
+
+test "each kind of station has its own size" {
+  sizes = Kind.all.map(kind => {
+    area = Station { name: "Station", kind, corner: Square { x: 0, y: 0 } }.area()
+    "{kind.label} {area.width()}×{area.height()}"
+  })
+
+  expect sizes == [
+    "Mixer 2×2", "Bench 4×2", "Cooling rack 3×2", "Grinder 2×2", "Sieve 2×2", "Oven 3×2",
+    "Packing table 3×2",
+  ]
+}
+
+// F7 is three squares across and four down from the grinder's corner, which makes five.
+test "a square that's exactly at the reach is outside the zone" {
+  expect not grinder(5).reaches(Square { x: 5, y: 6 })
+  expect grinder(5).reaches(Square { x: 4, y: 6 }) and grinder(6).reaches(Square { x: 5, y: 6 })
+}
