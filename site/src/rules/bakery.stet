@@ -64,8 +64,76 @@ pub fn Bakery.has_room(self, id: StationId, area: Area) -> Bool {
   @stations.all((other_id, other) => other_id == id or not other.area().overlaps(area))
 }
 
+spec fn Bakery.allows(self, change: Change) -> Bool {
+  match change {
+    :put_station(id, station) => @has_room(id, station.area())
+    :set_route(id, route) => @products.has(id) and every stop: StationId {
+      if route.has(:stop(stop)) { @stations.has(stop) }
+    }
+    :set_recipe(id, _) | :reword(id, _, _) => @products.has(id)
+    :remove_station(_) | :restore_floor(_) | :name_product(_, _) | :remove_product(_) => true
+  }
+}
+
+spec fn Bakery.station_after(self, change: Change, id: StationId) -> Station? {
+  match change {
+    :put_station(put, station) if put == id => station
+    :remove_station(removed) if removed == id => none
+    :restore_floor(earlier) => earlier.stations.get(id)
+    else => @stations.get(id)
+  }
+}
+
+spec fn Bakery.has_product_after(self, change: Change, id: ProductId) -> Bool {
+  match change {
+    :name_product(named, _) if named == id => true
+    :remove_product(removed) if removed == id => false
+    else => @products.has(id)
+  }
+}
+
+// Whether a product is as it should be after the change.
+spec fn follows(change: Change, id: ProductId, was: Product, now: Product) -> Bool {
+  match change {
+    :name_product(named, name) if named == id => now == Product { ..was, name }
+    :set_recipe(named, recipe) if named == id => now == Product { ..was, recipe }
+    :set_route(named, route) if named == id => now == Product { ..was, route }
+    :reword(named, reworded, wording) if named == id => now == Product { ..was, label: now.label }
+      and every allergen: Allergen {
+        now.wording(allergen) == if allergen == reworded { wording } else { was.wording(allergen) }
+      }
+    :remove_station(removed) => now == Product { ..was, route: now.route }
+      and now.route == was.route.filter(step => step != :stop(removed))
+    :restore_floor(earlier) => now == Product { ..was, route: now.route }
+      and if earlier.products.get(id) is some(former) {
+        now.route == former.route
+      } else {
+        now.route == was.route.filter(step => is_on_floor(step, earlier.stations))
+      }
+    else => now == was
+  }
+}
+
 pub fn Bakery.apply(edit self, change: Change) {
+  claim succeeds == (old self).allows(change)
   claim if fails { identical(self, old self) }
+
+  // A change does what it says, and every other station, stop and label stays as it was.
+  claim if succeeds {
+    every id: StationId { @stations.get(id) == (old self).station_after(change, id) }
+  }
+
+  claim if succeeds {
+    every id: ProductId {
+      @products.has(id) == (old self).has_product_after(change, id)
+    }
+  }
+
+  claim if succeeds {
+    every id, product in @products {
+      follows(change, id, (old @products).get(id) else Product { name: product.name }, product)
+    }
+  }
 
   // Nothing that's done to the floor, a route or a label alters any recipe.
   claim if change is not (:set_recipe(_, _) | :remove_product(_)) {

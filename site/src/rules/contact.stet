@@ -1,6 +1,6 @@
 // Finds every way in which an allergen could reach a product.
 import ./allergens { Allergen }
-import ./bakery { Bakery }
+import ./bakery { Bakery, Change }
 import ./products { Product, ProductId }
 import ./routes { Stretch }
 import ./stations { Station, StationId }
@@ -82,6 +82,30 @@ pub fn causes(
   }
 
   found
+}
+
+// The harm would be a cause that goes when she moves, edits or removes a station with no part in
+// it. A route may find a new way round that station, so a crossing is judged on the same squares.
+pub proof fn other_stations_keep_their_causes(
+  before: Bakery,
+  change: Change,
+  changed: StationId,
+  id: ProductId,
+  stretches: [Stretch],
+  allergen: Allergen,
+  cause: Cause,
+) {
+  require change is :put_station(station, _) | :remove_station(station) and station == changed
+  require match cause {
+    :shared(stop, _) => stop != changed
+    :dusted(stop, source) => stop != changed and source != changed
+    :crossed(_, source) => source != changed
+  }
+
+  claim if before.after(change) returns after {
+    is_cause(after, id, stretches, allergen, cause)
+      == is_cause(before, id, stretches, allergen, cause)
+  }
 }
 
 pub fn shared_uses(

@@ -22,9 +22,17 @@ pub fn Product.is_made_with(self, allergen: Allergen) -> Bool {
   @recipe.any(ingredient => ingredient.allergen == allergen)
 }
 
-pub fn Product.stops_at(self, station: StationId) -> Bool { @route.has(:stop(station)) }
+pub fn Product.stops_at(self, station: StationId) -> Bool {
+  claim result == any step in @route { step == :stop(station) }
 
-pub fn Product.wording(self, allergen: Allergen) -> Wording { @label.get(allergen) else :nothing }
+  @route.has(:stop(station))
+}
+
+pub fn Product.wording(self, allergen: Allergen) -> Wording {
+  claim if @label.has(allergen) { result == @label[allergen] } else { result == :nothing }
+
+  @label.get(allergen) else :nothing
+}
 
 pub fn Product.reword(edit self, allergen: Allergen, wording: Wording) {
   // Silence isn't stored, so that two labels which read the same are equal.
