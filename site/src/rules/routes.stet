@@ -14,6 +14,12 @@ pub fn step_at(bakery: Bakery, square: Square) -> Step {
 
 // A bend that a station has been put on steps aside to the nearest open square.
 pub fn square_of(bakery: Bakery, step: Step) -> Square {
+  claim match step {
+    :stop(id) => bakery.stations.get(id) is some(station) and station.stands_on(result)
+    :bend(square) => result == square
+      or (bakery.station_at(square) is not none and bakery.station_at(result) is none)
+  }
+
   match step {
     :stop(id) => bakery.stations[id].area().middle()
     :bend(square) if bakery.station_at(square) is none => square
@@ -52,6 +58,13 @@ pub data Grip { before: List<Step>, after: List<Step> }
 
 // Takes hold of the bend on this square, or else of the stretch that crosses it.
 pub fn grip_at(bakery: Bakery, route: [Step], square: Square) -> Grip? {
+  // Only a bend is ever lifted out, so no stop is lost.
+  claim if result is some(grip) {
+    grip.before + grip.after == route
+      or (route.get(grip.before.size) is some(:bend(lifted))
+        and grip.before + [Step.bend(lifted)] + grip.after == route)
+  }
+
   if route.find_where(step => step is :bend(_) and square_of(bakery, step) == square)
       is some(bend) {
     return Grip { before: route[..bend], after: route[bend + 1..] }
@@ -63,6 +76,8 @@ pub fn grip_at(bakery: Bakery, route: [Step], square: Square) -> Grip? {
 
 // A step that's dragged onto its neighbor merges with it.
 pub fn Grip.through(self, step: Step) -> List<Step> {
+  claim result.has(step) and (result == @before + @after or result == @before + [step] + @after)
+
   if @before.last() == step or @after.first() == step { return @before + @after }
   @before + [step] + @after
 }

@@ -11,6 +11,14 @@ import ./stations { StationId }
 pub type Place = station(StationId) | squares(List<Square>)
 
 pub fn place_of(bakery: Bakery, stretches: [Stretch], cause: Cause) -> Place {
+  claim match cause {
+    :shared(stop, _) | :dusted(stop, _) => result == :station(stop)
+    :crossed(index, source) => result is :squares(squares) and every square: Square {
+      squares.has(square)
+        == (stretches[index].has(square) and bakery.stations[source].reaches(square))
+    }
+  }
+
   match cause {
     :shared(station, _) | :dusted(station, _) => :station(station)
     :crossed(index, source) =>
