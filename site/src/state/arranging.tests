@@ -1,0 +1,83 @@
+// The proofs say what a change does. These tests check that each gesture asks for the right one.
+import json { Json }
+import test_tabs { BrowserTab, open_tab }
+import ../driver { drag }
+import ../rules/bakery { Bakery }
+import ../rules/example { fennel_street }
+import ../rules/fixtures { at }
+import ../rules/products { ProductId, Step }
+
+with test_tabs
+
+const pastry_bench = StationId(5)
+const croissant = ProductId(2)
+
+data Stored { bakery: Bakery, baseline: Bakery }
+Stored is Json
+
+fn expect_saved(tab: BrowserTab, bakery: Bakery) {
+  stored = json.decode<Stored>(tab.stored(:local, "bakery") else "")
+  expect stored == Stored { bakery, baseline: fennel_street() }
+}
+
+fn expect_bench(tab: BrowserTab, bench: Station) {
+  expect_saved(tab, fennel_street().after(:put_station(pastry_bench, bench)))
+}
+
+// This bench's dust, reach and cleaning all differ from a new station's, so losing one would show.
+test "each way of moving or editing a station changes that one thing in the saved plan" {
+  tab = open_tab("/")
+  var bench = copy fennel_street().stations[pastry_bench]
+  drag(tab, "B7", "F7")
+  bench.corner = at(5, 6)
+  expect_bench(tab, bench)
+
+  tab.click("Turn")
+  bench.is_turned = true
+  expect_bench(tab, bench)
+
+  tab.press_in("Pastry bench", "down")
+  bench.corner = at(5, 7)
+  expect_bench(tab, bench)
+
+  tab.click("Ground hazelnuts")
+  bench.powders = [:flour, :hazelnut]
+  expect_bench(tab, bench)
+
+  tab.press_in("Dust reach", "left")
+  bench.reach = 0
+  expect_bench(tab, bench)
+
+  tab.type("Station name", "Marble slab")
+  tab.press("enter")
+  bench.name = "Marble slab"
+  expect_bench(tab, bench)
+
+  tab.click("Cleaned between products")
+  bench.is_cleaned = false
+  expect_bench(tab, bench)
+}
+
+test "a new sieve or grinder raises its usual dust, and takes no other station's place" {
+  tab = open_tab("/")
+  for target in ["Cake rack", "Remove", "Add", "Sieve", "Add", "Grinder"] { tab.click(target) }
+  sieve = Station { name: "Sieve 1", kind: :sieve, corner: at(12, 8), powders: [:flour] }
+  grinder = Station { name: "Grinder 1", kind: :grinder, corner: at(12, 6), powders: [:almond] }
+  var expected = fennel_street()
+  expected.apply(:remove_station(StationId(13)))
+  expected.apply(:put_station(StationId(14), sieve))
+  expected.apply(:put_station(StationId(15), grinder))
+  expect_saved(tab, expected)
+}
+
+test "bending a route keeps its stops, and removing a step takes only that one" {
+  tab = open_tab("/")
+  var route = fennel_street().products[croissant].route
+  drag(tab, "N7", "N6")
+  route.insert(2, :bend(at(13, 5)))
+  expect_saved(tab, fennel_street().after(:set_route(croissant, route)))
+
+  tab.click("Remove step 4, Deck oven")
+  route.remove(3)
+  expect_saved(tab, fennel_street().after(:set_route(croissant, route)))
+}
