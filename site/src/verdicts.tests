@@ -1,0 +1,61 @@
+// The page never declares a product safe. ../verdict_words.tests only finds the words that it
+// knows, so these read back, word for word, the places where good news would go.
+import test_tabs { BrowserTab, css, open_tab }
+import ./driver { click_squares, drag, signs }
+
+with test_tabs
+
+fn panel(tab: BrowserTab, label: Str) -> Text {
+  tab.texts(css("article[aria-label='{label}']")).join("")
+}
+
+const caveat = "Contact follows from your assumptions. An empty cell doesn't rule an allergen out."
+
+test "nothing is concluded on the first screen, or once every label has caught up" {
+  tab = open_tab("/")
+  invitation = "Nothing yet. Try dragging a dusty station, such as the almond grinder."
+  expect tab.texts(css(".review p")) == [invitation] and tab.is_visible(caveat)
+  for gap in ["Croissant, almond", "Frangipane tart, soy", "Meringue, wheat"] {
+    tab.click(gap)
+    tab.click("May contain")
+  }
+
+  expect tab.texts(css(".review p")) == ["The plan has changed, but no mark has come or gone."]
+  tab.click("Make this the baseline")
+  expect panel(tab, "Labels that need another look")
+    == "Labels that need another look Changed since the baseline {invitation}"
+  expect tab.texts(css(".totals > *")) == ["0 labels affected", "0 marks missing from labels"]
+  expect tab.is_visible(caveat)
+  tab.resize(360, 740)
+  expect tab.is_visible(caveat)
+}
+
+test "a cell whose mark has gone only says that no contact is traced" {
+  tab = open_tab("/")
+  drag(tab, "K9", "K12")
+  cell = "Croissant, almond"
+  summary = "no contact traced, and the label says nothing"
+  expect tab.attribute(cell, "aria-description") == summary
+  expect tab.attribute(cell, "data-tip") == "Almond: {summary}"
+  expect tab.texts(css("[aria-label='{cell}'] .sign")) == ["·"]
+  expect tab.texts(css(".legend li:has(.mark-untraced)"))
+    == ["· On label, not traced", "· No contact traced"]
+}
+
+test "a route that meets nothing, and a product with no marks, get no comment" {
+  tab = open_tab("/")
+  for target in ["Add", "New product", "Draw a new route"] { tab.click(target) }
+  click_squares(tab, ["Q14", "W10"])
+  expect tab.texts(css("[aria-label='New route'] > p:not(.muted)")) == ["Cake oven → Packing table"]
+  tab.click("Finish route")
+  expect signs(tab, "Product 1") == ". . . . . . ."
+  expect tab.texts(css("tbody tr")).last() == "Product 1 · · · · · · ·"
+  expect tab.texts(css(".wording")) == ["It says nothing about allergens."]
+
+  tab.click("Review sheet")
+  expect tab.downloads()[0]
+    .text()
+    .contains(
+      "\nProduct 1\nLabel: It says nothing about allergens.\nRoute: Cake oven → Packing table\n\nASSUMPTIONS"
+    )
+}
