@@ -1,0 +1,119 @@
+// A class name doesn't show that anything can be seen, so these tests read Chromium's own pixels.
+// They only run with --scripts, and leave their pictures in tmp/screenshots.
+import test_tabs { BoundingBox, BrowserTab, css, open_tab }
+import ./rules/grid { Square }
+
+data Color { r: Int, g: Int, b: Int }
+
+port Pictures {
+  // Each box's median color in a screenshot. A thin line or a word in the box doesn't change that.
+  colors(name: Str, window_width: F64, boxes: List<BoundingBox>) -> List<Color>
+}
+
+with test_tabs
+with Pictures = process("../../test/host/pictures.mjs")
+
+// The least difference in a color's channel, out of 255, that counts as plain to see.
+const visible = 20
+
+type Screen = light | dark | phone
+
+fn open_on(screen: Screen) -> BrowserTab {
+  tab = open_tab("/")
+  tab.set_dark_mode(screen == :dark)
+  if screen == :phone { tab.resize(390, 800, pixel_ratio: 3.0) }
+  tab
+}
+
+fn difference(a: Color, b: Color) -> Int {
+  max((a.r - b.r).abs(), max((a.g - b.g).abs(), (a.b - b.b).abs()))
+}
+
+// The light is the only blue-green on the plan that fills a square.
+fn Color.is_lit(self) -> Bool { min(@g, @b) - @r >= visible }
+
+fn colors_in(tab: BrowserTab, picture: Str, boxes: [BoundingBox]) -> List<Color> {
+  tab.screenshot(picture)
+  Pictures.colors(picture, tab.bounding_box(css("html")).width, boxes)
+}
+
+fn colors_of(tab: BrowserTab, picture: Str, squares: [Square]) -> List<Color> {
+  floor = tab.bounding_box(css("#floor > rect:not(.wall)"))
+  side = floor.width / F64(grid.columns)
+  colors_in(tab, picture, squares.map(square => BoundingBox {
+    x: floor.x + F64(square.x) * side,
+    y: floor.y + F64(square.y) * side,
+    width: side,
+    height: side,
+  }))
+}
+
+fn lit_squares(tab: BrowserTab, picture: Str) -> Text {
+  var names = List<Text>()
+  for i, color in colors_of(tab, picture, grid.all_squares) {
+    if color.is_lit() { names.push(grid.all_squares[i].name()) }
+  }
+
+  names.join(" ")
+}
+
+test "a stretch of route is seen to light up, until its mark is closed" {
+  set_time_limit(120s)
+  screen = each(Screen.all)
+  tab = open_on(screen)
+  tab.click("Croissant, almond")
+  expect lit_squares(tab, "stretch-{screen.name}") == "G7 H7 I7 J7 K7 L7 M7 N7 O7 P7"
+  tab.click("Close the mark")
+  expect lit_squares(tab, "closed-{screen.name}") == ""
+}
+
+test "shared stations are seen to light up, and then just the one that's singled out" {
+  set_time_limit(120s)
+  screen = each(Screen.all)
+  tab = open_on(screen)
+  tab.click("Frangipane tart, soy")
+  expect lit_squares(tab, "stations-{screen.name}")
+    == "I14 J14 K14 L14 U14 V14 W14 I15 J15 K15 L15 U15 V15 W15"
+  tab.click("Shares Cake rack with Hazelnut torte")
+
+  // Selecting the station gives it another style, which mustn't put its light out.
+  tab.click("Cake rack")
+  expect lit_squares(tab, "station-{screen.name}") == "U14 V14 W14 U15 V15 W15"
+}
+
+test "each kind of dust is seen on the floor, out to the edge of its zone" {
+  set_time_limit(120s)
+  screen = each(Screen.light, Screen.dark)
+  tab = open_on(screen)
+
+  // Each pair lies across the edge of a zone: flour, almond and then hazelnut. X16 is bare floor.
+  names: List<Text> = ["N1", "O1", "P9", "Q9", "B16", "C16", "X16"]
+  squares = grid.all_squares.filter(square => names.has(square.name()))
+  colors = colors_of(tab, "dust-{screen.name}", squares)
+  expect colors.map(color => difference(color, colors[6]) >= visible)
+    == [true, false, true, false, false, true, false]
+}
+
+test "the matrix's marks are seen to differ, and a red flag is on the one that a label lacks" {
+  set_time_limit(120s)
+  screen = each(Screen.light, Screen.dark)
+  tab = open_on(screen)
+  picture = "marks-{screen.name}"
+  boxes = ["egg", "milk", "soy", "wheat"].map(
+    allergen => tab.bounding_box(css("[aria-label='Meringue, {allergen}'] .sign"))
+  )
+  [recipe, contact, untraced, _] = colors_in(tab, picture, boxes) else panic("a color for each box")
+  expect difference(recipe, contact) >= visible and difference(recipe, untraced) >= visible
+  expect difference(contact, untraced) >= visible
+
+  corners = boxes.map(box => BoundingBox {
+    x: box.x + box.width - 8.0,
+    y: box.y - 3.0,
+    width: 10.0,
+    height: 10.0,
+  })
+
+  expect colors_in(tab, picture, corners)
+      .map(color => color.r - max(color.g, color.b) >= 3 * visible)
+    == [false, false, false, true]
+}
