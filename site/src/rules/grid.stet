@@ -70,6 +70,7 @@ pub fn Area.square_nearest(self, target: Square) -> Square {
 pub fn Area.overlaps(self, other: Area) -> Bool {
   claim result == any square: Square { @has(square) and other.has(square) }
 
+  // If they share any square, they share this one.
   spec corner = Square { x: max(@left, other.left), y: max(@top, other.top) }
   prove if @has(corner) and other.has(corner) {
     any square: Square { @has(square) and other.has(square) }

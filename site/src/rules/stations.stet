@@ -93,6 +93,8 @@ pub fn Station.reaches(self, square: Square) -> Bool {
   area = @area()
   across = squares_between(square.x, area.left, area.right)
   down = squares_between(square.y, area.top, area.bottom)
+
+  // Dust that gets there at all does so from this square.
   spec nearest = area.square_nearest(square)
   prove @stands_on(nearest)
   prove across == max((nearest.x - square.x).abs() - 1, 0)

@@ -41,12 +41,12 @@ pub spec fn is_unbroken(squares: [Square]) -> Bool {
   every i in 1..squares.size { distance(squares[i - 1], squares[i]) == 1 }
 }
 
-pub fn distance(a: Square, b: Square) -> Int {
-  // Squares are one apart just when they share a side.
-  claim (result == 1)
-    == ((a.x == b.x and a.y - b.y is -1 | 1) or (a.y == b.y and a.x - b.x is -1 | 1))
+pub fn distance(a: Square, b: Square) -> Int { (a.x - b.x).abs() + (a.y - b.y).abs() }
 
-  (a.x - b.x).abs() + (a.y - b.y).abs()
+// `is_unbroken` is only worth something if this holds.
+pub proof fn one_apart_is_side_by_side(a: Square, b: Square) {
+  claim (distance(a, b) == 1)
+    == ((a.x == b.x and a.y - b.y is -1 | 1) or (a.y == b.y and a.x - b.x is -1 | 1))
 }
 
 // This is A*. It works backward from the end, so that its directions can be followed forward.
