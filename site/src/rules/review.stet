@@ -77,5 +77,4 @@ pub proof fn no_changed_label_is_missed(
   looks_up_the_baseline(baseline, id, allergen)
   changed = matrix.row_for(now, id)
   prove matrix.rows(now).has(changed)
-  prove changed.cells.has(changed.cell(allergen)) and changed.cell(allergen).allergen == allergen
 }

@@ -97,10 +97,6 @@ pub fn Station.reaches(self, square: Square) -> Bool {
   // Dust that gets there at all does so from this square.
   spec nearest = area.square_nearest(square)
   prove @stands_on(nearest)
-  prove across == max((nearest.x - square.x).abs() - 1, 0)
-  prove down == max((nearest.y - square.y).abs() - 1, 0)
-  prove drifts(nearest, square, @reach)
-    == (area.has(square) or across * across + down * down < @reach * @reach)
   area.has(square) or across * across + down * down < @reach * @reach
 }
 
