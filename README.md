@@ -20,6 +20,8 @@ It's written in Stet, whose pages are experimental. It has only been tried in Ch
 - Changes are measured from a **baseline**. Take a new one when the labels have been dealt with.
   *Put the floor back* restores its stations and routes, and leaves recipes and labels alone.
 - *Review sheet* downloads the findings and the assumptions. Ctrl+Z undoes, and Escape backs out.
+- Open tabs share one plan. A tab that has missed another's save catches up at its next change, and
+  asks for that change again.
 
 ## What counts as contact
 
@@ -34,39 +36,65 @@ The brief leaves these open, so they're choices for the owner to confirm.
 - The technologist says which dust each station raises, and one reach covers all of it. A square is
   in the zone if any part of it is within reach, and nothing blocks dust. Where a recipe brings a
   powder to a mixer, bench, sieve or grinder with no such dust, the station's panel points it out.
+- Spelt counts as wheat, and spelt flour as flour.
 - Between two clicks, a route finds a short way round the stations. So putting a bench across a
   route can push it into a zone, or out of one.
 
 ## The rules that it keeps
 
-These are proved, for any plan, of each call that returns. It isn't proved that nothing panics.
+### Proved
+
+These hold for any plan, of each call that returns. It isn't proved that nothing panics or hangs.
+The proofs cover site/src/rules, so they stop short of what a gesture asks for and what's drawn.
 
 - **Moving things never removes an ingredient's allergen.** No change to a station or a route alters
-  a recipe, and a recipe's allergens are always marked as such.
+  a recipe, and a recipe's allergens are always marked as such. Which allergen each ingredient
+  brings is only tested.
+- **A change does what it says, and nothing else.** Moving or editing a station keeps every route's
+  steps, every label and every other station. Removing one also takes its own stops off the routes.
+  Putting the floor back keeps the recipes and labels. A change is refused only if there's no room,
+  or if it needs a station or a product that isn't there.
 - **A contact mark clears only when its last cause is gone.** A cell lists exactly the causes that
   hold. Unless the allergen is in the recipe, it has a contact mark just when there's at least one.
-  Which squares are within a given reach is only tested, though it's proved that a longer reach
-  never covers less.
-- **Every cause has a place:** a station that the product stops at, or one or more squares of its
-  route. A route runs unbroken from each step to the next, so it can't jump a zone.
+  Moving, editing or removing a station neither adds nor clears a cause that it has no part in,
+  unless a route then crosses other squares. Which way a route goes between steps is only tested.
+- **Dust covers exactly its station and the squares within reach of it,** and carries just the
+  allergens of the powders that were chosen. Each kind of station's size is only tested.
+- **Every cause has a place:** the station that the product stops at, or just those squares of a
+  stretch that the dust covers, of which there's at least one. A route runs unbroken from each step
+  to the next, and a stop is on its station, so it can't jump a zone.
 - **A mark is flagged whenever its label says nothing,** or only warns of an ingredient. A new
   baseline doesn't take it off the list.
-- **A label counts as affected** just when one of its marks differs from the baseline's. Looking up
-  the baseline's mark is only tested.
+- **A label counts as affected** just when one of its marks differs from the one that the baseline's
+  plan gives that product. A product that's new since then counts as having had none.
 - Stations never overlap, and a route never stops at one that isn't there.
 
-These are only tested.
+### Checked at run time
 
-- **The page never declares a product safe.** The code has no such verdict, and an empty cell is
-  described as "no contact traced". Tests look for "safe" and "free" on a screen and in the sheets.
-- All that's drawn and said, including that a cause's place lights up. Page tests compare the
-  matrix, the lists and the plan with answers that were worked out by hand.
-- Dragging, drawing, Undo, saving and two open tabs, and gestures that are interrupted.
+- A saved plan is refused if its stations overlap, or a route stops at one that isn't there.
+- Before each save, the plan is compared with what's in the browser's storage. That has no lock, so
+  if two tabs save within a few milliseconds, one change could still be lost.
+
+### Only tested
+
+- **The page never declares a product safe.** Its source and styles are searched for words such as
+  "safe", "free" and "suitable". The places where good news would go, such as an empty cell, an
+  empty list and the sheet, are read back word for word. A verdict in other words, in some other
+  place, would need a reader to notice it.
+- **A cause's place lights up.** Screenshots show which of the floor's squares are lit, for a
+  stretch and for shared stations, in light and dark mode and on a phone. Others show that the dust,
+  the marks and the red flag can be seen.
+- Every ingredient's allergen, against a list that's written apart from the code's.
+- The rest of what's drawn and said. Page tests compare the matrix, the lists and the plan with
+  answers that were worked out by hand.
+- That moving or editing a station, or bending a route, saves that change alone. Also drawing, Undo,
+  two open tabs, full storage, and gestures that are interrupted.
 - That a route keeps off other stations whenever it can, and the figures of *Try every spot*.
-- That randomly rearranged floors give the same marks as a slow, plain model.
+- That random floors and recipes give the same marks as a slow, plain model. It has its own
+  ingredients and station sizes, but takes each route's squares from the code.
 
 To check it all, run `stet prove --thorough` and `stet test --thorough --scripts`. The page tests
-need Chromium.
+need Chromium. Those that read screenshots also need Node, and only run with `--scripts`.
 
 ## The code
 
