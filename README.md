@@ -94,7 +94,7 @@ The proofs cover site/src/rules, so they stop short of what a gesture asks for a
   ingredients and station sizes, but takes each route's squares from the code.
 
 To check it all, run `stet prove --thorough` and `stet test --thorough --scripts`. The page tests
-need Chromium. Those that read screenshots also need Node, and only run with `--scripts`.
+need Chromium. Those that read screenshots start host/pictures.mjs, so they need `--scripts`.
 
 ## The code
 

@@ -11,7 +11,7 @@ port Pictures {
 }
 
 with test_tabs
-with Pictures = process("../../test/host/pictures.mjs")
+with Pictures = process("../../host/pictures.mjs")
 
 // The least difference in a color's channel, out of 255, that counts as plain to see.
 const visible = 20
