@@ -63,3 +63,10 @@ test "a saved plan that breaks the rules is refused, and the page says so" {
   tab.reload()
   expect tab.has_text(role(:alert), "couldn't be read") and corner_of(tab, "Almond grinder") == "K9"
 }
+
+// A test can't kill the browser. Of its storage, only this area is on disk a moment after a save.
+test "a change is saved where it outlasts a crash" {
+  tab = open_tab("/")
+  drag(tab, "K9", "K5")
+  expect (tab.stored(:unsent, "bakery") else "").contains(`"x":10,"y":4`)
+}
