@@ -16,7 +16,7 @@ data Stored { bakery: Bakery, baseline: Bakery }
 Stored is Json
 
 fn expect_saved(tab: BrowserTab, bakery: Bakery) {
-  stored = json.decode<Stored>(tab.stored(:local, "bakery") else "")
+  stored = json.decode<Stored>(tab.stored(:unsent, "bakery") else "")
   expect stored == Stored { bakery, baseline: fennel_street() }
 }
 

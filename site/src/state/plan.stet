@@ -15,7 +15,14 @@ const caught_up = "Another tab had changed the plan, so that wasn't saved. Try i
 data Saved { bakery: Bakery, baseline: Bakery }
 Saved is Json
 
-live store = storage.slot("bakery", first_visit(), on.outside_change: follow_other_tab())
+// In any other area, a browser that's killed can lose a minute of saves.
+live store =
+  storage.slot("bakery", first_visit(), area: :unsent, on.outside_change: follow_other_tab())
+
+// Earlier versions of the page saved here. Their plan stands in until the first save to `store`.
+live older_store = storage.slot("bakery", first_visit(), on.outside_change: follow_other_tab())
+live is_store_empty = @store.found is none and not @store.is_unreadable
+live current = if @is_store_empty { @older_store.value } else { @store.value }
 
 var history = undo.History<Saved>.new()
 
@@ -25,12 +32,12 @@ var trial: Change? = none
 // This goes up whenever the saved plan changes, so that a drag can tell that it's out of date.
 pub var revision = 0
 
-pub live saved = @store.value.bakery
+pub live saved = @current.bakery
 pub live shown = if @trial is some(change) { outcome(change) else @saved } else { @saved }
 pub live rows = matrix.rows(@shown)
 pub live gap_count = @rows.sum(row => row.gaps().size)
 
-pub live baseline = @store.value.baseline
+pub live baseline = @current.baseline
 pub live baseline_rows = matrix.rows(@baseline)
 pub live affected = review.affected(@rows, @baseline_rows)
 pub live has_changes = @shown != @baseline
@@ -38,7 +45,7 @@ pub live has_floor_changed = outcome(:restore_floor(@baseline)) != @shown
 
 pub live can_undo = @history.can_undo()
 pub live can_redo = @history.can_redo()
-pub live is_unreadable = @store.is_unreadable
+pub live is_unreadable = @store.is_unreadable or (@is_store_empty and @older_store.is_unreadable)
 
 fn first_visit() -> Saved {
   Saved { bakery: example.fennel_street(), baseline: example.fennel_street() }
@@ -53,7 +60,7 @@ fn outcome(change: Change) -> Bakery? {
 // Returns false, and does nothing, if the bakery refuses the change.
 pub fn make(change: Change) -> ignorable Bool {
   bakery = outcome(change) else return false
-  save_step(Saved { ..@store.value, bakery })
+  save_step(Saved { ..@current, bakery })
   true
 }
 
@@ -75,26 +82,26 @@ pub fn start_over() { save_step(first_visit()) }
 pub fn put_floor_back() { make(:restore_floor(@baseline)) }
 
 pub fn step_back() {
-  var value = copy @store.value
+  var value = copy @current
   if @history.undo(edit value) { save(value) }
 }
 
 pub fn step_forward() {
-  var value = copy @store.value
+  var value = copy @current
   if @history.redo(edit value) { save(value) }
 }
 
 fn save_step(next: Saved) {
-  if next == @store.value { return }
-  @history.record(@store.value)
+  if next == @current { return }
+  @history.record(@current)
   save(next)
 }
 
 fn save(next: Saved) {
   // A frozen tab misses other tabs' saves, and a change to its old plan would erase them.
-  known = copy @store.value
+  known = copy @current
   @store.read_again()
-  if @store.value != known {
+  if @current != known {
     toasts.show(caught_up)
     return
   }

@@ -28,8 +28,8 @@ test "a tab that slept through another's save doesn't take an ingredient back ou
   set_time_limit(120s)
   tab = open_tab("/")
   drag(tab, "K9", "K5")
-  text = tab.stored(:local, "bakery") else ""
-  tab.store(:local, "bakery", text.replace("vanilla", "tahini"), is_heard: false)
+  text = tab.stored(:unsent, "bakery") else ""
+  tab.store(:unsent, "bakery", text.replace("vanilla", "tahini"), is_heard: false)
   match each("drag", "arrow key", "Undo", "Make this the baseline", "Put the floor back") {
     "drag" => drag(tab, "K5", "L5")
     "arrow key" => tab.press_in("Almond grinder", "right")
@@ -58,8 +58,8 @@ test "work goes on while the browser's storage is full, and is saved once there'
 test "a saved plan that breaks the rules is refused, and the page says so" {
   tab = open_tab("/")
   drag(tab, "K9", "K5")
-  text = tab.stored(:local, "bakery") else ""
-  tab.store(:local, "bakery", text.replace(`"x":10,"y":4`, `"x":10,"y":1`))
+  text = tab.stored(:unsent, "bakery") else ""
+  tab.store(:unsent, "bakery", text.replace(`"x":10,"y":4`, `"x":10,"y":1`))
   tab.reload()
   expect tab.has_text(role(:alert), "couldn't be read") and corner_of(tab, "Almond grinder") == "K9"
 }
@@ -69,4 +69,22 @@ test "a change is saved where it outlasts a crash" {
   tab = open_tab("/")
   drag(tab, "K9", "K5")
   expect (tab.stored(:unsent, "bakery") else "").contains(`"x":10,"y":4`)
+}
+
+test "a plan that an earlier version saved is taken up, and never replaces a later one" {
+  older = json.encode(first_visit()).replace("Egg whisk", "Big whisk")
+  tab = open_tab("/")
+  tab.store(:local, "bakery", older[1..])
+  tab.reload()
+  expect tab.has_text(role(:alert), "couldn't be read")
+
+  tab.store(:local, "bakery", older)
+  tab.reload()
+  drag(tab, "K9", "K5")
+  tab.reload()
+  expect corner_of(tab, "Big whisk") == "B11" and corner_of(tab, "Almond grinder") == "K5"
+
+  tab.store(:unsent, "bakery", "damaged")
+  tab.reload()
+  expect tab.has_text(role(:alert), "the example bakery") and corner_of(tab, "Egg whisk") == "B11"
 }
