@@ -55,3 +55,9 @@ pub fn corner_of(tab: BrowserTab, station: Str) -> Text {
     .filter_map(word => word.to_int())
   "{Char(u8(65 + numbers[0] / 40))}{numbers[1] / 40 + 1}"
 }
+
+// Another tab salts the tart, which changes no mark, and this tab doesn't hear of it.
+pub fn miss_a_save(tab: BrowserTab) {
+  text = tab.stored(:unsent, "bakery") else panic("the test has saved something")
+  tab.store(:unsent, "bakery", text.replace(`"pears"`, `"pears","salt"`), is_heard: false)
+}

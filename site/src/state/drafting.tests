@@ -51,3 +51,14 @@ test "a draft ends with its product, and doesn't come back with the next" {
 
   expect tab.is_visible("It has no route, so no contact can be traced.")
 }
+
+test "a route that couldn't be saved is still there to finish" {
+  tab = start_drawing("Meringue")
+  tab.press_in("Bread rack", "up")
+  click_squares(tab, ["B11", "B16", "Q16", "Q15"])
+  driver.miss_a_save(tab)
+  tab.click("Finish route")
+  expect tab.texts(css(".so-far")) == ["Egg whisk → B16 → Q16 → Cake oven"]
+  tab.click("Finish route")
+  expect tab.texts(css(".step")) == ["Egg whisk", "B16", "Q16", "Cake oven"]
+}
