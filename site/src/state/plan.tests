@@ -1,4 +1,4 @@
-import test_tabs { css, open_tab, role }
+import test_tabs { BrowserTab, css, open_tab, role }
 import ../driver { corner_of, drag, signs }
 
 with test_tabs
@@ -87,4 +87,45 @@ test "a plan that an earlier version saved is taken up, and never replaces a lat
   tab.store(:unsent, "bakery", "damaged")
   tab.reload()
   expect tab.has_text(role(:alert), "the example bakery") and corner_of(tab, "Egg whisk") == "B11"
+}
+
+// A new button that saves something belongs here, after the clicks that lead to it.
+const ways_to_save: List<List<Text>> = [
+  ["Add", "Mixer"],
+  ["Add", "New product"],
+  ["Pastry rack", "Turn"],
+  ["Ground almonds"],
+  ["Cleaned between products"],
+  ["Remove"],
+  ["Croissant, almond", "May contain"],
+  ["Meringue", "Remove step 1, Egg whisk"],
+  ["Draw a new route", "Egg whisk", "Cake oven", "Finish route"],
+  ["Remove"],
+  ["Put the floor back"],
+  ["Make this the baseline"],
+  ["Croissant", "Draw a new route", "Cake oven", "Start over", "Replace my plan"],
+]
+
+fn panels(tab: BrowserTab) -> List<Text> { tab.texts(css("section")) }
+
+test "a change that isn't saved leaves the page as it was, says only that, and works next time" {
+  set_time_limit(300s)
+  tab = open_tab("/")
+  drag(tab, "K9", "K5")
+  for clicks in ways_to_save {
+    for target in clicks[..clicks.size - 1] { tab.click(target) }
+    driver.miss_a_save(tab)
+    (before, stored) = (panels(tab), tab.stored(:unsent, "bakery"))
+    button = clicks[clicks.size - 1]
+    tab.click(button)
+    expect (button, panels(tab)) == (button, before) and tab.stored(:unsent, "bakery") == stored
+    expect tab.is_visible(caught_up) and tab.count("Dismiss") == 1
+    tab.click("Dismiss")
+
+    // A menu or a dialog has to be opened again.
+    if not tab.is_visible(button) { tab.click(clicks[clicks.size - 2]) }
+    tab.click(button)
+    expect tab.stored(:unsent, "bakery") != stored and not tab.is_visible(caught_up)
+    if button == "Remove" { tab.click("Dismiss") }
+  }
 }
