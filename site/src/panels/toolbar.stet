@@ -19,8 +19,7 @@ action ask_to_start_over() {
 
   detail = "The example bakery will replace your stations, products and labels."
   if await dialog.confirm("Start over?", detail, accept: "Replace my plan", is_destructive: true) {
-    drafting.cancel()
-    plan.start_over()
+    if plan.start_over() == :done { drafting.cancel() }
   }
 }
 

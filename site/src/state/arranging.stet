@@ -13,7 +13,7 @@ pub fn nudge(id: StationId, heading: Heading) {
   station = copy plan.saved.stations[id]
   for distance in 1..grid.columns {
     moved = station.shifted(heading.dx * distance, heading.dy * distance)
-    if plan.make(:put_station(id, moved)) { return }
+    if plan.make(:put_station(id, moved)) != :refused { return }
   }
 }
 
@@ -29,8 +29,10 @@ pub fn add(kind: Kind) {
 
   middle = Square { x: grid.columns / 2, y: grid.rows / 2 }
   for corner in grid.all_squares.sorted_by(square => walking.distance(square, middle)) {
-    if plan.make(:put_station(id, station.placed(corner, false))) {
-      return selection.choose(:station(id))
+    match plan.make(:put_station(id, station.placed(corner, false))) {
+      :done => return selection.choose(:station(id))
+      :out_of_date => return
+      :refused => continue
     }
   }
 
@@ -60,17 +62,18 @@ pub fn move_to(id: StationId, corner: Square) {
 
 pub fn turn(id: StationId) {
   station = plan.saved.stations[id]
-  if not plan.make(:put_station(id, station.placed(station.corner, not station.is_turned))) {
+  turned = station.placed(station.corner, not station.is_turned)
+  if plan.make(:put_station(id, turned)) == :refused {
     toasts.show("There's no room to turn it here.")
   }
 }
 
 pub fn remove(id: StationId) {
   routes = plan.saved.products.count((_, product) => product.stops_at(id))
-  toasts.show(
-    "Removed {plan.saved.stations[id].name} from the floor, and from {routes.with_noun("route", "routes")}."
-  )
-  plan.make(:remove_station(id))
+  name = copy plan.saved.stations[id].name
+  if plan.make(:remove_station(id)) == :done {
+    toasts.show("Removed {name} from the floor, and from {routes.with_noun("route", "routes")}.")
+  }
 }
 
 pub fn rename(id: StationId, name: Name) {

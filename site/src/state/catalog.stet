@@ -10,13 +10,12 @@ pub fn add() {
   used = plan.saved.products.keys() + plan.baseline.products.keys()
   id = ProductId((used.map(other => Int(other)).max() else 0) + 1)
   name = names.numbered("Product", plan.saved.products.map((_, product) => product.name))
-  plan.make(:name_product(id, name))
-  selection.choose(:product(id))
+  if plan.make(:name_product(id, name)) == :done { selection.choose(:product(id)) }
 }
 
 pub fn remove(id: ProductId) {
-  toasts.show("Removed {plan.saved.products[id].name}.")
-  plan.make(:remove_product(id))
+  name = copy plan.saved.products[id].name
+  if plan.make(:remove_product(id)) == :done { toasts.show("Removed {name}.") }
 }
 
 pub fn remove_step(id: ProductId, index: Size) {

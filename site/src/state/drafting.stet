@@ -51,9 +51,8 @@ pub fn take_back() {
 }
 
 pub fn finish() {
-  done = copy (@draft else return)
-  plan.make(:set_route(done.product, done.steps))
-  cancel()
+  finished = copy (@draft else return)
+  if plan.make(:set_route(finished.product, finished.steps)) == :done { cancel() }
 }
 
 pub fn cancel() { @clicked = none }

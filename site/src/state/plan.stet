@@ -11,6 +11,9 @@ import ../rules/review
 
 const caught_up = "Another tab had changed the plan, so that wasn't saved. Try it again."
 
+// How an attempt to save a change ended. If this tab was out of date, a notice has said so.
+pub type Attempt = done | refused | out_of_date
+
 // The baseline is the plan that changes are measured from.
 data Saved { bakery: Bakery, baseline: Bakery }
 Saved is Json
@@ -57,11 +60,9 @@ fn outcome(change: Change) -> Bakery? {
   @saved.after(change) catch _ { return none }
 }
 
-// Returns false, and does nothing, if the bakery refuses the change.
-pub fn make(change: Change) -> ignorable Bool {
-  bakery = outcome(change) else return false
+pub fn make(change: Change) -> ignorable Attempt {
+  bakery = outcome(change) else return :refused
   save_step(Saved { ..@current, bakery })
-  true
 }
 
 // Returns false if the bakery refuses the change, and goes on showing the last one that it took.
@@ -78,7 +79,7 @@ pub fn keep_trial() {
 pub fn drop_trial() { @trial = none }
 
 pub fn take_baseline() { save_step(Saved { bakery: @saved, baseline: @saved }) }
-pub fn start_over() { save_step(first_visit()) }
+pub fn start_over() -> Attempt { save_step(first_visit()) }
 pub fn put_floor_back() { make(:restore_floor(@baseline)) }
 
 pub fn step_back() {
@@ -91,24 +92,25 @@ pub fn step_forward() {
   if @history.redo(edit value) { save(value) }
 }
 
-fn save_step(next: Saved) {
-  if next == @current { return }
+fn save_step(next: Saved) -> ignorable Attempt {
+  if next == @current { return :done }
   @history.record(@current)
   save(next)
 }
 
-fn save(next: Saved) {
+fn save(next: Saved) -> ignorable Attempt {
   // A frozen tab misses other tabs' saves, and a change to its old plan would erase them.
   known = copy @current
   @store.read_again()
   if @current != known {
     toasts.show(caught_up)
-    return
+    return :out_of_date
   }
 
   @store.set(next)
   @trial = none
   @revision += 1
+  :done
 }
 
 // Undo would otherwise erase what the other tab did.
