@@ -62,3 +62,21 @@ test "a route that couldn't be saved is still there to finish" {
   tab.click("Finish route")
   expect tab.texts(css(".step")) == ["Egg whisk", "B16", "Q16", "Cake oven"]
 }
+
+test "Escape closes a mark that was opened while drawing, and keeps the route" {
+  tab = start_drawing("Meringue")
+  for target in ["Egg whisk", "Cake oven", "Meringue, almond"] { tab.click(target) }
+  tab.press("escape")
+  expect tab.texts(css(".so-far")) == ["Egg whisk → Cake oven"] and tab.count(css("#trace")) == 0
+}
+
+test "the key for Redo doesn't remove a station when a step has been taken back" {
+  tab = open_tab("/")
+  for target in ["Almond grinder", "Remove", "Undo", "Meringue", "Draw a new route", "Egg whisk"] {
+    tab.click(target)
+  }
+
+  tab.press("ctrl+z")
+  tab.press("ctrl+shift+z")
+  expect tab.count(css(".station")) == 14
+}
