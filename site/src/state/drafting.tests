@@ -80,3 +80,45 @@ test "the key for Redo doesn't remove a station when a step has been taken back"
   tab.press("ctrl+shift+z")
   expect tab.count(css(".station")) == 14
 }
+
+type Gesture = add_step | undo | redo | toggle_mark | escape
+
+test "in any order, each gesture changes just its own part of a draft, and never the plan" {
+  set_time_limit(300s)
+
+  // The plan has a change to undo, and another to redo.
+  tab = open_tab("/")
+  for target in ["Add", "Mixer", "Add", "Oven", "Undo", "Meringue"] { tab.click(target) }
+  stored = tab.stored(:unsent, "bakery")
+  var is_open = false, steps = 0, has_mark = false
+  for gesture in Gesture.all.flat_map(first => Gesture.all.flat_map(second => [first, second])) {
+    if not is_open {
+      tab.click("Draw a new route")
+      is_open = true
+    }
+
+    match gesture {
+      :add_step => {
+        tab.click(if steps % 2 == 0 { "Egg whisk" } else { "Cake oven" })
+        steps += 1
+      }
+      :undo => {
+        tab.press("ctrl+z")
+        steps = max(steps - 1, 0)
+      }
+      :redo => tab.press("ctrl+shift+z")
+      :toggle_mark => {
+        tab.click("Soy contact is possible, and the label says nothing.")
+        has_mark = not has_mark
+      }
+      :escape => {
+        tab.press("escape")
+        if has_mark { has_mark = false } else { (is_open, steps) = (false, 0) }
+      }
+    }
+
+    expect (gesture, tab.stored(:unsent, "bakery")) == (gesture, stored)
+    expect (tab.is_visible("Finish route"), tab.is_visible("Close the mark")) == (is_open, has_mark)
+    if is_open { expect tab.count(css(".stop")) == steps }
+  }
+}
