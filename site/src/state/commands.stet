@@ -19,7 +19,7 @@ pub fn press(key: KeyEvent) {
   match @listener.press(key, commands) else return {
     :undo if drafting.is_drawing => drafting.take_back()
     :undo => plan.step_back()
-    :redo => plan.step_forward()
+    :redo => if not drafting.is_drawing { plan.step_forward() }
     :back_out => back_out()
   }
 }
@@ -27,10 +27,10 @@ pub fn press(key: KeyEvent) {
 fn back_out() {
   if pointer.is_dragging {
     pointer.cancel()
-  } else if drafting.is_drawing {
-    drafting.cancel()
   } else if selection.traced is not none {
     selection.close_trace()
+  } else if drafting.is_drawing {
+    drafting.cancel()
   } else {
     selection.choose(none)
   }
