@@ -21,10 +21,21 @@ fn sign(tab: BrowserTab, cell: Str) -> Text {
     + gap
 }
 
-// Points at the middle of a square, such as "K9".
-pub fn point(tab: BrowserTab, square: Str) {
+// The middle of a square, such as "K9".
+fn middle_of(square: Str) -> (F64, F64) {
   row = square[1..].to_int() else panic("a square's name ends in its row")
-  tab.point_at(css("#floor"), F64(Int(square[0] - 'A') * 40 + 20), F64(row * 40 - 20))
+  (F64(Int(square[0] - 'A') * 40 + 20), F64(row * 40 - 20))
+}
+
+pub fn point(tab: BrowserTab, square: Str) {
+  (x, y) = middle_of(square)
+  tab.point_at(css("#floor"), x, y)
+}
+
+pub fn tap_square(tab: BrowserTab, square: Str) {
+  (x, y) = middle_of(square)
+  tab.finger_down(css("#floor"), x, y)
+  tab.finger_up()
 }
 
 pub fn click_squares(tab: BrowserTab, squares: [Str]) {
