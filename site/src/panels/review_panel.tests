@@ -43,3 +43,14 @@ test "a warning on the label closes a gap for contact, but not for an ingredient
   expect tab.texts(css(".standing li"))[0]
     == "Croissant Egg is in the recipe, and the label says “may contain”."
 }
+
+test "putting the floor back keeps her assumptions, and the marks that follow from them" {
+  tab = open_tab("/")
+  for target in ["Packing table", "Cleaned between products"] { tab.click(target) }
+  drag(tab, "K9", "K5")
+  tab.click("Put the floor back")
+  expect corner_of(tab, "Almond grinder") == "K9"
+  expect signs(tab, "Sourdough loaf") == "R E! E! E E! E! E!"
+  expect tab.texts(css(".affected b")).has("Sourdough loaf")
+  expect tab.is_disabled("Put the floor back")
+}
