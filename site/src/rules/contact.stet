@@ -108,6 +108,16 @@ pub proof fn other_stations_keep_their_causes(
   }
 }
 
+// Contact is reported under her own assumptions, so only her edit of a station may alter them.
+pub proof fn assumptions_are_kept(before: Bakery, change: Change, id: StationId) {
+  require not (change is :put_station(edited, _) and edited == id)
+  claim if before.after(change) returns after {
+    if before.stations.get(id) is some(was) and after.stations.get(id) is some(now) {
+      now.powders == was.powders and now.reach == was.reach and now.is_cleaned == was.is_cleaned
+    }
+  }
+}
+
 pub fn shared_uses(
   bakery: Bakery,
   id: ProductId,
