@@ -79,7 +79,10 @@ spec fn Bakery.station_after(self, change: Change, id: StationId) -> Station? {
   match change {
     :put_station(put, station) if put == id => station
     :remove_station(removed) if removed == id => none
-    :restore_floor(earlier) => earlier.stations.get(id)
+    :restore_floor(earlier) => {
+      former = try earlier.stations.get(id)
+      if @stations.get(id) is some(station) { station.put_back(former) } else { former }
+    }
     else => @stations.get(id)
   }
 }
@@ -182,11 +185,35 @@ fn Bakery.remove_station(edit self, id: StationId) {
   @stations.retain((other, _) => other != id)
 }
 
-// Brings back the stations and the routes, and keeps today's recipes and labels.
+// Brings back the stations and the routes, and keeps today's assumptions, recipes and labels.
 fn Bakery.restore_floor(edit self, earlier: Bakery) {
-  @stations = earlier.stations
+  @stations = @stations_put_back(earlier)
   for id, edit product in @products {
     if earlier.products.get(id) is some(former) { product.route = former.route }
     product.route.retain(step => is_on_floor(step, earlier.stations))
   }
+}
+
+fn Bakery.stations_put_back(self, earlier: Bakery) -> Map<StationId, Station> {
+  claim every id: StationId {
+    result.get(id) == @station_after(:restore_floor(earlier), id)
+  }
+
+  claim every id: StationId { result.has(id) == earlier.stations.has(id) }
+
+  var restored = Map<StationId, Station>()
+  for id, former in earlier.stations {
+    invariant every other: StationId {
+      restored.get(other)
+        == if _rest.has(other) { none } else { @station_after(:restore_floor(earlier), other) }
+    }
+
+    restored[id] = if @stations.get(id) is some(station) {
+      station.put_back(former)
+    } else {
+      former
+    }
+  }
+
+  restored
 }

@@ -42,3 +42,10 @@ test "a plan that the first version saved reads back the same, with all three po
   expect json.decode<Bakery>(text).stations[grinder]
     == Station { ..small_bakery().stations[grinder], powders: [:flour, :almond, :hazelnut] }
 }
+
+test "a station that's put back is turned back too, and keeps its new name and dust" {
+  was = copy small_bakery().stations[oven]
+  edited = Station { ..was, name: "Deck", powders: [:flour], reach: 7, is_cleaned: true }
+  moved = small_bakery().after(:put_station(oven, edited.placed(at(22, 9), true)))
+  expect moved.after(:restore_floor(small_bakery())).stations[oven] == edited
+}

@@ -75,6 +75,13 @@ pub fn Station.shifted(self, dx: Int, dy: Int) -> Station {
   @placed(Square.nearest(@corner.x + dx, @corner.y + dy), @is_turned)
 }
 
+// Returns the station as it is now, on the squares where it once stood.
+pub fn Station.put_back(self, former: Station) -> Station {
+  claim result.area() == former.area() and result.name == @name
+
+  Station { ..self, kind: former.kind, corner: former.corner, is_turned: former.is_turned }
+}
+
 pub fn Station.sheds(self, allergen: Allergen) -> Bool {
   claim result == match allergen {
     :wheat => @powders.has(:flour)
