@@ -122,3 +122,16 @@ test "in any order, each gesture changes just its own part of a draft, and never
     if is_open { expect tab.count(css(".stop")) == steps }
   }
 }
+
+test "the keyboard alone can take a route round the almond dust" {
+  tab = open_tab("/")
+  for target in ["Meringue", "Draw a new route", "Egg whisk"] { tab.press_in(target, "enter") }
+  for square in ["B16", " q16"] {
+    tab.type("Or type a square", square)
+    tab.press("enter")
+  }
+
+  for target in ["Cake oven", "Finish route"] { tab.press_in(target, "enter") }
+  expect tab.texts(css(".step")) == ["Egg whisk", "B16", "Q16", "Cake oven"]
+  expect signs(tab, "Meringue") == ". .? D! . .? R ."
+}
