@@ -135,3 +135,19 @@ test "the keyboard alone can take a route round the almond dust" {
   expect tab.texts(css(".step")) == ["Egg whisk", "B16", "Q16", "Cake oven"]
   expect signs(tab, "Meringue") == ". .? D! . .? R ."
 }
+
+test "typing a square adds the step that a click on it would, in every row and column" {
+  set_time_limit(300s)
+  squares = List.filled_by(24, x => "{Char(u8(65 + x))}{x % 16 + 1}")
+  tab = start_drawing("Meringue")
+  click_squares(tab, squares)
+  by_pointer = tab.texts(css(".so-far, .met"))
+  expect by_pointer[0].starts_with("A1 → Flour sieve → D4")
+  for target in ["Cancel", "Draw a new route"] { tab.click(target) }
+  for square in squares {
+    tab.type("Or type a square", square)
+    tab.press("enter")
+  }
+
+  expect tab.texts(css(".so-far, .met")) == by_pointer
+}
