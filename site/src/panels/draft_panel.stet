@@ -1,7 +1,9 @@
 // Guides the technologist while she clicks out a route.
 import ../floor/shapes
+import ../rules/grid { Square }
 import ../rules/matrix { Row }
 import ../rules/products { Step }
+import ../rules/routes
 import ../rules/sentences
 import ../state/drafting
 import ../state/plan
@@ -15,6 +17,7 @@ pub view DraftPanel(row: Row, steps: [Step]) {
       "Click two or more stations in order, and the open floor wherever the route should bend. "
       "The matrix changes when you finish."
     </p>
+    <SquareField/>
     <p role="status">
       <b class="so-far">{steps.map(step => sentences.step(plan.saved, step)).join(" → ")}</b>
     </p>
@@ -29,4 +32,24 @@ pub view DraftPanel(row: Row, steps: [Step]) {
       <button class="ghost" on.click={drafting.cancel()}>"Cancel"</button>
     </div>
   </article>
+}
+
+// The keyboard's way to click a square.
+view SquareField() {
+  var typed = ""
+  var is_refused = false
+
+  fn add_step() {
+    square = Square.from_name(@typed)
+    @is_refused = square is none
+    drafting.add(routes.step_at(plan.saved, square else return))
+    @typed = ""
+  }
+
+  <form class="row" on.submit={add_step()}>
+    <label for="square">"Or type a square"</label>
+    <input id="square" placeholder="K9" autocomplete="off" value={edit @typed}/>
+    <button class="small">"Add step"</button>
+    if @is_refused { <small class="warning" role="alert">"The squares run from A1 to X16."</small> }
+  </form>
 }

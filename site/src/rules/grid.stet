@@ -41,6 +41,10 @@ pub fn column_name(x: X) -> Text { "{Char(u8('A') + u8(x))}" }
 // Squares are named as on a map, from A1 in the top left corner.
 pub fn Square.name(self) -> Text { "{column_name(@x)}{@y + 1}" }
 
+pub fn Square.from_name(name: Str) -> Square? {
+  all_squares.first_where(square => square.name() == name.trim().upper_ascii())
+}
+
 pub fn in_meters(squares: Size) -> Text {
   if squares % 2 == 0 { "{squares / 2} m" } else { "{squares / 2}.5 m" }
 }
@@ -81,4 +85,6 @@ pub fn Area.overlaps(self, other: Area) -> Bool {
 
 expect Square { x: 0, y: 0 }.name() == "A1" and Square { x: 23, y: 15 }.name() == "X16"
 expect Square { x: 0, y: 3 }.neighbor(:west) is none
+expect all_squares.all(square => Square.from_name(square.name()) == square)
+expect ["", "A0", "A17", "Y1"].all(name => Square.from_name(name) is none)
 expect in_meters(4) == "2 m" and in_meters(1) == "0.5 m"

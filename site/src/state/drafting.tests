@@ -151,3 +151,14 @@ test "typing a square adds the step that a click on it would, in every row and c
 
   expect tab.texts(css(".so-far, .met")) == by_pointer
 }
+
+test "a square that isn't on the floor adds no step, and the field says why" {
+  tab = start_drawing("Meringue")
+  tab.type("Or type a square", "Y3")
+  tab.click("Add step")
+  expect tab.is_visible("The squares run from A1 to X16.") and tab.is_disabled("Back a step")
+  tab.type("Or type a square", "X3")
+  tab.click("Add step")
+  expect tab.texts(css(".so-far")) == ["X3"] and tab.value("Or type a square") == ""
+  expect not tab.is_visible("The squares run from A1 to X16.")
+}
