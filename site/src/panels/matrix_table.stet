@@ -4,7 +4,7 @@ import extra/data_table { Column }
 import ../floor/shapes
 import ../rules/allergens { Allergen }
 import ../rules/matrix { Cell, Row }
-import ../rules/products { ProductId }
+import ../rules/products { ProductId, Step }
 import ../rules/review
 import ../rules/sentences
 import ../state/drafting
@@ -42,7 +42,7 @@ pub view MatrixTable() {
         if Allergen.from_name(field) is some(allergen) {
           <MarkCell row={row} cell={row.cell(allergen)}/>
         } else {
-          <ProductCell row={row}/>
+          <ProductCell row={row} route={plan.shown.products[row.id].route}/>
         }
       }
     </data_table.Table>
@@ -62,7 +62,7 @@ view Totals() {
   </p>
 }
 
-view ProductCell(row: Row) {
+view ProductCell(row: Row, route: [Step]) {
   <button
     class="plain product lane-{shapes.lane(row.id)}"
     disabled={drafting.is_drawing}
@@ -72,7 +72,11 @@ view ProductCell(row: Row) {
     <i class="swatch"></i>
     <span>
       {row.name}
-      if row.stretches.is_empty() { <small class="warning">"No route"</small> }
+      if route.is_empty() {
+        <small class="warning">"No route"</small>
+      } else if not products.is_complete(route) {
+        <small class="warning">"Route incomplete"</small>
+      }
     </span>
   </button>
 }

@@ -9,6 +9,9 @@ pub type ProductId = distinct Int
 // A stop follows its station wherever that's moved, while a bend stays on its square.
 pub type Step = stop(StationId) | bend(Square)
 
+// A route is drawn with two stops or more, but removing a step or a station can leave it fewer.
+pub fn is_complete(route: [Step]) -> Bool { route.count(step => step is :stop(_)) >= 2 }
+
 pub data Product {
   name: Name,
   recipe: List<Ingredient> = [],

@@ -2,6 +2,7 @@
 import ./bakery { Bakery }
 import ./grid
 import ./matrix { Row }
+import ./products { Step }
 import ./review
 import ./sentences
 import ./stations { Station }
@@ -23,8 +24,7 @@ pub fn sheet(bakery: Bakery, baseline: Bakery) -> Text {
 
 fn product_lines(bakery: Bakery, row: Row, earlier: [Row]) -> List<Text> {
   product = bakery.products[row.id]
-  steps = product.route.map(step => sentences.step(bakery, step))
-  route = if steps.is_empty() { "none, so no contact can be traced" } else { steps.join(" → ") }
+  route = route_text(bakery, product.route)
   var lines: List<Text> = ["", row.name, "Label: {sentences.label(product)}", "Route: {route}"]
   for cell in row.cells {
     was = review.mark_in(earlier, row.id, cell.allergen)
@@ -35,6 +35,16 @@ fn product_lines(bakery: Bakery, row: Row, earlier: [Row]) -> List<Text> {
   }
 
   lines
+}
+
+fn route_text(bakery: Bakery, route: [Step]) -> Text {
+  if route.is_empty() { return "none, so no contact can be traced" }
+  steps = route.map(step => sentences.step(bakery, step)).join(" → ")
+  if products.is_complete(route) {
+    steps
+  } else {
+    "{steps} (incomplete, with fewer than two stops)"
+  }
 }
 
 fn station_line(station: Station) -> Text {

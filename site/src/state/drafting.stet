@@ -12,7 +12,7 @@ var clicked: Draft? = none
 
 pub live draft = current()
 pub live is_drawing = @draft is not none
-pub live can_finish = @draft is some(draft) and draft.steps.count(step => step is :stop(_)) >= 2
+pub live can_finish = @draft is some(draft) and products.is_complete(draft.steps)
 
 // What the product's row would be if the route ended here.
 pub live preview = preview_row()
