@@ -54,3 +54,10 @@ test "random use never panics" {
   set_time_limit(120s)
   open_tab("/").run_random_steps(80)
 }
+
+test "the matrix is beside the plan in a small laptop's window" {
+  tab = open_tab("/")
+  tab.resize(960, 540)
+  (floor, matrix) = (tab.bounding_box(css("#floor")), tab.bounding_box(css("table")))
+  expect matrix.x >= floor.x + floor.width and matrix.y + matrix.height <= 540.0
+}
