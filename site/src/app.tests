@@ -1,4 +1,4 @@
-import test_tabs { css, open_tab }
+import test_tabs { BoundingBox, css, open_tab }
 import ./driver { drag, signs }
 
 with test_tabs
@@ -60,4 +60,24 @@ test "the matrix is beside the plan in a small laptop's window" {
   tab.resize(960, 540)
   (floor, matrix) = (tab.bounding_box(css("#floor")), tab.bounding_box(css("table")))
   expect matrix.x >= floor.x + floor.width and matrix.y + matrix.height <= 540.0
+}
+
+fn is_in_window(box: BoundingBox, width: Int, height: Int) -> Bool {
+  0.0 <= box.x <= F64(width) - box.width and 0.0 <= box.y <= F64(height) - box.height
+}
+
+test "on any screen, either way up, the whole plan and the matrix's totals are seen together" {
+  set_time_limit(120s)
+  tab = open_tab("/")
+  for (long, short) in [(667, 375), (844, 390), (960, 540), (1000, 700), (1024, 768), (1920, 950)] {
+    for (width, height) in [(long, short), (short, long)] {
+      tab.resize(width, height)
+      for part in ["#floor", ".totals", "tbody tr:first-child"] {
+        is_seen = is_in_window(tab.bounding_box(css(part)), width, height)
+        expect (width, part, is_seen) == (width, part, true)
+      }
+
+      expect not tab.overflows_horizontally(css("html, .panel"))
+    }
+  }
 }
