@@ -1,6 +1,6 @@
 main {
   display: grid;
-  grid-template-columns: minmax(0, 1fr) clamp(490px, 38%, 600px);
+  grid-template-columns: minmax(0, 1fr) clamp(min(490px, 49vw), 38%, 600px);
   gap: 10px 22px;
   align-items: start;
   max-width: 1640px;
@@ -15,11 +15,11 @@ hgroup p { margin: 0; color: var(--muted-foreground) }
 section { display: grid; grid-template-columns: minmax(0, 1fr); gap: 10px }
 
 /* The plan stays in view as the panels scroll, since that's where a mark's causes light up. */
-@media (min-width: 1001px) {
+@media (min-width: 1001px), (min-width: 641px) and (orientation: landscape) {
   section:first-of-type { position: sticky; top: 8px }
 }
 
-@media (max-width: 1000px) {
+@media (max-width: 640px), (max-width: 1000px) and (orientation: portrait) {
   main { display: flex; flex-direction: column; align-items: stretch; max-width: 760px; padding-inline: 8px }
   section { display: contents }
   .inspector { order: 1 }

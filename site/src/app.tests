@@ -72,7 +72,7 @@ test "on any screen, either way up, the whole plan and the matrix's totals are s
   for (long, short) in [(667, 375), (844, 390), (960, 540), (1000, 700), (1024, 768), (1920, 950)] {
     for (width, height) in [(long, short), (short, long)] {
       tab.resize(width, height)
-      for part in ["#floor", ".totals", "tbody tr:first-child"] {
+      for part in ["#floor", ".totals", "tr:has(.lane-0)"] {
         is_seen = is_in_window(tab.bounding_box(css(part)), width, height)
         expect (width, part, is_seen) == (width, part, true)
       }

@@ -33,7 +33,7 @@ h2 { flex: 1 0 auto }
 
 .caveat { color: var(--muted-foreground); font-size: 12px }
 
-@media (max-width: 500px) {
+@media (max-width: 500px), (max-width: 1000px) and (orientation: landscape) {
   .product { font-size: 12px }
   .matrix :global(:is(th, td):first-child) { width: 29% }
   .matrix :global(th:not(:first-child)) { height: 54px; padding-bottom: 5px; writing-mode: vertical-rl; text-align: end }
