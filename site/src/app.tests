@@ -81,3 +81,12 @@ test "on any screen, either way up, the whole plan and the matrix's totals are s
     }
   }
 }
+
+test "a long name for the grinder doesn't push its reach off a phone's screen" {
+  tab = open_tab("/")
+  tab.resize(360, 740)
+  tab.click("Almond grinder")
+  tab.type("Station name", "Almond grinder by the north loading door, bought second hand")
+  tab.click("Close the station")
+  expect not tab.overflows_horizontally(css("html, .panel"))
+}
