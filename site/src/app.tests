@@ -90,3 +90,24 @@ test "a long name for the grinder doesn't push its reach off a phone's screen" {
   tab.click("Close the station")
   expect not tab.overflows_horizontally(css("html, .panel"))
 }
+
+test "every panel fits a phone, whatever the stations and products are called" {
+  set_time_limit(120s)
+  long = each("by the door ", "W").repeat(40).first_bytes(70)
+  tab = open_tab("/")
+  drag(tab, "K9", "K5")
+  text = tab.stored(:unsent, "bakery") else ""
+  tab.store(:unsent, "bakery", text.replace(`"name":"`, `"name":"` + long))
+  tab.resize(360, 740)
+  for target in [
+    "Close the station",
+    "{long}Hazelnut torte, almond",
+    "{long}Cake bench",
+    "{long}Frangipane tart",
+    "Draw a new route",
+    "{long}Cake bench",
+  ] {
+    tab.press_in(target, "enter")
+    expect (target, tab.overflows_horizontally(css("html, .panel"))) == (target, false)
+  }
+}
