@@ -7,6 +7,7 @@
 .steps > :global(li) {
   flex-wrap: nowrap;
   gap: 0;
+  max-width: 100%;
   min-height: 0;
   padding: 0 2px;
   border: 0;
@@ -15,5 +16,5 @@
   font-size: 12.5px;
 }
 
-.steps .plain { display: flex; align-items: center; justify-content: center; width: 24px; min-width: 0; height: 26px; min-height: 0; padding: 0; color: var(--muted-foreground) }
+.steps .plain { display: flex; flex: none; align-items: center; justify-content: center; width: 24px; min-width: 0; height: 26px; min-height: 0; padding: 0; color: var(--muted-foreground) }
 .steps :global(button:not(.plain)) { margin-block: -8px }
