@@ -50,6 +50,8 @@ view SquareField() {
     <label for="square">"Or type a square"</label>
     <input id="square" placeholder="K9" autocomplete="off" value={edit @typed}/>
     <button class="small">"Add step"</button>
-    if @is_refused { <small class="warning" role="alert">"The squares run from A1 to X16."</small> }
+    if @is_refused {
+      <small class="warning" role="alert">"The squares run from A1 to X16."</small>
+    }
   </form>
 }

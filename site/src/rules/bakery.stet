@@ -173,7 +173,23 @@ pub fn Bakery.apply(edit self, change: Change) {
   }
 }
 
+// The page makes every change through this, so it has to promise what `apply` does.
 pub fn Bakery.after(self, change: Change) -> Bakery {
+  claim succeeds == @allows(change)
+  claim if succeeds {
+    every id: StationId { result.stations.get(id) == @station_after(change, id) }
+  }
+
+  claim if succeeds {
+    every id: ProductId { result.products.has(id) == @has_product_after(change, id) }
+  }
+
+  claim if succeeds {
+    every id, product in result.products {
+      follows(change, id, @products.get(id) else Product { name: product.name }, product)
+    }
+  }
+
   var changed = self
   changed.apply(change)
   changed

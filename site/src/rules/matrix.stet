@@ -27,6 +27,7 @@ pub fn rows(bakery: Bakery) -> List<Row> {
 pub fn row_for(bakery: Bakery, id: ProductId) -> Row {
   require bakery.products.has(id)
   claim result.id == id and result.cells.map(cell => cell.allergen) == Allergen.all
+  claim result.name == bakery.products[id].name
   claim result.stretches == routes.stretches(bakery, bakery.products[id].route)
   claim every cell in result.cells { is_faithful(cell, bakery, id, result.stretches) }
 
@@ -76,6 +77,9 @@ pub fn Cell.is_gap(self) -> Bool {
   // Nor is a mere warning about an ingredient, and a full declaration is never flagged.
   claim if @mark == :in_recipe and @wording == :may_contain { result }
   claim if @mark == :untraced or @wording == :contains { not result }
+
+  // A warning is enough for contact.
+  claim if @mark == :contact and @wording == :may_contain { not result }
 
   match @mark {
     :in_recipe => @wording != :contains

@@ -9,6 +9,10 @@ pub type Stretch = List<Square>
 
 // The step that a click on this square means.
 pub fn step_at(bakery: Bakery, square: Square) -> Step {
+  // A click anywhere on a station is a stop there, or its sharing would go unmarked.
+  claim every id, station in bakery.stations { (result == :stop(id)) == station.stands_on(square) }
+  claim if result is :bend(bent) { bent == square }
+
   if bakery.station_at(square) is some(id) { :stop(id) } else { :bend(square) }
 }
 

@@ -47,6 +47,16 @@ pub proof fn every_cause_has_a_place(
 
 // The stations that would be a cause of contact, but for the assumption that they're cleaned.
 pub fn set_aside(bakery: Bakery, id: ProductId, allergen: Allergen) -> List<StationId> {
+  claim every stop: StationId {
+    result.has(stop)
+      == (bakery.stations.get(stop) is some(station)
+        and station.is_cleaned
+        and bakery.products[id].stops_at(stop)
+        and any other_id, other in bakery.products {
+          other_id != id and other.stops_at(stop) and other.is_made_with(allergen)
+        })
+  }
+
   bakery.stations.keys().filter(stop => {
     bakery.stations[stop].is_cleaned
       and bakery.products[id].stops_at(stop)
