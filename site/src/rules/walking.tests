@@ -57,3 +57,42 @@ test "a station that isn't in the way doesn't change a walk" (
   if before.any(square => block(extra).has(square)) { return }
   expect walk(from, to, corners.map(block) + [block(extra)]) == before
 }
+
+// A square counts 2, and a turn 3 more.
+fn effort(squares: [Square]) -> Int {
+  var total = 2 * (squares.size - 1)
+  for i in 2..squares.size {
+    if squares[i - 2].x != squares[i].x and squares[i - 2].y != squares[i].y { total += 3 }
+  }
+
+  total
+}
+
+// Spreads out from the start, and goes on from a square again whenever it gets there more easily.
+fn least_effort(from: Square, to: Square, obstacles: [Area]) -> Int? {
+  var least = Map<(Square, Heading), Int>(), waiting = Deque<(Square, Heading, Int)>()
+  for heading in Heading.all { waiting.push_back((from, heading, 0)) }
+  while waiting.pop_front() is some((square, heading, so_far)) {
+    if not is_clear(square, obstacles) { continue }
+    if least.get((square, heading)) is some(known) and known <= so_far { continue }
+    least[(square, heading)] = so_far
+    for next in Heading.all {
+      neighbor = square.neighbor(next) else continue
+      waiting.push_back((neighbor, next, so_far + if next == heading { 2 } else { 5 }))
+    }
+  }
+
+  Heading.all.filter_map(heading => least.get((to, heading))).min()
+}
+
+test "a walk makes no needless detour, which could take it round a zone" (
+  from: Square,
+  to: Square,
+  corners: [Square; 14],
+) {
+  set_time_limit(120s)
+  obstacles = corners.map(block)
+  if least_effort(from, to, obstacles) is some(least) {
+    expect effort(walk(from, to, obstacles)) == least
+  }
+}
