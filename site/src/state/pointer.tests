@@ -1,5 +1,7 @@
-import test_tabs { css, open_tab }
+import random
+import test_tabs { BrowserTab, css, open_tab, role }
 import ../driver { carry, corner_of, drag, point, signs }
+import ../rules/example
 
 with test_tabs
 
@@ -87,4 +89,44 @@ test "a line that's put back where it was gains no bend" {
   point(tab, "N7")
   tab.pointer_up()
   expect tab.value("Product name") == "Croissant" and tab.is_disabled("Undo")
+}
+
+// run_random_steps doesn't drag on the plan, so it never interrupts a gesture.
+test "gestures that cut into each other never panic, and leave the page showing what's saved" {
+  set_time_limit(300s)
+  var rng = random.new(each(1, 10))
+  tab = open_tab("/")
+  var is_down = false
+  keys: List<Text> = ["escape", "ctrl+z", "ctrl+shift+z", "left", "down"]
+  buttons: List<Text> = [
+    "Remove", "Turn", "Meringue", "Draw a new route", "Finish route", "Hazelnut torte, almond",
+    "Put the floor back", "Make this the baseline", "Undo",
+  ]
+
+  for _ in 0..150 {
+    match rng.below(8) {
+      0..=4 => {
+        point(tab, grid.all_squares[rng.below(grid.all_squares.size)].name())
+        if rng.below(3) == 0 { continue }
+        if is_down { tab.pointer_up() } else { tab.pointer_down() }
+        is_down = not is_down
+      }
+      5 => tab.press(keys[rng.below(keys.size)])
+      else => {
+        button = role(:button, buttons[rng.below(buttons.size)])
+        if tab.count(button) == 1 and tab.is_enabled(button) { tab.press_in(button, "enter") }
+      }
+    }
+  }
+
+  if is_down { tab.pointer_up() }
+  before = findings_and_corners(tab)
+  tab.reload()
+  expect findings_and_corners(tab) == before
+}
+
+fn findings_and_corners(tab: BrowserTab) -> List<Text> {
+  names = example.fennel_street().stations.map((_, station) => station.name)
+  remaining = names.filter(name => tab.is_visible(role(:button, name)))
+  tab.texts(css(".review, .totals")) + remaining.map(name => corner_of(tab, name))
 }
