@@ -16,12 +16,16 @@ It's written in Stet, whose pages are experimental. It has only been tried in Ch
 - **Select a station** to set its dust, the dust's reach, and whether it's cleaned between products.
   *Try every spot* maps how the total of contact marks would change wherever it stood.
 - **Select a product** to edit its recipe, or to click out a new route. Dragging a route's line
-  bends it, and dropping the line on a station adds a stop. Placing a bend needs a pointer.
+  bends it, and dropping the line on a station adds a stop. With a keyboard, draw a new route and
+  type each bend's square. A route that's left with fewer than two stops is marked as incomplete.
 - Changes are measured from a **baseline**. Take a new one when the labels have been dealt with.
-  *Put the floor back* restores its stations and routes, and leaves recipes and labels alone.
+  *Put the floor back* restores which stations there are, where they stand, and the routes. It leaves
+  recipes and labels alone, and the name, dust and cleaning of each station that's in both plans.
 - *Review sheet* downloads the findings and the assumptions. Ctrl+Z undoes, and Escape backs out.
 - Open tabs share one plan. A tab that has missed another's save catches up at its next change, and
   asks for that change again.
+- Each change is saved at once. A reload forgets Undo's history, a route that isn't finished, and a
+  name that's still being typed.
 
 ## What counts as contact
 
@@ -30,15 +34,23 @@ The brief leaves these open, so they're choices for the owner to confirm.
 - A product has possible contact with an allergen if it shares a station with a product that's made
   with it, or if that allergen's dust reaches one of its stops or a square of its route.
 - A product brings its whole recipe to every stop, whatever the order. What it picks up by contact
-  isn't passed on again.
+  isn't passed on again, so the croissant doesn't bring almond dust to the rack that it shares.
 - Assuming that a station is cleaned sets sharing aside there, but never dust. The cell's panel says
   where that was done.
 - The technologist says which dust each station raises, and one reach covers all of it. A square is
   in the zone if any part of it is within reach, and nothing blocks dust. Where a recipe brings a
   powder to a mixer, bench, sieve or grinder with no such dust, the station's panel points it out.
+  So the example's cake bench casts no zone, though flour and ground nuts come to it.
 - Spelt counts as wheat, and spelt flour as flour.
 - Between two clicks, a route finds a short way round the stations. So putting a bench across a
-  route can push it into a zone, or out of one.
+  route can push it into a zone, or out of one. With the cake bench at N5, the croissant goes another
+  way and loses its almond mark. Its label is listed as affected. The alternative is to keep a
+  route's squares until she redraws it.
+- A route that's walled in passes over a station, with no warning, and that isn't counted as sharing
+  it. With the whisk at A15, the cake mixer at C15 and the cake bench at A13, the meringue crosses
+  the torte's mixer and gets its dust, but no soy mark. The alternatives are to count it, or to warn.
+- *Put the floor back* keeps her assumptions, even one that she was only trying out. Any label that
+  it affects stays on the list.
 
 ## The rules that it keeps
 
@@ -54,6 +66,9 @@ The proofs cover site/src/rules, so they stop short of what a gesture asks for a
   steps, every label and every other station. Removing one also takes its own stops off the routes.
   Putting the floor back keeps the recipes and labels. A change is refused only if there's no room,
   or if it needs a station or a product that isn't there.
+- **Her assumptions stay hers.** While a station is on the floor, no change but an edit of that
+  station alters its dust, reach or cleaning. Undo and *Start over* replace the whole plan, so they
+  aren't covered.
 - **A contact mark clears only when its last cause is gone.** A cell lists exactly the causes that
   hold. Unless the allergen is in the recipe, it has a contact mark just when there's at least one.
   Moving, editing or removing a station neither adds nor clears a cause that it has no part in,
@@ -67,13 +82,14 @@ The proofs cover site/src/rules, so they stop short of what a gesture asks for a
   baseline doesn't take it off the list.
 - **A label counts as affected** just when one of its marks differs from the one that the baseline's
   plan gives that product. A product that's new since then counts as having had none.
+- The list of stations where sharing was set aside has just the cleaned ones that would be a cause.
 - Stations never overlap, and a route never stops at one that isn't there.
 
 ### Checked at run time
 
 - A saved plan is refused if its stations overlap, or a route stops at one that isn't there.
 - Before each save, the plan is compared with what's in the browser's storage. That has no lock, so
-  if two tabs save within a few milliseconds, one change could still be lost.
+  if two tabs save within a few milliseconds, one change can be lost, with no notice.
 
 ### Only tested
 
@@ -89,7 +105,11 @@ The proofs cover site/src/rules, so they stop short of what a gesture asks for a
   answers that were worked out by hand.
 - That moving or editing a station, or bending a route, saves that change alone. Also drawing, Undo,
   two open tabs, full storage, and gestures that are interrupted.
-- That a route keeps off other stations whenever it can, and the figures of *Try every spot*.
+- That the plan is saved in the storage that outlasts a crash. Killing Chromium was tried by hand.
+- That the plan and the top of the matrix are in view together on twelve sizes of screen, and that
+  long names fit a phone.
+- That a route keeps off other stations whenever it can, by the shortest way if a turn counts as a
+  square and a half. Also the figures of *Try every spot*.
 - That random floors and recipes give the same marks as a slow, plain model. It has its own
   ingredients and station sizes, but takes each route's squares from the code.
 
