@@ -77,7 +77,8 @@ pub fn Station.shifted(self, dx: Int, dy: Int) -> Station {
 
 // Returns the station as it is now, on the squares where it once stood.
 pub fn Station.put_back(self, former: Station) -> Station {
-  claim result.area() == former.area() and result.name == @name
+  claim result
+    == Station { ..former, name: @name, powders: @powders, reach: @reach, is_cleaned: @is_cleaned }
 
   Station { ..self, kind: former.kind, corner: former.corner, is_turned: former.is_turned }
 }
