@@ -129,3 +129,12 @@ test "a change that isn't saved leaves the page as it was, says only that, and w
     if button == "Remove" { tab.click("Dismiss") }
   }
 }
+
+test "if even the first save fails, the change still shows and the page says so" {
+  tab = open_tab("/")
+  tab.set_storage_full(true)
+  drag(tab, "K9", "K5")
+  drag(tab, "K5", "L5")
+  expect corner_of(tab, "Almond grinder") == "L5"
+    and tab.has_text(role(:alert), "couldn't be saved")
+}
