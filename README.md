@@ -24,12 +24,11 @@ It's written in Stet, whose pages are experimental. It has only been tried in Ch
 - *Review sheet* downloads the findings and the assumptions. Ctrl+Z undoes, and Escape backs out.
 - Open tabs share one plan. A tab that has missed another's save catches up at its next change, and
   asks for that change again.
-- Each change is saved at once. A reload forgets Undo's history, a route that isn't finished, and a
-  name that's still being typed.
+- Each change is saved at once. A reload forgets Undo's history.
 
 ## What counts as contact
 
-The brief leaves these open, so they're choices for the owner to confirm.
+These are the rules.
 
 - A product has possible contact with an allergen if it shares a station with a product that's made
   with it, or if that allergen's dust reaches one of its stops or a square of its route.
@@ -37,20 +36,29 @@ The brief leaves these open, so they're choices for the owner to confirm.
   isn't passed on again, so the croissant doesn't bring almond dust to the rack that it shares.
 - Assuming that a station is cleaned sets sharing aside there, but never dust. The cell's panel says
   where that was done.
-- The technologist says which dust each station raises, and one reach covers all of it. A square is
-  in the zone if any part of it is within reach, and nothing blocks dust. Where a recipe brings a
-  powder to a mixer, bench, sieve or grinder with no such dust, the station's panel points it out.
-  So the example's cake bench casts no zone, though flour and ground nuts come to it.
+- The technologist says which dust each station raises, and none is added for her. So the example's
+  cake bench casts no zone, though flour and ground nuts come to it. One reach covers all of a
+  station's dust. A square is in the zone if any part of it is within reach, and nothing blocks dust.
 - Spelt counts as wheat, and spelt flour as flour.
-- Between two clicks, a route finds a short way round the stations. So putting a bench across a
-  route can push it into a zone, or out of one. With the cake bench at N5, the croissant goes another
-  way and loses its almond mark. Its label is listed as affected. The alternative is to keep a
-  route's squares until she redraws it.
-- A route that's walled in passes over a station, with no warning, and that isn't counted as sharing
-  it. With the whisk at A15, the cake mixer at C15 and the cake bench at A13, the meringue crosses
-  the torte's mixer and gets its dust, but no soy mark. The alternatives are to count it, or to warn.
+- Between two clicks, a route finds its own short way round the stations. So putting a bench across
+  a route can push it into a zone, or out of one.
+- A route that's walled in passes over a station. The move is allowed, and passing over isn't sharing.
 - *Put the floor back* keeps her assumptions, even one that she was only trying out. Any label that
   it affects stays on the list.
+
+## When a mark rests on a guess
+
+These notes change no mark. Where there's nothing to note, the page says nothing.
+
+- **Dust left out.** Where a recipe brings a powder to a mixer, bench, sieve or grinder with no such
+  dust, the station's panel points it out.
+
+## Limits
+
+The owner accepts these.
+
+- If two tabs save within a few milliseconds, one change can be lost, with no notice.
+- A reload forgets a route that isn't finished, and a name that's still being typed.
 
 ## The rules that it keeps
 
@@ -88,8 +96,8 @@ The proofs cover site/src/rules, so they stop short of what a gesture asks for a
 ### Checked at run time
 
 - A saved plan is refused if its stations overlap, or a route stops at one that isn't there.
-- Before each save, the plan is compared with what's in the browser's storage. That has no lock, so
-  if two tabs save within a few milliseconds, one change can be lost, with no notice.
+- Before each save, the plan is compared with what's in the browser's storage. That has no lock,
+  hence the limit on two tabs.
 
 ### Only tested
 
