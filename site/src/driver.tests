@@ -72,3 +72,17 @@ pub fn miss_a_save(tab: BrowserTab) {
   text = tab.stored(:unsent, "bakery") else panic("the test has saved something")
   tab.store(:unsent, "bakery", text.replace(`"pears"`, `"pears","salt"`), is_heard: false)
 }
+
+// Downloads the review sheet, and returns its lines.
+pub fn sheet_lines(tab: BrowserTab) -> List<Text> {
+  tab.click("Review sheet")
+  sheet = tab.downloads().last() else panic("the button downloads a sheet")
+  sheet.text().lines().map(line => "{line}")
+}
+
+// Puts the cake mixer at C15, the egg whisk at A15 and the cake bench at A13, and doesn't let go.
+pub fn wall_in_the_whisk(tab: BrowserTab) {
+  drag(tab, "D14", "C15")
+  drag(tab, "B11", "A15")
+  carry(tab, "I14", "A13")
+}
