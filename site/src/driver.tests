@@ -1,6 +1,8 @@
 // What the page tests do to the page, and how they read it back.
+import json
 import test_tabs { BrowserTab, css }
 import ./rules/allergens { Allergen }
+import ./rules/bakery { Bakery }
 
 // Reads a product's signs, for wheat, almond, hazelnut, sesame, milk, egg and soy. R is the recipe,
 // E is shared equipment and D is dust. ! is missing from the label, and ? is only on the label.
@@ -85,4 +87,10 @@ pub fn wall_in_the_whisk(tab: BrowserTab) {
   drag(tab, "D14", "C15")
   drag(tab, "B11", "A15")
   carry(tab, "I14", "A13")
+}
+
+// Another tab saves this plan, and this tab hears of it.
+pub fn load(tab: BrowserTab, plan: Bakery, baseline: Bakery) {
+  text = `{"bakery":` + json.encode(plan) + `,"baseline":` + json.encode(baseline) + "}"
+  tab.store(:unsent, "bakery", text)
 }

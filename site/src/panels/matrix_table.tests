@@ -1,8 +1,7 @@
-import json
 import test_tabs { css, open_tab }
-import ../driver { click_squares, signs }
+import ../driver { click_squares, load, signs }
 import ../rules/example { fennel_street }
-import ../rules/fixtures { at }
+import ../rules/fixtures { at, move }
 import ../rules/products { Step }
 import ../rules/stations { StationId }
 
@@ -34,8 +33,8 @@ test "the matrix and the sheet warn of just the routes with under two stops, wha
     for bends in 0..=2 {
       route = List.filled_by(stops, i => Step.stop(StationId(i)))
         + List.filled_by(bends, i => Step.bend(at(i, 15)))
-      bakery = json.encode(fennel_street().after(:set_route(ProductId(0), route)))
-      tab.store(:unsent, "bakery", `{"bakery":` + bakery + `,"baseline":` + bakery + "}")
+      bakery = fennel_street().after(:set_route(ProductId(0), route))
+      load(tab, bakery, bakery)
       is_partial = stops < 2 and not route.is_empty()
       warning = if route.is_empty() {
         "No route"
@@ -52,5 +51,33 @@ test "the matrix and the sheet warn of just the routes with under two stops, wha
       expect sheet.contains("Route: none, so no contact can be traced") == route.is_empty()
       expect sheet.contains("(incomplete, with fewer than two stops)") == is_partial
     }
+  }
+}
+
+test "a route out of a walled-in station always has one warning, and its panel has each stretch" {
+  set_time_limit(120s)
+  (whisk, mixer, bench, oven) = (StationId(9), StationId(10), StationId(11), StationId(12))
+  var walled = fennel_street()
+  move(edit walled, mixer, at(2, 14))
+  move(edit walled, whisk, at(0, 14))
+  move(edit walled, bench, at(0, 12))
+  cases: List<(List<Step>, Text, Int)> = [
+    ([:stop(whisk)], "Route incomplete", 0),
+    ([:stop(whisk), :bend(at(6, 14))], "Route incomplete", 1),
+    ([:stop(whisk), :bend(at(6, 14)), :stop(oven)], "Route blocked", 1),
+    ([:stop(whisk), :stop(oven), :stop(whisk), :stop(oven)], "Route blocked", 3),
+    ([:stop(whisk), :stop(mixer), :stop(oven)], "", 0),
+
+    // A stop elsewhere on the route doesn't excuse it.
+    ([:stop(whisk), :stop(oven), :stop(mixer)], "Route blocked", 1),
+  ]
+
+  tab = open_tab("/")
+  tab.click("Meringue")
+  for (route, warning, stretches) in cases {
+    bakery = walled.after(:set_route(ProductId(5), route))
+    load(tab, bakery, bakery)
+    expect (route, tab.texts(css(".product .warning")).join("")) == (route, warning)
+    expect (route, tab.count(css(".inspector .blocked"))) == (route, stretches)
   }
 }

@@ -1,10 +1,12 @@
 // Rearranges the example at random, and compares the matrix with a slow and plain model of it.
 // The model takes the squares of each route from the code, and works out the rest by itself.
+import random
 import ./allergens
 import ./bakery { Change }
 import ./matrix { Mark, Row }
 import ./report
 import ./routes
+import ./sentences
 
 type LineIndex = Int where 0 <= it < 6
 
@@ -95,4 +97,82 @@ test "however the floor is rearranged, the marks match the model and nothing is 
   // This also finds each cause's place on the plan, and puts it into words.
   sheet = report.sheet(bakery, fennel_street()).lower_ascii()
   expect not sheet.contains("safe") and not sheet.contains("free")
+}
+
+// Packs most stations into one corner, where they wall each other in, and bends two routes there.
+fn crowded(seed: u32) -> Bakery {
+  var bakery = fennel_street(), rng = random.new(seed)
+  var places: List<Place> = Place.all
+  rng.shuffle(edit places)
+  for place in places[rng.below(6)..] {
+    is_turned = rng.below(2) == 0
+    for corner in grid.all_squares.sorted_by(square => square.x + square.y) {
+      station = bakery.stations[place.id()].placed(corner, is_turned)
+      bakery.apply(:put_station(place.id(), station)) catch :no_room { continue }
+      break
+    }
+  }
+
+  for id in [ProductId(1), ProductId(5)] {
+    var route = bakery.products[id].route
+    route.insert(rng.below(route.size + 1), :bend(Square.nearest(rng.below(12), rng.below(11))))
+    bakery.apply(:set_route(id, route))
+  }
+
+  bakery
+}
+
+// The sheet's lines about one product that have these words in them.
+fn said_of(sheet: Str, row: Row, words: Str) -> List<Text> {
+  part = sheet.split_text("\n\n").list().first_where(part => part.starts_with("{row.name}\n"))
+  (part else panic("every product is on the sheet")).lines()
+    .filter(line => line.contains(words))
+    .map(line => "{line}")
+}
+
+fn between(bakery: Bakery, from: Step, to: Step) -> Text {
+  "between {sentences.step(bakery, from)} and {sentences.step(bakery, to)}"
+}
+
+fn plain_blockages(bakery: Bakery, row: Row) -> List<Text> {
+  route = bakery.products[row.id].route
+  var lines = List<Text>()
+  for i, stretch in row.stretches {
+    var names = List<Text>()
+    for square in stretch {
+      for id, station in bakery.stations {
+        is_end = route[i..i + 2].has(:stop(id))
+        if not is_end and not names.has(station.name) and footprint(station).has(square) {
+          names.push(station.name)
+        }
+      }
+    }
+
+    if names.is_empty() { continue }
+    ends = between(bakery, route[i], route[i + 1])
+    lines.push("Route blocked: it passes over {sentences.listed(names)} {ends}.")
+  }
+
+  lines
+}
+
+test "on a crowded floor, the sheet names just the stretches that pass over a station" (seed: u32) {
+  set_time_limit(120s)
+  bakery = crowded(seed)
+  sheet = report.sheet(bakery, bakery)
+  for row in matrix.rows(bakery) {
+    expect said_of(sheet, row, "blocked") == plain_blockages(bakery, row)
+  }
+}
+
+test "crowded floors have open routes, blocked ones, and stretches over several stations" {
+  set_time_limit(120s)
+  var found = List<List<Text>>()
+  for seed in 0..5 {
+    bakery = crowded(u32(seed))
+    found.extend(matrix.rows(bakery).map(row => plain_blockages(bakery, row)))
+  }
+
+  expect found.has([]) and found.any(lines => lines.size > 1)
+  expect found.any(lines => lines.any(line => line.cut_text(" between ").0.contains(" and ")))
 }
