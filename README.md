@@ -50,6 +50,10 @@ These are the rules.
 
 These notes change no mark. Where there's nothing to note, the page says nothing.
 
+- **Route blocked.** A route is blocked when a stretch passes over any station but the stops at its
+  two ends. Its row of the matrix says so, during a drag too, unless it says "Route incomplete". The
+  product's panel and the sheet name each such stretch and the stations that it passes over, and so
+  does the panel of a route that's being drawn. A new baseline doesn't clear the warning.
 - **Dust left out.** Where a recipe brings a powder to a mixer, bench, sieve or grinder with no such
   dust, the station's panel points it out.
 
@@ -90,6 +94,9 @@ The proofs cover site/src/rules, so they stop short of what a gesture asks for a
   baseline doesn't take it off the list.
 - **A label counts as affected** just when one of its marks differs from the one that the baseline's
   plan gives that product. A product that's new since then counts as having had none.
+- **A route that passes over a station always gets a warning,** and no other is called blocked. Just
+  the stretches that do so are found, each with just the stations that it passes over. Putting
+  those into words is only tested.
 - The list of stations where sharing was set aside has just the cleaned ones that would be a cause.
 - Stations never overlap, and a route never stops at one that isn't there.
 

@@ -10,6 +10,7 @@ import ../state/plan
 
 pub view DraftPanel(row: Row, steps: [Step]) {
   live met = row.cells.filter(cell => cell.mark == :contact).map(cell => "{cell.allergen.name}")
+  live blockages = drafting.rerouted.map(bakery => sentences.blockages(bakery, row)) else []
 
   <article class="panel lane-{shapes.lane(row.id)}" aria-label="New route">
     <header><i class="swatch"></i><h2>"A new route for {row.name}"</h2></header>
@@ -21,6 +22,9 @@ pub view DraftPanel(row: Row, steps: [Step]) {
     <p role="status">
       <b class="so-far">{steps.map(step => sentences.step(plan.saved, step)).join(" → ")}</b>
     </p>
+    for i, note in @blockages key i {
+      <p class="warning blocked">{note}</p>
+    }
     if not @met.is_empty() {
       <p class="warning met">"Possible contact so far: {sentences.listed(@met)}."</p>
     }

@@ -3,8 +3,9 @@ import fields
 import extra/data_table { Column }
 import ../floor/shapes
 import ../rules/allergens { Allergen }
+import ../rules/guesses { Warning }
 import ../rules/matrix { Cell, Row }
-import ../rules/products { ProductId, Step }
+import ../rules/products { ProductId }
 import ../rules/review
 import ../rules/sentences
 import ../state/drafting
@@ -42,7 +43,7 @@ pub view MatrixTable() {
         if Allergen.from_name(field) is some(allergen) {
           <MarkCell row={row} cell={row.cell(allergen)}/>
         } else {
-          <ProductCell row={row} route={plan.shown.products[row.id].route}/>
+          <ProductCell row={row} warning={guesses.warning(plan.shown, row)}/>
         }
       }
     </data_table.Table>
@@ -62,7 +63,7 @@ view Totals() {
   </p>
 }
 
-view ProductCell(row: Row, route: [Step]) {
+view ProductCell(row: Row, warning: Warning?) {
   <button
     class="plain product lane-{shapes.lane(row.id)}"
     disabled={drafting.is_drawing}
@@ -72,11 +73,7 @@ view ProductCell(row: Row, route: [Step]) {
     <i class="swatch"></i>
     <span>
       {row.name}
-      if route.is_empty() {
-        <small class="warning">"No route"</small>
-      } else if not products.is_complete(route) {
-        <small class="warning">"Route incomplete"</small>
-      }
+      if warning is some(shown) { <small class="warning">{shown.label}</small> }
     </span>
   </button>
 }

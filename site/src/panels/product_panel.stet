@@ -60,6 +60,8 @@ fn chips(route: [Step]) -> List<Chip> {
 }
 
 view Steps(id: ProductId, route: [Step]) {
+  live blockages = plan.row(id).map(row => sentences.blockages(plan.shown, row)) else []
+
   <div>
     <Sortable
       class="steps"
@@ -81,6 +83,9 @@ view Steps(id: ProductId, route: [Step]) {
         </button>
       }
     </Sortable>
+    for i, note in @blockages key i {
+      <p class="warning blocked">{note}</p>
+    }
     <small class="muted">
       "Drag its line on the plan to bend it, or onto a station to stop there."
     </small>

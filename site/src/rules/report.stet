@@ -26,6 +26,7 @@ fn product_lines(bakery: Bakery, row: Row, earlier: [Row]) -> List<Text> {
   product = bakery.products[row.id]
   route = route_text(bakery, product.route)
   var lines: List<Text> = ["", row.name, "Label: {sentences.label(product)}", "Route: {route}"]
+  lines.append(sentences.blockages(bakery, row))
   for cell in row.cells {
     was = review.mark_in(earlier, row.id, cell.allergen)
     if was == :untraced and cell.mark == :untraced { continue }

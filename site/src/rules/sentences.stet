@@ -2,6 +2,7 @@
 import ./allergens { Allergen, Powder, Wording }
 import ./bakery { Bakery }
 import ./contact { Cause }
+import ./guesses
 import ./matrix { Cell, Mark, Row }
 import ./products { Product, Step }
 import ./routes
@@ -74,12 +75,13 @@ pub fn cause(bakery: Bakery, row: Row, found: Cause) -> Text {
     :shared(_, other) => "Shares {place} with {bakery.products[other].name}"
     :dusted(stop, source) if stop == source => "Stops at {place}, which raises the dust"
     :dusted(_, _) => "Stops at {place}, in the dust from {origin}"
-    :crossed(index, _) => {
-      route = bakery.products[row.id].route
-      (from, to) = (step(bakery, route[index]), step(bakery, route[index + 1]))
-      "Crosses the dust from {origin} at {place}, between {from} and {to}"
-    }
+    :crossed(index, _) => "Crosses the dust from {origin} at {place}, {between(bakery, row, index)}"
   }
+}
+
+fn between(bakery: Bakery, row: Row, stretch: Int) -> Text {
+  route = bakery.products[row.id].route
+  "between {step(bakery, route[stretch])} and {step(bakery, route[stretch + 1])}"
 }
 
 fn place_name(bakery: Bakery, place: tracing.Place) -> Text {
@@ -95,6 +97,13 @@ pub fn set_aside(bakery: Bakery, row: Row, cell: Cell) -> Text? {
   if cleaned.is_empty() or cell.mark == :in_recipe { return none }
   names = listed(cleaned.map(id => step(bakery, :stop(id))))
   "Sharing isn't counted at {names}, where you assume cleaning between products."
+}
+
+pub fn blockages(bakery: Bakery, row: Row) -> List<Text> {
+  guesses.blocked_stretches(bakery, row).map(stretch => {
+    names = guesses.passed_over(bakery, row, stretch).map(id => step(bakery, :stop(id)))
+    "Route blocked: it passes over {listed(names)} {between(bakery, row, stretch)}."
+  })
 }
 
 pub fn users(bakery: Bakery, id: StationId) -> Text {

@@ -1,6 +1,6 @@
 // A route that's being clicked out. The product keeps its old one until this is finished, so that a
 // half-drawn route can't clear any mark.
-import ../rules/bakery
+import ../rules/bakery { Bakery }
 import ../rules/matrix { Row }
 import ../rules/products { ProductId, Step }
 import ./plan
@@ -14,7 +14,8 @@ pub live draft = current()
 pub live is_drawing = @draft is not none
 pub live can_finish = @draft is some(draft) and products.is_complete(draft.steps)
 
-// What the product's row would be if the route ended here.
+// What the plan and the product's row would be if the route ended here.
+pub live rerouted = rerouted_plan()
 pub live preview = preview_row()
 
 // Undo or another tab may have taken away the product, or one of the stations.
@@ -24,14 +25,14 @@ fn current() -> Draft? {
   Draft { ..kept, steps: kept.steps.filter(step => bakery.is_on_floor(step, plan.saved.stations)) }
 }
 
-fn preview_row() -> Row? {
+fn rerouted_plan() -> Bakery? {
   so_far = try @draft
-  rerouted = plan.saved.after(:set_route(so_far.product, so_far.steps)) catch _ {
+  plan.saved.after(:set_route(so_far.product, so_far.steps)) catch _ {
     panic("a draft only names what's in the plan")
   }
-
-  matrix.row_for(rerouted, so_far.product)
 }
+
+fn preview_row() -> Row? { matrix.row_for(try @rerouted, (try @draft).product) }
 
 pub fn begin(product: ProductId) {
   selection.close_trace()
