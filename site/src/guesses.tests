@@ -48,3 +48,37 @@ test "a route that's being drawn through a mixer is called blocked before it's f
   tab.click("Back a step")
   expect tab.count(css(".inspector .blocked")) == 0
 }
+
+fn tags(tab: BrowserTab, cell: Str) -> List<Text> { tab.texts(css("[aria-label='{cell}'] .tag")) }
+
+test "a mark that clears because its route found a new way says so, until that's undone" {
+  tab = open_tab("/")
+  drag(tab, "I14", "N5")
+  note = "It now goes another way between Pastry bench and Deck oven. Check that it really does."
+  expect tab.texts(css(".affected li"))
+    == ["Croissant Almond contact is no longer traced, and the label says nothing. {note}"]
+  expect signs(tab, "Croissant") == "R . . . R R ." and tags(tab, "Croissant, almond").size == 1
+  expect tab.screen().split_text("another way").list().size == 2
+  expect sheet_lines_with(tab, "another way") == [note]
+  expect warned_rows(tab) == [] and sheet_lines_with(tab, "blocked") == []
+  tab.click("Undo")
+  expect not tab.screen().contains("another way") and sheet_lines_with(tab, "another way") == []
+  expect tags(tab, "Croissant, almond") == []
+}
+
+test "a mark that clears on the same squares as before gets no note" {
+  tab = open_tab("/")
+  drag(tab, "K9", "K12")
+  expect tab.texts(css(".affected li"))
+    == ["Croissant Almond contact is no longer traced, and the label says nothing."]
+  expect tags(tab, "Croissant, almond").size == 1 and sheet_lines_with(tab, "another way") == []
+}
+
+test "a product that's on both lists has its note only among the changes" {
+  tab = open_tab("/")
+  for target in ["Croissant, egg", "Nothing"] { tab.click(target) }
+  drag(tab, "I14", "N5")
+  expect tab.texts(css(".standing li"))[0]
+    == "Croissant Egg is in the recipe, and the label says nothing."
+  expect tab.has_text(css(".affected"), "another way")
+}
