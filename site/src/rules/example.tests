@@ -176,3 +176,59 @@ test "crowded floors have open routes, blocked ones, and stretches over several 
   expect found.has([]) and found.any(lines => lines.size > 1)
   expect found.any(lines => lines.any(line => line.cut_text(" between ").0.contains(" and ")))
 }
+
+fn put_anywhere(edit bakery: Bakery, edit rng: random.Rng) {
+  corner = grid.all_squares[rng.below(grid.all_squares.size)]
+  move = Move.put(Place.all[rng.below(Place.all.size)], corner, rng.below(2) == 0)
+  bakery.apply(change_for(bakery, move) else return) catch :no_room { return }
+}
+
+// Returns a plan and its baseline. A few stations have moved since, and one route has been redrawn.
+// Every route has a bend, and the new powder at the packing table affects most of the labels.
+fn rearranged(seed: u32) -> (Bakery, Bakery) {
+  var baseline = fennel_street(), rng = random.new(seed)
+  for id in baseline.products.keys() {
+    var route = baseline.products[id].route
+    bend = grid.all_squares[rng.below(grid.all_squares.size)]
+    route.insert(rng.below(route.size + 1), :bend(bend))
+    baseline.apply(:set_route(id, route))
+  }
+
+  var bakery = baseline
+  for _ in 0..6 { put_anywhere(edit bakery, edit rng) }
+  redrawn = ProductId(rng.below(6))
+  bakery.apply(:set_route(redrawn, bakery.products[redrawn].route + [Step.stop(Place.sieve.id())]))
+  assumed = Move.assume(:packing, :hazelnut, 0, true)
+  bakery.apply(change_for(bakery, assumed) else panic("no station was removed"))
+  (bakery, baseline)
+}
+
+fn plain_detours(bakery: Bakery, baseline: Bakery, row: Row) -> List<Text> {
+  (route, former) = (bakery.products[row.id].route, matrix.row_for(baseline, row.id))
+  is_affected = Allergen.all.any(
+    allergen => plain_mark(bakery, row, allergen) != plain_mark(baseline, former, allergen)
+  )
+  if not is_affected or route != baseline.products[row.id].route { return [] }
+  moved = bakery.stations.keys()
+    .filter(id => footprint(bakery.stations[id]) != footprint(baseline.stations[id]))
+  var lines = List<Text>()
+  for i, stretch in row.stretches {
+    if stretch == former.stretches[i] or moved.any(id => route[i..i + 2].has(:stop(id))) {
+      continue
+    }
+
+    ends = between(bakery, route[i], route[i + 1])
+    lines.push("It now goes another way {ends}. Check that it really does.")
+  }
+
+  lines
+}
+
+test "the sheet notes just the stretches of an affected product that went another way" (seed: u32) {
+  set_time_limit(120s)
+  (bakery, baseline) = rearranged(seed)
+  sheet = report.sheet(bakery, baseline)
+  for row in matrix.rows(bakery) {
+    expect said_of(sheet, row, "another way") == plain_detours(bakery, baseline, row)
+  }
+}

@@ -1,4 +1,4 @@
-import ./fixtures { at, grinder, loaf, move, small_bakery }
+import ./fixtures { at, grinder, loaf, mixer, move, oven, small_bakery }
 
 test "the sheet has each finding, its causes and the assumptions" {
   var bakery = small_bakery()
@@ -23,4 +23,43 @@ test "the sheet has each finding, its causes and the assumptions" {
     - Grinder, at K3. Almond dust reaches 1 m.
 
     """
+}
+
+fn detours(bakery: Bakery, baseline: Bakery) -> List<Text> {
+  sheet(bakery, baseline).lines().filter(line => line.contains("another way")).map(line => "{line}")
+}
+
+test "a bend that steps aside hasn't moved, so the stretches on both sides of it are noted" {
+  baseline = small_bakery().after(:set_route(loaf, [:stop(mixer), :bend(at(10, 5)), :stop(oven)]))
+  var bakery = copy baseline
+  move(edit bakery, grinder, at(10, 5))
+  expect detours(bakery, baseline) == [
+    "It now goes another way between Mixer and K5. Check that it really does.",
+    "It now goes another way between K5 and Oven. Check that it really does.",
+  ]
+}
+
+test "a stop that's renamed hasn't moved, but one that's turned on its corner has" {
+  var bakery = small_bakery()
+  move(edit bakery, grinder, at(10, 0))
+  bakery.apply(:put_station(oven, Station { ..bakery.stations[oven], name: "Deck", reach: 5 }))
+  expect detours(bakery, small_bakery())
+    == ["It now goes another way between Mixer and Deck. Check that it really does."]
+  bakery.apply(:put_station(oven, bakery.stations[oven].placed(at(20, 0), true)))
+  expect detours(bakery, small_bakery()) == []
+}
+
+test "another way isn't noted if no mark has changed, or if the product is new" {
+  var bakery = small_bakery()
+  move(edit bakery, grinder, at(10, 0))
+  expect detours(bakery, small_bakery().after(:remove_product(loaf))) == []
+  bakery.apply(:put_station(grinder, Station { ..bakery.stations[grinder], powders: [] }))
+  expect detours(bakery, small_bakery()) == []
+}
+
+test "a station that's removed can send a route another way too" {
+  var baseline = small_bakery()
+  move(edit baseline, grinder, at(10, 0))
+  expect detours(baseline.after(:remove_station(grinder)), baseline)
+    == ["It now goes another way between Mixer and Oven. Check that it really does."]
 }
