@@ -54,6 +54,10 @@ These notes change no mark. Where there's nothing to note, the page says nothing
   two ends. Its row of the matrix says so, during a drag too, unless it says "Route incomplete". The
   product's panel and the sheet name each such stretch and the stations that it passes over, and so
   does the panel of a route that's being drawn. A new baseline doesn't clear the warning.
+- **Another way.** When an affected product has the baseline's steps, but goes another way between
+  two that haven't moved, the list of changes and the sheet ask her to check each such stretch. A
+  station has moved if it stands on other squares, so turning one counts. A bend that only steps
+  aside for a station hasn't moved, and goes by the name of the square that it stepped to.
 - **Dust left out.** Where a recipe brings a powder to a mixer, bench, sieve or grinder with no such
   dust, the station's panel points it out.
 
@@ -97,6 +101,9 @@ The proofs cover site/src/rules, so they stop short of what a gesture asks for a
 - **A route that passes over a station always gets a warning,** and no other is called blocked. Just
   the stretches that do so are found, each with just the stations that it passes over. Putting
   those into words is only tested.
+- **A guessed way is noted.** If a product's mark has changed while its steps and all of its stops
+  have stayed put, then just the stretches that go another way are noted. A route on which some
+  stops have moved is only tested, as is the wording.
 - The list of stations where sharing was set aside has just the cleaned ones that would be a cause.
 - Stations never overlap, and a route never stops at one that isn't there.
 

@@ -4,5 +4,6 @@ b { display: flex; align-items: center; gap: 6px; padding-block: 3px; line-heigh
 
 li button { display: block; width: 100%; min-height: 0; padding: 3px 6px; border-radius: 5px; line-height: 1.35; text-align: start }
 li button:hover { background: var(--secondary) }
+.detour { padding: 3px 6px; line-height: 1.35 }
 .missing { color: var(--destructive) }
 .row { margin-bottom: 4px }

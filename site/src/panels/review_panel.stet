@@ -21,7 +21,11 @@ pub view ReviewPanel() {
     } else {
       <ul class="affected">
         for row in plan.affected {
-          <Reasons row={row} cells={review.changed_cells(row, plan.baseline_rows)}/>
+          <Reasons
+            row={row}
+            cells={review.changed_cells(row, plan.baseline_rows)}
+            notes={sentences.detours(plan.shown, row, plan.baseline, plan.baseline_rows)}
+          />
         }
       </ul>
     }
@@ -56,7 +60,7 @@ view StandingGaps() {
   }
 }
 
-view Reasons(row: Row, cells: [Cell]) {
+view Reasons(row: Row, cells: [Cell], notes: [Text] = []) {
   <li>
     <b class="lane-{shapes.lane(row.id)}"><i class="swatch"></i>{row.name}</b>
     <div>
@@ -68,6 +72,9 @@ view Reasons(row: Row, cells: [Cell]) {
         >
           {sentences.reason(review.mark_in(plan.baseline_rows, row.id, cell.allergen), cell)}
         </button>
+      }
+      for i, note in notes key i {
+        <p class="warning detour">{note}</p>
       }
     </div>
   </li>

@@ -1,7 +1,10 @@
 // Finds where a mark rests on a guess. Nothing here alters what counts as contact.
+import ./allergens { Allergen }
 import ./bakery { Bakery }
 import ./matrix { Row }
-import ./products
+import ./products { ProductId, Step }
+import ./review
+import ./routes { Stretch }
 import ./stations { StationId }
 
 pub table Warning | label: Str {
@@ -52,7 +55,9 @@ pub fn blocked_stretches(bakery: Bakery, row: Row) -> List<Int> {
 // What a product's row of the matrix says about its route.
 pub fn warning(bakery: Bakery, row: Row) -> Warning? {
   spec steps = bakery.products[row.id].route
-  spec is_blocked = any stretch: Int { any id: StationId { passes_over(bakery, row, stretch, id) } }
+  spec is_blocked = any stretch: Int {
+    any id: StationId { passes_over(bakery, row, stretch, id) }
+  }
 
   // The harm would be a way that nobody can walk, on a row that says nothing.
   claim (result is none) == (products.is_complete(steps) and not is_blocked)
@@ -62,4 +67,64 @@ pub fn warning(bakery: Bakery, row: Row) -> Warning? {
   if route.is_empty() { return :no_route }
   if not products.is_complete(route) { return :incomplete }
   if blocked_stretches(bakery, row).is_empty() { none } else { :blocked }
+}
+
+// A bend keeps its own square even while it steps aside for a station, so only a stop can move.
+fn has_moved(step: Step, bakery: Bakery, baseline: Bakery) -> Bool {
+  step is :stop(id) and bakery.stations[id].area() != baseline.stations[id].area()
+}
+
+// The positions of the stretches that go another way than in the baseline, though she has changed
+// neither the product's steps nor where that stretch ends. `earlier` is the baseline's matrix.
+pub fn detours(bakery: Bakery, row: Row, baseline: Bakery, earlier: [Row]) -> List<Int> {
+  // A label whose marks are as they were has nothing to explain.
+  if review.changed_cells(row, earlier).is_empty() { return [] }
+  route = bakery.products[row.id].route
+  former = earlier.first_where(other => other.id == row.id) else return []
+  if route != baseline.products[row.id].route { return [] }
+  changed_ways(row.stretches, former.stretches).filter(i => {
+    not has_moved(route[i], bakery, baseline) and not has_moved(route[i + 1], bakery, baseline)
+  })
+}
+
+fn changed_ways(now: [Stretch], former: [Stretch]) -> List<Int> {
+  claim every i: Int { result.has(i) == (0 <= i < now.size and now[i] != former[i]) }
+
+  var found = List<Int>()
+  for i, stretch in now {
+    if stretch != former[i] { found.push(i) }
+  }
+
+  found
+}
+
+// The harm would be a mark that changes on a new way, round a station where the product never
+// stops, with no reason given.
+pub proof fn no_detour_is_missed(
+  baseline: Bakery,
+  bakery: Bakery,
+  id: ProductId,
+  allergen: Allergen,
+  stretch: Int,
+) {
+  require bakery.products.has(id) and baseline.products.has(id)
+  require bakery.products[id].route == baseline.products[id].route
+  require every stop, station in bakery.stations {
+    if bakery.products[id].stops_at(stop) { baseline.stations.get(stop)?.area() == station.area() }
+  }
+
+  require matrix.rows(baseline) returns _ and matrix.row_for(bakery, id) returns _
+
+  spec (row, former) = (matrix.row_for(bakery, id), matrix.row_for(baseline, id))
+
+  require row.cell(allergen).mark != former.cell(allergen).mark
+
+  claim if detours(bakery, row, baseline, matrix.rows(baseline)) returns noted {
+    noted.has(stretch) == (row.stretches.get(stretch) != former.stretches.get(stretch))
+  }
+
+  review.looks_up_the_baseline(baseline, id, allergen)
+  prove review.changed_cells(row, matrix.rows(baseline)).has(row.cell(allergen))
+  prove matrix.rows(baseline).first_where(other => other.id == id) == former
+  prove every step in bakery.products[id].route { not has_moved(step, bakery, baseline) }
 }

@@ -16,7 +16,11 @@ pub fn sheet(bakery: Bakery, baseline: Bakery) -> Text {
     "Labels affected since the baseline: {if affected.is_empty() { "none" } else { sentences.listed(affected) }}.",
   ]
 
-  for row in rows { lines.append(product_lines(bakery, row, earlier)) }
+  for row in rows {
+    lines.append(product_lines(bakery, row, earlier))
+    lines.append(sentences.detours(bakery, row, baseline, earlier))
+  }
+
   lines.append(["", "ASSUMPTIONS", sentences.method])
   for _, station in bakery.stations { lines.push(station_line(station)) }
   lines.join("\n") + "\n"

@@ -106,6 +106,12 @@ pub fn blockages(bakery: Bakery, row: Row) -> List<Text> {
   })
 }
 
+pub fn detours(bakery: Bakery, row: Row, baseline: Bakery, earlier: [Row]) -> List<Text> {
+  guesses.detours(bakery, row, baseline, earlier).map(stretch => {
+    "It now goes another way {between(bakery, row, stretch)}. Check that it really does."
+  })
+}
+
 pub fn users(bakery: Bakery, id: StationId) -> Text {
   products = bakery.products.values().filter(product => product.stops_at(id))
   if products.is_empty() { return "No route stops here." }
