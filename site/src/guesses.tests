@@ -1,6 +1,7 @@
 // Where a mark rests on a guess, the page and the sheet say so.
 import test_tabs { BrowserTab, css, open_tab }
 import ./driver { corner_of, drag, sheet_lines, signs, wall_in_the_whisk }
+import ./rules/sentences
 
 with test_tabs
 
@@ -81,4 +82,42 @@ test "a product that's on both lists has its note only among the changes" {
   expect tab.texts(css(".standing li"))[0]
     == "Croissant Egg is in the recipe, and the label says nothing."
   expect tab.has_text(css(".affected"), "another way")
+}
+
+// The stations with dust left out, which the panel and the sheet have to agree on.
+fn left_out(tab: BrowserTab) -> List<Text> {
+  named = tab.texts(css("[aria-label='Your assumptions'] .dust-left-out button"))
+  expect sheet_lines_with(tab, "left out") == ["Dust left out: {sentences.listed(named)}."]
+  named
+}
+
+test "her assumptions name the stations whose dust is left out, until she gives them dust" {
+  tab = open_tab("/")
+  others: List<Text> = [
+    "Flour sieve (ground almonds)",
+    "Pastry bench (ground almonds)",
+    "Almond grinder (flour)",
+  ]
+  bench = "Cake bench (flour, ground almonds and ground hazelnuts)"
+  expect left_out(tab) == others + [bench]
+  tab.click("Open {bench}")
+  expect tab.value("Station name") == "Cake bench"
+  for target in ["Flour", "Close the station"] { tab.click(target) }
+  expect left_out(tab) == others + ["Cake bench (ground almonds and ground hazelnuts)"]
+  for target in ["Cake bench", "Ground almonds", "Ground hazelnuts", "Close the station"] {
+    tab.click(target)
+  }
+
+  expect left_out(tab) == others
+}
+
+test "when no dust is left out, nothing is said about it" {
+  tab = open_tab("/")
+  expect tab.texts(css("dt")).last() == "Dust left out"
+  for target in ["Frangipane tart", "Remove", "Hazelnut torte", "Remove"] { tab.click(target) }
+  expect tab.texts(css("dt")) == ["Flour dust", "Almond dust", "Hazelnut dust", "Cleaned"]
+  expect tab.texts(css("[aria-label='Your assumptions'] :is(p, small)"))
+    == ["Select a station to change them, or a product to change its route.", sentences.method]
+  expect sheet_lines(tab).last() == "- Cake rack, at U14."
+    and sheet_lines_with(tab, "left out") == []
 }
