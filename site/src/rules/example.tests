@@ -34,6 +34,15 @@ fn change_for(bakery: Bakery, move: Move) -> Change? {
   }
 }
 
+fn after_moves(moves: [Move]) -> Bakery {
+  var bakery = fennel_street()
+  for move in moves {
+    bakery.apply(change_for(bakery, move) else continue) catch :no_room { continue }
+  }
+
+  bakery
+}
+
 table length_of(kind: Kind) -> Int {
   :mixer or :grinder or :sieve => 2
   :rack or :oven or :packing   => 3
@@ -84,11 +93,7 @@ test "however the floor is rearranged, the marks match the model and nothing is 
   moves: [Move; 8],
 ) {
   set_time_limit(120s)
-  var bakery = fennel_street()
-  for move in moves {
-    bakery.apply(change_for(bakery, move) else continue) catch :no_room { continue }
-  }
-
+  bakery = after_moves(moves)
   for row in matrix.rows(bakery) {
     expect row.cells.map(cell => cell.mark)
       == Allergen.all.map(allergen => plain_mark(bakery, row, allergen))
@@ -231,4 +236,40 @@ test "the sheet notes just the stretches of an affected product that went anothe
   for row in matrix.rows(bakery) {
     expect said_of(sheet, row, "another way") == plain_detours(bakery, baseline, row)
   }
+}
+
+fn plain_left_out(bakery: Bakery, id: StationId) -> List<Text> {
+  station = bakery.stations[id]
+  if station.kind is not (:mixer | :bench | :sieve | :grinder) { return [] }
+  powders: List<(Text, List<Ingredient>)> = [
+    ("Flour", [:flour, :spelt]),
+    ("Ground almonds", [:ground_almonds]),
+    ("Ground hazelnuts", [:ground_hazelnuts]),
+  ]
+
+  users = bakery.products.values().filter(product => product.route.has(:stop(id)))
+  powders.filter_map(((name, sources)) => {
+    is_brought = users.any(user => user.recipe.any(item => sources.has(item)))
+    is_raised = station.powders.any(powder => powder.label == name)
+    if is_brought and not is_raised { some(name.lower_ascii()) } else { none }
+  })
+}
+
+test "the sheet's assumptions name just the stations whose panels say that dust is left out" (
+  moves: [Move; 8],
+) {
+  set_time_limit(120s)
+  bakery = after_moves(moves)
+  var named = List<Text>()
+  for id, station in bakery.stations {
+    powders = sentences.listed(plain_left_out(bakery, id))
+    note = "You assume no dust here from the {powders} in the recipes."
+    expect sentences.dust_left_out(bakery, id) == if powders == "" { none } else { some(note) }
+    if powders != "" { named.push("{station.name} ({powders})") }
+  }
+
+  sheet = report.sheet(bakery, bakery)
+  assumptions = sheet.cut_text("\nASSUMPTIONS\n").1 else panic("the sheet has assumptions")
+  expect assumptions.lines().filter(line => line.contains("left out")).join("\n")
+    == if named.is_empty() { "" } else { "Dust left out: {sentences.listed(named)}." }
 }
