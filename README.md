@@ -59,7 +59,8 @@ These notes change no mark. Where there's nothing to note, the page says nothing
   station has moved if it stands on other squares, so turning one counts. A bend that only steps
   aside for a station hasn't moved, and goes by the name of the square that it stepped to.
 - **Dust left out.** Where a recipe brings a powder to a mixer, bench, sieve or grinder with no such
-  dust, the station's panel points it out.
+  dust, the station's panel points it out. *Your assumptions* and the sheet's assumptions name every
+  such station with its powders, and selecting one in *Your assumptions* opens it.
 
 ## Limits
 
@@ -104,6 +105,8 @@ The proofs cover site/src/rules, so they stop short of what a gesture asks for a
 - **A guessed way is noted.** If a product's mark has changed while its steps and all of its stops
   have stayed put, then just the stretches that go another way are noted. A route on which some
   stops have moved is only tested, as is the wording.
+- **Dust that's left out is found,** for just the powders that a recipe brings to a mixer, bench,
+  sieve or grinder which doesn't raise them. Which ingredients are powders is only tested.
 - The list of stations where sharing was set aside has just the cleaned ones that would be a cause.
 - Stations never overlap, and a route never stops at one that isn't there.
 

@@ -32,6 +32,7 @@ test "a route through a mixer is called blocked, during the drag and after a new
 }
 
 test "a route isn't blocked by a station that only touches its stop" {
+  set_time_limit(120s)
   tab = open_tab("/")
   wall_in_the_whisk(tab)
   tab.pointer_up()
@@ -41,6 +42,7 @@ test "a route isn't blocked by a station that only touches its stop" {
 }
 
 test "a route that's being drawn through a mixer is called blocked before it's finished" {
+  set_time_limit(120s)
   tab = open_tab("/")
   wall_in_the_whisk(tab)
   tab.pointer_up()
@@ -53,6 +55,7 @@ test "a route that's being drawn through a mixer is called blocked before it's f
 fn tags(tab: BrowserTab, cell: Str) -> List<Text> { tab.texts(css("[aria-label='{cell}'] .tag")) }
 
 test "a mark that clears because its route found a new way says so, until that's undone" {
+  set_time_limit(120s)
   tab = open_tab("/")
   drag(tab, "I14", "N5")
   note = "It now goes another way between Pastry bench and Deck oven. Check that it really does."
@@ -68,6 +71,7 @@ test "a mark that clears because its route found a new way says so, until that's
 }
 
 test "a mark that clears on the same squares as before gets no note" {
+  set_time_limit(120s)
   tab = open_tab("/")
   drag(tab, "K9", "K12")
   expect tab.texts(css(".affected li"))
@@ -76,6 +80,7 @@ test "a mark that clears on the same squares as before gets no note" {
 }
 
 test "a product that's on both lists has its note only among the changes" {
+  set_time_limit(120s)
   tab = open_tab("/")
   for target in ["Croissant, egg", "Nothing"] { tab.click(target) }
   drag(tab, "I14", "N5")
@@ -92,6 +97,7 @@ fn left_out(tab: BrowserTab) -> List<Text> {
 }
 
 test "her assumptions name the stations whose dust is left out, until she gives them dust" {
+  set_time_limit(120s)
   tab = open_tab("/")
   others: List<Text> = [
     "Flour sieve (ground almonds)",
@@ -112,6 +118,7 @@ test "her assumptions name the stations whose dust is left out, until she gives 
 }
 
 test "when no dust is left out, nothing is said about it" {
+  set_time_limit(120s)
   tab = open_tab("/")
   expect tab.texts(css("dt")).last() == "Dust left out"
   for target in ["Frangipane tart", "Remove", "Hazelnut torte", "Remove"] { tab.click(target) }

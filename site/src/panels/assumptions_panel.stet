@@ -2,6 +2,7 @@
 import icons { Icon }
 import ../rules/allergens { Powder }
 import ../rules/grid
+import ../rules/guesses
 import ../rules/sentences
 import ../rules/stations { Station, StationId }
 import ../state/plan
@@ -26,9 +27,26 @@ pub view AssumptionsPanel() {
         found={plan.shown.stations.filter((_, station) => station.is_cleaned)}
         shows_reach={false}
       />
+      <DustLeftOut/>
     </dl>
     <small class="muted">{sentences.method}</small>
   </article>
+}
+
+view DustLeftOut() {
+  live found = guesses.stations_with_dust_left_out(plan.shown)
+
+  if not @found.is_empty() {
+    <dt class="warning"><Icon name={icons.wind}/>"Dust left out"</dt>
+    <dd class="dust-left-out">
+      for id in @found key id {
+        text = sentences.with_dust_left_out(plan.shown, id)
+        <button class="plain" aria-label="Open {text}" on.click={selection.choose(:station(id))}>
+          {text}
+        </button>
+      }
+    </dd>
+  }
 }
 
 view Links(found: Map<StationId, Station>, shows_reach: Bool) {

@@ -1,5 +1,5 @@
 // Finds where a mark rests on a guess. Nothing here alters what counts as contact.
-import ./allergens { Allergen }
+import ./allergens { Allergen, Powder }
 import ./bakery { Bakery }
 import ./matrix { Row }
 import ./products { ProductId, Step }
@@ -127,4 +127,36 @@ pub proof fn no_detour_is_missed(
   prove review.changed_cells(row, matrix.rows(baseline)).has(row.cell(allergen))
   prove matrix.rows(baseline).first_where(other => other.id == id) == former
   prove every step in bakery.products[id].route { not has_moved(step, bakery, baseline) }
+}
+
+// The powders that the recipes bring to a station, and that she assumes raise no dust there.
+pub fn powders_left_out(bakery: Bakery, id: StationId) -> List<Powder> {
+  claim every powder: Powder {
+    result.has(powder)
+      == (bakery.stations[id].kind is :mixer | :bench | :sieve | :grinder
+        and not bakery.stations[id].powders.has(powder)
+        and any _, product in bakery.products {
+          product.stops_at(id) and any item in product.recipe { allergens.powder_of(item) == powder }
+        })
+  }
+
+  station = bakery.stations[id]
+
+  // By these stages, a product has been mixed.
+  if station.kind is :oven | :rack | :packing { return [] }
+  Powder.all.filter(powder => is_brought(bakery, id, powder) and not station.powders.has(powder))
+}
+
+fn is_brought(bakery: Bakery, id: StationId, powder: Powder) -> Bool {
+  bakery.products.any((_, product) => {
+    product.stops_at(id) and product.recipe.any(item => allergens.powder_of(item) == powder)
+  })
+}
+
+pub fn stations_with_dust_left_out(bakery: Bakery) -> List<StationId> {
+  claim every id: StationId {
+    result.has(id) == (bakery.stations.has(id) and not powders_left_out(bakery, id).is_empty())
+  }
+
+  bakery.stations.keys().filter(id => not powders_left_out(bakery, id).is_empty())
 }

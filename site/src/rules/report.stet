@@ -1,6 +1,7 @@
 // The review sheet, which is plain text to file with the labels.
 import ./bakery { Bakery }
 import ./grid
+import ./guesses
 import ./matrix { Row }
 import ./products { Step }
 import ./review
@@ -23,6 +24,9 @@ pub fn sheet(bakery: Bakery, baseline: Bakery) -> Text {
 
   lines.append(["", "ASSUMPTIONS", sentences.method])
   for _, station in bakery.stations { lines.push(station_line(station)) }
+  left_out =
+    guesses.stations_with_dust_left_out(bakery).map(id => sentences.with_dust_left_out(bakery, id))
+  if not left_out.is_empty() { lines.push("Dust left out: {sentences.listed(left_out)}.") }
   lines.join("\n") + "\n"
 }
 

@@ -21,6 +21,7 @@ test "the sheet has each finding, its causes and the assumptions" {
     - Mixer, at A1.
     - Oven, at U1.
     - Grinder, at K3. Almond dust reaches 1 m.
+    Dust left out: Mixer (flour).
 
     """
 }

@@ -120,15 +120,18 @@ pub fn users(bakery: Bakery, id: StationId) -> Text {
 
 // A station's dust is an assumption, so this points out where the recipes put it in doubt.
 pub fn dust_left_out(bakery: Bakery, id: StationId) -> Text? {
-  station = bakery.stations[id]
-
-  // By these stages, a product has been mixed.
-  if station.kind is :oven | :rack | :packing { return none }
-  products = bakery.products.values().filter(product => product.stops_at(id))
-  brought = products.flat_map(product => product.recipe.filter_map(allergens.powder_of))
-  left_out = Powder.all.filter(powder => brought.has(powder) and not station.powders.has(powder))
+  left_out = guesses.powders_left_out(bakery, id)
   if left_out.is_empty() { return none }
-  "You assume no dust here from the {listed(left_out.map(powder => powder.label.lower_ascii()))} in the recipes."
+  "You assume no dust here from the {powder_names(left_out)} in the recipes."
+}
+
+// As in "Almond grinder (flour)".
+pub fn with_dust_left_out(bakery: Bakery, id: StationId) -> Text {
+  "{bakery.stations[id].name} ({powder_names(guesses.powders_left_out(bakery, id))})"
+}
+
+fn powder_names(powders: [Powder]) -> Text {
+  listed(powders.map(powder => powder.label.lower_ascii()))
 }
 
 // The allergen statement, as it's printed today.
