@@ -52,7 +52,9 @@ test "a route that's being drawn through a mixer is called blocked before it's f
   expect tab.count(css(".inspector .blocked")) == 0
 }
 
-fn tags(tab: BrowserTab, cell: Str) -> List<Text> { tab.texts(css("[aria-label='{cell}'] .tag")) }
+fn tags(tab: BrowserTab, cell: Str) -> List<Text> {
+  tab.texts(css("[aria-label='{cell}'] .tag")).map(tag => tag.lower_ascii())
+}
 
 test "a mark that clears because its route found a new way says so, until that's undone" {
   set_time_limit(120s)
@@ -61,7 +63,8 @@ test "a mark that clears because its route found a new way says so, until that's
   note = "It now goes another way between Pastry bench and Deck oven. Check that it really does."
   expect tab.texts(css(".affected li"))
     == ["Croissant Almond contact is no longer traced, and the label says nothing. {note}"]
-  expect signs(tab, "Croissant") == "R . . . R R ." and tags(tab, "Croissant, almond").size == 1
+  expect signs(tab, "Croissant") == "R . . . R R ."
+  expect tags(tab, "Croissant, almond") == ["changed"]
   expect tab.screen().split_text("another way").list().size == 2
   expect sheet_lines_with(tab, "another way") == [note]
   expect warned_rows(tab) == [] and sheet_lines_with(tab, "blocked") == []
@@ -76,7 +79,8 @@ test "a mark that clears on the same squares as before gets no note" {
   drag(tab, "K9", "K12")
   expect tab.texts(css(".affected li"))
     == ["Croissant Almond contact is no longer traced, and the label says nothing."]
-  expect tags(tab, "Croissant, almond").size == 1 and sheet_lines_with(tab, "another way") == []
+  expect tags(tab, "Croissant, almond") == ["changed"]
+    and sheet_lines_with(tab, "another way") == []
 }
 
 test "a product that's on both lists has its note only among the changes" {

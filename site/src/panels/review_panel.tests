@@ -14,7 +14,7 @@ test "moving the almond grinder lists the labels that it affects" {
     "Meringue Almond contact is no longer traced, and the label says “may contain”.",
   ]
   expect tab.texts(css(".standing b")) == ["Croissant", "Frangipane tart", "Meringue"]
-  expect tab.texts(css(".tag")).map(tag => tag.lower_ascii()) == ["new", "new", "gone"]
+  expect tab.texts(css(".tag")).map(tag => tag.lower_ascii()) == ["new", "new", "changed"]
   expect tab.attribute(css(".former"), "y") == "320"
 
   // The torte is out of the dust, but still shares a bench and a rack with the tart.
