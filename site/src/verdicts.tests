@@ -1,7 +1,12 @@
 // The page never declares a product safe. ../verdict_words.tests only finds the words that it
 // knows, so these read back, word for word, the places where good news would go.
 import test_tabs { BrowserTab, css, open_tab }
-import ./driver { click_squares, drag, signs }
+import ./driver { click_squares, drag, load, signs }
+import ./rules/bakery { Bakery }
+import ./rules/example { fennel_street }
+import ./rules/matrix { Mark }
+import ./rules/products { ProductId }
+import ./rules/stations { StationId }
 
 with test_tabs
 
@@ -40,6 +45,37 @@ test "a cell whose mark has gone only says that no contact is traced" {
   expect tab.texts(css("[aria-label='{cell}'] .sign")) == ["·"]
   expect tab.texts(css(".legend li:has(.mark-untraced)"))
     == ["· On label, not traced", "· No contact traced"]
+}
+
+// The example, with this mark for sesame in the meringue. The bagel is made in the spiral mixer.
+fn with_sesame(mark: Mark) -> Bakery {
+  (meringue, spiral_mixer) = (ProductId(5), StationId(1))
+  match mark {
+    :in_recipe => fennel_street().after(:set_recipe(meringue, [:tahini]))
+    :contact => fennel_street().after(:set_route(meringue, [:stop(spiral_mixer)]))
+    :untraced => fennel_street()
+  }
+}
+
+table words_in_cell(was: Mark, now: Mark) -> Str {
+  :untraced  | :untraced  => "·"
+  _          | :untraced  => "· changed"
+  :in_recipe | :in_recipe => ""
+  :contact   | :contact   => ""
+  _          | _          => "new"
+}
+
+test "whatever a mark was and has become, its cell only says that it's new or has changed" {
+  set_time_limit(120s)
+  tab = open_tab("/")
+  for was in Mark.all {
+    for now in Mark.all {
+      load(tab, with_sesame(now), with_sesame(was))
+      expect tab.count(css("[aria-label='Meringue, sesame'] .mark-{now.name}")) == 1
+      words = tab.texts(css("[aria-label='Meringue, sesame']")).join("").lower_ascii()
+      expect (was, now, words) == (was, now, words_in_cell(was, now))
+    }
+  }
 }
 
 test "a route that meets nothing, and a product with no marks, get no comment" {
