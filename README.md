@@ -18,7 +18,8 @@ It's written in Stet, whose pages are experimental. It has only been tried in Ch
 - **Select a product** to edit its recipe, or to click out a new route. Dragging a route's line
   bends it, and dropping the line on a station adds a stop. With a keyboard, draw a new route and
   type each bend's square. A route that's left with fewer than two stops is marked as incomplete.
-- Changes are measured from a **baseline**. Take a new one when the labels have been dealt with.
+- Changes are measured from a **baseline**. A cell is tagged "changed" if its mark has cleared since
+  then, and "new" if it has another. Take a new baseline when the labels have been dealt with.
   *Put the floor back* restores which stations there are, where they stand, and the routes. It leaves
   recipes and labels alone, and the name, dust and cleaning of each station that's in both plans.
 - *Review sheet* downloads the findings and the assumptions. Ctrl+Z undoes, and Escape backs out.

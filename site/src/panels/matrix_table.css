@@ -8,22 +8,23 @@
 .product, .mark { display: flex; align-items: center; width: 100%; min-height: 35px; border-radius: 6px }
 .product small { display: block; font-size: 11px }
 .product { justify-content: start; text-align: start; gap: 6px; padding-inline: 3px; font-size: 13px; font-weight: 600; line-height: 1.1; white-space: normal; overflow-wrap: anywhere }
-.mark { position: relative; justify-content: center; padding-inline: 3px }
+.mark { position: relative; justify-content: center; padding-inline: 3px; container-type: inline-size }
 button:hover { background: var(--secondary) }
 button[aria-pressed="true"] { background: color-mix(in srgb, var(--lit) 18%, transparent); box-shadow: inset 0 0 0 1.5px var(--lit) }
 button:focus-visible { outline-offset: -2px }
 h2 { flex: 1 0 auto }
 
+/* On a phone, a tag shrinks to fit its column. */
 .tag {
   position: absolute;
   bottom: 0;
   left: 0;
-  padding: 0 3px;
+  padding: 0 min(3px, 5cqi);
   border-radius: 3px;
   background: var(--primary);
   color: var(--primary-foreground);
-  font: 700 8.5px/11px var(--font-sans);
-  text-transform: uppercase;
+  font: 700 min(9px, 28cqi)/11px var(--font-sans);
+  letter-spacing: -0.02em;
 }
 
 @media (prefers-reduced-motion: no-preference) {

@@ -92,7 +92,7 @@ view MarkCell(row: Row, cell: Cell) {
     <Sign cell={cell}/>
     if @has_changed {
       <span class="tag">
-        if cell.mark == :untraced { "gone" } else { "new" }
+        if cell.mark == :untraced { "changed" } else { "new" }
       </span>
     }
   </button>
