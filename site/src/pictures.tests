@@ -1,6 +1,8 @@
 // A class name doesn't show that anything can be seen, so these tests read Chromium's own pixels.
 // They only run with --scripts, and leave their pictures in tmp/screenshots.
 import test_tabs { BoundingBox, BrowserTab, css, open_tab }
+import ./driver { load }
+import ./rules/fixtures { with_products }
 import ./rules/grid { Square }
 
 data Color { r: Int, g: Int, b: Int }
@@ -116,4 +118,51 @@ test "the matrix's marks are seen to differ, and a red flag is on the one that a
   expect colors_in(tab, picture, corners)
       .map(color => color.r - max(color.g, color.b) >= 3 * visible)
     == [false, false, false, true]
+}
+
+// The color of each column of pixels across the squares W4 to W8, which the bread's route runs
+// down.
+fn columns_across_the_route(tab: BrowserTab, picture: Str, pixel_ratio: F64) -> List<Color> {
+  floor = tab.bounding_box(css("#floor > rect:not(.wall)"))
+  side = floor.width / F64(grid.columns)
+  colors_in(
+    tab,
+    picture,
+    List.filled_by((side * pixel_ratio).to_int_clamped(0, 999), i => BoundingBox {
+      x: floor.x + 22.0 * side + F64(i) / pixel_ratio,
+      y: floor.y + 3.0 * side,
+      width: 1.0 / pixel_ratio,
+      height: 5.0 * side,
+    }),
+  )
+}
+
+test "twelve products on one route are seen to differ, and no line hides another" {
+  set_time_limit(300s)
+  screen = each(Screen.light, Screen.dark)
+  tab = open_on(screen)
+  tab.resize(1280, 800, pixel_ratio: 2.0)
+  bakery = with_products(List.filled_by(12, id => id))
+  load(tab, bakery, bakery)
+  picture = "twelve-{screen.name}"
+  swatches = colors_in(tab, picture, tab.bounding_boxes(css(".product .swatch")))
+  columns = columns_across_the_route(tab, picture, 2.0)
+  expect swatches.size == 12
+  for i, swatch in swatches {
+    expect (i, swatches.count(other => difference(swatch, other) < 2 * visible)) == (i, 1)
+    expect (i, columns.count(color => difference(swatch, color) < visible) >= 2) == (i, true)
+  }
+
+  // A selected line is wider, and still leaves some of each line beside it.
+  tab.click("Bread 3")
+  selected = columns_across_the_route(tab, "selected-{screen.name}", 2.0)
+  for i, swatch in swatches {
+    var left = 0
+    for x, color in columns {
+      is_covered = difference(selected[x], swatches[3]) < 3 * visible
+      if difference(swatch, color) < visible and not is_covered { left += 1 }
+    }
+
+    expect (i, i == 3 or left >= 2) == (i, true)
+  }
 }

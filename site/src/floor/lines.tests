@@ -1,5 +1,7 @@
+import random
 import test_tabs { BrowserTab, css, open_tab }
-import ../driver { click_squares }
+import ../driver { click_squares, load }
+import ../rules/fixtures { with_products }
 
 with test_tabs
 
@@ -41,4 +43,40 @@ test "two products that are added after two were removed look like no other" {
   for _ in 0..2 { add_on_the_bread_route(tab) }
   lanes = lanes_of(tab)
   expect lanes.size == 6 and Set.of(lanes).size == 6
+}
+
+test "twelve products in a saved plan have twelve lanes, whatever their ids" {
+  set_time_limit(120s)
+  tab = open_tab("/")
+  for spacing in [1, 2, 7, 12, 84] {
+    bakery = with_products(List.filled_by(12, i => i * spacing))
+    load(tab, bakery, bakery)
+    expect (spacing, Set.of(lanes_of(tab)).size) == (spacing, 12)
+  }
+}
+
+test "as products come and go, each has a lane of its own, and keeps it" {
+  set_time_limit(300s)
+  var rng = random.new(1)
+  tab = open_tab("/")
+  var lanes = lanes_of(tab)
+  for _ in 0..36 {
+    if lanes.size == 12 or (lanes.size > 0 and rng.below(3) == 0) {
+      index = rng.below(lanes.size)
+      tab.click(css("tr:nth-child({index + 1} of :has(.product)) .product"))
+      for target in ["Remove", "Dismiss"] { tab.click(target) }
+      lanes.remove(index)
+    } else {
+      for target in ["Add", "New product"] { tab.click(target) }
+      added = lane_in(tab, "[aria-label='Selected product']")
+      expect not lanes.has(added)
+      lanes.push(added)
+      tab.click("Close the product")
+    }
+
+    expect lanes_of(tab) == lanes
+  }
+
+  tab.reload()
+  expect lanes_of(tab) == lanes
 }

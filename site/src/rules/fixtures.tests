@@ -1,6 +1,7 @@
 // Small bakeries for the tests, whose answers can be worked out by hand.
 import ./allergens { Ingredient }
 import ./bakery { Bakery }
+import ./example
 import ./grid { Square, X, Y }
 import ./products { ProductId, Step }
 import ./stations { Station, StationId }
@@ -37,4 +38,17 @@ pub fn add_product(edit bakery: Bakery, id: ProductId, recipe: [Ingredient], rou
 
 pub fn move(edit bakery: Bakery, id: StationId, corner: Square) {
   bakery.apply(:put_station(id, bakery.stations[id].placed(corner, false)))
+}
+
+// The example's floor, and a product with each of these ids on the sourdough's route.
+pub fn with_products(ids: [Int]) -> Bakery {
+  var bakery = example.fennel_street()
+  route = copy bakery.products[ProductId(0)].route
+  for id in bakery.products.keys() { bakery.apply(:remove_product(id)) }
+  for id in ids {
+    bakery.apply(:name_product(ProductId(id), "Bread {id}"))
+    bakery.apply(:set_route(ProductId(id), route))
+  }
+
+  bakery
 }

@@ -136,7 +136,8 @@ pub fn powders_left_out(bakery: Bakery, id: StationId) -> List<Powder> {
       == (bakery.stations[id].kind is :mixer | :bench | :sieve | :grinder
         and not bakery.stations[id].powders.has(powder)
         and any _, product in bakery.products {
-          product.stops_at(id) and any item in product.recipe { allergens.powder_of(item) == powder }
+          product.stops_at(id)
+            and any item in product.recipe { allergens.powder_of(item) == powder }
         })
   }
 
