@@ -65,7 +65,12 @@ These notes change no mark. Where there's nothing to note, the page says nothing
 
 ## Limits
 
-The owner accepts these.
+Up to **twelve products** each have their own color and their own lane on the plan, so no line hides
+another. Five of the twelve are also dashed. More can be added, but they repeat an earlier one's
+look. A product keeps its look as others come and go, unless it was added to a plan that already
+had twelve, or by an earlier version of the page.
+
+The owner also accepts these two limits.
 
 - If two tabs save within a few milliseconds, one change can be lost, with no notice.
 - A reload forgets a route that isn't finished, and a name that's still being typed.
@@ -108,6 +113,7 @@ The proofs cover site/src/rules, so they stop short of what a gesture asks for a
   stops have moved is only tested, as is the wording.
 - **Dust that's left out is found,** for just the powders that a recipe brings to a mixer, bench,
   sieve or grinder which doesn't raise them. Which ingredients are powders is only tested.
+- **No two of a plan's first twelve products get the same lane.** How a lane looks is only tested.
 - The list of stations where sharing was set aside has just the cleaned ones that would be a cause.
 - Stations never overlap, and a route never stops at one that isn't there.
 
@@ -126,6 +132,8 @@ The proofs cover site/src/rules, so they stop short of what a gesture asks for a
 - **A cause's place lights up.** Screenshots show which of the floor's squares are lit, for a
   stretch and for shared stations, in light and dark mode and on a phone. Others show that the dust,
   the marks and the red flag can be seen.
+- **Twelve products can be told apart.** Screenshots show twelve colors in the matrix, and a line of
+  each color where they all share a route, in light and dark mode.
 - Every ingredient's allergen, against a list that's written apart from the code's.
 - The rest of what's drawn and said. Page tests compare the matrix, the lists and the plan with
   answers that were worked out by hand.

@@ -32,9 +32,20 @@ html, body { background: var(--paper) }
 .lane-3 { --lane: light-dark(#c2417f, #f58bbd) }
 .lane-4 { --lane: light-dark(#4b3f8f, #aca0f2) }
 .lane-5 { --lane: light-dark(#0d8a76, #4fd1b9) }
-.lane-6 { --lane: light-dark(#56616b, #b4bfc9) }
+.lane-6 { --lane: light-dark(#6b7378, #b4bfc9) }
+.lane-7 { --lane: light-dark(#d92b1c, #ff5c52) }
+.lane-8 { --lane: light-dark(#141414, #ffffff) }
+.lane-9 { --lane: light-dark(#d97a00, #ffd21f) }
+.lane-10 { --lane: light-dark(#1fa8e0, #19a7e0) }
+.lane-11 { --lane: light-dark(#a62fd9, #d65cff) }
 
 .swatch { flex: none; width: 10px; height: 10px; border-radius: 50%; background: var(--lane, var(--dust)) }
+
+/* Twelve colors are hard to tell apart in thin lines, so the last five are also dashed. */
+.lane-7, .lane-8, .lane-9, .lane-10, .lane-11 {
+  --dashes: 11 4;
+  & .swatch { height: 5px; border-radius: 0; mask: linear-gradient(90deg, #000 40%, transparent 0 60%, #000 0) }
+}
 
 .panel {
   display: grid;

@@ -14,7 +14,7 @@ test "the first screen has the stations, their dust and the routes" {
 
   // The croissant goes along row 7 from the pastry bench, and up column Q to the deck oven.
   expect tab.attribute(css(".route.lane-2 .line:nth-child(2)"), "d")
-    == "M96 256L644 256Q656 256 656 244L656 56"
+    == "M97 257L645 257Q657 257 657 245L657 57"
 
   // The cake mixer's dust is a block of four squares by four, from C13.
   hazelnut = tab.attribute(css(".zone.powder-hazelnut .wash"), "d") else ""

@@ -28,12 +28,12 @@ pub view Routes() {
 
 view RouteLine(id: ProductId, stretches: [Stretch], emphasis: Emphasis) {
   <g
-    class="route lane-{shapes.lane(id)}"
+    class="route lane-{plan.lane(id)}"
     class.followed={emphasis == :followed}
     class.faded={emphasis == :faded}
   >
     for i, stretch in stretches key i {
-      line = shapes.line(stretch, shapes.lane_offset(id))
+      line = shapes.line(stretch, shapes.lane_offset(plan.lane(id)))
       <path class="line" d={line}/>
       if emphasis == :followed { <path class="beads" d={line}/> }
     }
@@ -47,8 +47,8 @@ view NextStretch(draft: Draft) {
   stretch = routes.stretches(plan.saved, [last, next])[0]
 
   <path
-    class="route next lane-{shapes.lane(draft.product)}"
-    d={shapes.line(stretch, shapes.lane_offset(draft.product))}
+    class="route next lane-{plan.lane(draft.product)}"
+    d={shapes.line(stretch, shapes.lane_offset(plan.lane(draft.product)))}
   />
 }
 
@@ -61,13 +61,13 @@ pub view StepMarkers() {
 }
 
 view Markers(id: ProductId, route: [Step]) {
-  <g class="markers lane-{shapes.lane(id)}">
+  <g class="markers lane-{plan.lane(id)}">
     for i, step in route key i {
       match step {
         :stop(station) => <StopNumber station={station} earlier={route[..i]}/>
         :bend(_) => {
           square = routes.square_of(plan.shown, step)
-          offset = shapes.lane_offset(id)
+          offset = shapes.lane_offset(plan.lane(id))
           <circle
             class="bend"
             cx={shapes.center(square.x) + offset}

@@ -1,19 +1,17 @@
 // Turns squares into the coordinates and paths of the plan's SVG.
 import ../rules/grid { Heading, Square }
-import ../rules/products { ProductId }
+import ../rules/lanes { Lane, lane_count }
 import ../rules/walking
 
 // The side of a square, in the drawing's units.
 pub const unit = 40
 
-const lane_count = 7
-const lane_gap = 4
+const lane_gap = 3
 const corner_radius = 12
 
-// A product's lane gives it a color, and keeps its line apart from others on the same squares.
-pub fn lane(id: ProductId) -> Int { Int(id).floor_mod(lane_count) }
-
-pub fn lane_offset(id: ProductId) -> Int { (lane(id) - lane_count / 2) * lane_gap }
+// How far a lane is from the middle of its squares. The last two wrap round to the near side, which
+// leaves the first few, that are used most, around the middle.
+pub fn lane_offset(lane: Lane) -> Int { ((lane + 2) % lane_count - 5) * lane_gap }
 
 pub fn center(coordinate: Int) -> Int { coordinate * unit + unit / 2 }
 

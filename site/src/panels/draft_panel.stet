@@ -1,5 +1,4 @@
 // Guides the technologist while she clicks out a route.
-import ../floor/shapes
 import ../rules/grid { Square }
 import ../rules/matrix { Row }
 import ../rules/products { Step }
@@ -12,7 +11,7 @@ pub view DraftPanel(row: Row, steps: [Step]) {
   live met = row.cells.filter(cell => cell.mark == :contact).map(cell => "{cell.allergen.name}")
   live blockages = drafting.rerouted.map(bakery => sentences.blockages(bakery, row)) else []
 
-  <article class="panel lane-{shapes.lane(row.id)}" aria-label="New route">
+  <article class="panel lane-{plan.lane(row.id)}" aria-label="New route">
     <header><i class="swatch"></i><h2>"A new route for {row.name}"</h2></header>
     <p class="muted">
       "Click two or more stations in order, and the open floor wherever the route should bend. "

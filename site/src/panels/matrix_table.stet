@@ -1,7 +1,6 @@
 // The matrix of products against allergens.
 import fields
 import extra/data_table { Column }
-import ../floor/shapes
 import ../rules/allergens { Allergen }
 import ../rules/guesses { Warning }
 import ../rules/matrix { Cell, Row }
@@ -65,7 +64,7 @@ view Totals() {
 
 view ProductCell(row: Row, warning: Warning?) {
   <button
-    class="plain product lane-{shapes.lane(row.id)}"
+    class="plain product lane-{plan.lane(row.id)}"
     disabled={drafting.is_drawing}
     aria-pressed={selection.product == row.id}
     on.click={selection.choose(if selection.product == row.id { none } else { :product(row.id) })}

@@ -2,7 +2,6 @@
 import icons { Icon }
 import extra/sortable { Sortable }
 import widgets/combobox { Option }
-import ../floor/shapes
 import ../rules/allergens { Ingredient }
 import ../rules/products { Product, ProductId, Step }
 import ../rules/sentences
@@ -14,7 +13,7 @@ import ./close_button { CloseButton }
 import ./name_field { NameField }
 
 pub view ProductPanel(id: ProductId, product: Product) {
-  <article class="panel lane-{shapes.lane(id)}" aria-label="Selected product">
+  <article class="panel lane-{plan.lane(id)}" aria-label="Selected product">
     <header>
       <i class="swatch"></i>
       <NameField

@@ -1,5 +1,4 @@
 // Lists the labels that need another look, and why.
-import ../floor/shapes
 import ../rules/matrix { Cell, Row }
 import ../rules/review
 import ../rules/sentences
@@ -62,7 +61,7 @@ view StandingGaps() {
 
 view Reasons(row: Row, cells: [Cell], notes: [Text] = []) {
   <li>
-    <b class="lane-{shapes.lane(row.id)}"><i class="swatch"></i>{row.name}</b>
+    <b class="lane-{plan.lane(row.id)}"><i class="swatch"></i>{row.name}</b>
     <div>
       for cell in cells {
         <button

@@ -1,5 +1,6 @@
 // Changes to the products.
 import widgets/toasts
+import ../rules/lanes
 import ../rules/names
 import ../rules/products { ProductId }
 import ./plan
@@ -8,7 +9,7 @@ import ./selection
 pub fn add() {
   // An id from the baseline isn't reused, or the new product would be compared with the old one.
   used = plan.saved.products.keys() + plan.baseline.products.keys()
-  id = ProductId((used.map(other => Int(other)).max() else 0) + 1)
+  id = lanes.id_for_spare_lane((used.map(other => Int(other)).max() else 0) + 1, plan.product_lanes)
   name = names.numbered("Product", plan.saved.products.map((_, product) => product.name))
   if plan.make(:name_product(id, name)) == :done { selection.choose(:product(id)) }
 }

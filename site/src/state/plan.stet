@@ -5,6 +5,7 @@ import extra/undo
 import widgets/toasts
 import ../rules/bakery { Bakery, Change }
 import ../rules/example
+import ../rules/lanes { Lane }
 import ../rules/matrix { Row }
 import ../rules/products { ProductId }
 import ../rules/review
@@ -39,6 +40,7 @@ pub live saved = @current.bakery
 pub live shown = if @trial is some(change) { outcome(change) else @saved } else { @saved }
 pub live rows = matrix.rows(@shown)
 pub live gap_count = @rows.sum(row => row.gaps().size)
+pub live product_lanes = lanes.assign(@saved.products.keys())
 
 pub live baseline = @current.baseline
 pub live baseline_rows = matrix.rows(@baseline)
@@ -55,6 +57,10 @@ fn first_visit() -> Saved {
 }
 
 pub fn row(id: ProductId) -> Row? { @rows.first_where(row => row.id == id) }
+
+pub fn lane(id: ProductId) -> Lane {
+  @product_lanes[@saved.products.keys().find(id) else panic("only the plan's products are drawn")]
+}
 
 fn outcome(change: Change) -> Bakery? {
   @saved.after(change) catch _ { return none }

@@ -69,7 +69,7 @@ test "a route's line is pulled into a bend, which can be moved again or merged i
   drag(tab, "N6", "E4")
   expect tab.texts(css(".step"))[1..4] == ["Pastry bench", "E4", "Deck oven"]
   expect signs(tab, "Croissant") == "R . . . R R ."
-  expect tab.attribute(css(".bend"), "cx") == "176" and tab.attribute(css(".bend"), "cy") == "136"
+  expect tab.attribute(css(".bend"), "cx") == "177" and tab.attribute(css(".bend"), "cy") == "137"
   expect tab.count(css(".route.followed.lane-2")) == 1 and tab.count(css(".route.faded")) == 5
   drag(tab, "E4", "P2")
   expect tab.count(css(".step")) == 5 and signs(tab, "Croissant") == "R D! . . R R ."
