@@ -126,9 +126,9 @@ The proofs cover site/src/rules, so they stop short of what a gesture asks for a
 ### Only tested
 
 - **The page never declares a product safe.** Its source and styles are searched for words such as
-  "safe", "free" and "suitable". The places where good news would go, such as an empty cell, an
-  empty list and the sheet, are read back word for word. A verdict in other words, in some other
-  place, would need a reader to notice it.
+  "safe", "free" and "suitable". The places where good news would go, such as an empty cell, a
+  cell's tag, an empty list, a route with no warning and the sheet, are read back word for word. A
+  verdict in other words, in some other place, would need a reader to notice it.
 - **A cause's place lights up.** Screenshots show which of the floor's squares are lit, for a
   stretch and for shared stations, in light and dark mode and on a phone. Others show that the dust,
   the marks and the red flag can be seen.
@@ -145,7 +145,8 @@ The proofs cover site/src/rules, so they stop short of what a gesture asks for a
 - That a route keeps off other stations whenever it can, by the shortest way if a turn counts as a
   square and a half. Also the figures of *Try every spot*.
 - That random floors and recipes give the same marks as a slow, plain model. It has its own
-  ingredients and station sizes, but takes each route's squares from the code.
+  ingredients and station sizes, but takes each route's squares from the code. It also works out
+  the sheet's notes on blocked routes, other ways and dust that's left out.
 
 To check it all, run `stet prove --thorough` and `stet test --thorough --scripts`. The page tests
 need Chromium. Those that read screenshots start host/pictures.mjs, so they need `--scripts`.

@@ -95,3 +95,19 @@ test "a route that meets nothing, and a product with no marks, get no comment" {
       "\nProduct 1\nLabel: It says nothing about allergens.\nRoute: Cake oven → Packing table\n\nASSUMPTIONS"
     )
 }
+
+test "when a route is no longer blocked, its warning goes and nothing takes its place" {
+  set_time_limit(120s)
+  tab = open_tab("/")
+  driver.wall_in_the_whisk(tab)
+  tab.pointer_up()
+  expect tab.texts(css(".product")).last() == "Meringue Route blocked"
+  drag(tab, "A13", "A12")
+  expect tab.texts(css(".product")).last() == "Meringue"
+  tab.click("Meringue")
+  expect tab.texts(css(".inspector :is(p, small)")) == [
+    "Drag its line on the plan to bend it, or onto a station to stop there.",
+    "Contains egg. May contain almond and milk. Select a cell of the matrix to reword it.",
+    "Select a cell of the matrix to reword it.",
+  ]
+}
