@@ -19,7 +19,7 @@ It's written in Stet, whose pages are experimental. It has only been tried in Ch
   bends it, and dropping the line on a station adds a stop. With a keyboard, draw a new route and
   type each bend's square. A route that's left with fewer than two stops is marked as incomplete.
 - Changes are measured from a **baseline**. A cell is tagged "changed" if its mark has cleared since
-  then, and "new" if it has another. Take a new baseline when the labels have been dealt with.
+  then, and "new" if its mark is new. Take a new baseline when the labels have been dealt with.
   *Put the floor back* restores which stations there are, where they stand, and the routes. It leaves
   recipes and labels alone, and the name, dust and cleaning of each station that's in both plans.
 - *Review sheet* downloads the findings and the assumptions. Ctrl+Z undoes, and Escape backs out.
@@ -110,10 +110,11 @@ The proofs cover site/src/rules, so they stop short of what a gesture asks for a
   those into words is only tested.
 - **A guessed way is noted.** If a product's mark has changed while its steps and all of its stops
   have stayed put, then just the stretches that go another way are noted. A route on which some
-  stops have moved is only tested, as is the wording.
+  stops have moved is only tested, as are the wording, and that no other product gets the note.
 - **Dust that's left out is found,** for just the powders that a recipe brings to a mixer, bench,
   sieve or grinder which doesn't raise them. Which ingredients are powders is only tested.
-- **No two of a plan's first twelve products get the same lane.** How a lane looks is only tested.
+- **No two of a plan's first twelve products get the same lane.** How a lane looks, and that a
+  product keeps its lane, are only tested.
 - The list of stations where sharing was set aside has just the cleaned ones that would be a cause.
 - Stations never overlap, and a route never stops at one that isn't there.
 
@@ -155,7 +156,7 @@ need Chromium. Those that read screenshots start host/pictures.mjs, so they need
 
 | In site/src | Has |
 |-|-|
-| rules/ | The rules and their claims, with no vars or views. Start at contact.stet and matrix.stet. |
+| rules/ | The rules and their claims, with no vars or views. Start at contact.stet and matrix.stet. The notes on guesses are in guesses.stet. |
 | state/ | The saved plan, the selection, and any drag or draft that's under way. |
 | floor/ | The drawing of the plan. |
 | panels/ | The matrix and the other panels. |
