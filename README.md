@@ -18,11 +18,14 @@ It's written in Stet, whose pages are experimental. It has only been tried in Ch
 - **Select a product** to edit its recipe, or to click out a new route. Dragging a route's line
   bends it, and dropping the line on a station adds a stop. With a keyboard, draw a new route and
   type each bend's square. A route that's left with fewer than two stops is marked as incomplete.
+- **Open the pantry** to add an ingredient, or to edit or remove one.
 - Changes are measured from a **baseline**. A cell is tagged "changed" if its mark has cleared since
   then, and "new" if its mark is new. Take a new baseline when the labels have been dealt with.
   *Put the floor back* restores which stations there are, where they stand, and the routes. It leaves
-  recipes and labels alone, and the name, dust and cleaning of each station that's in both plans.
-- *Review sheet* downloads the findings and the assumptions. Ctrl+Z undoes, and Escape backs out.
+  the pantry, recipes and labels alone, and the name, dust and cleaning of each station that's in both
+  plans. *Start over* resets everything, the pantry included.
+- *Review sheet* downloads the findings, the ingredients that a recipe or a station uses, and the
+  assumptions. Ctrl+Z undoes, and Escape backs out.
 - Open tabs share one plan. A tab that has missed another's save catches up at its next change, and
   asks for that change again.
 - Each change is saved at once. A reload forgets Undo's history.
@@ -40,12 +43,47 @@ These are the rules.
 - The technologist says which dust each station raises, and none is added for her. So the example's
   cake bench casts no zone, though flour and ground nuts come to it. One reach covers all of a
   station's dust. A square is in the zone if any part of it is within reach, and nothing blocks dust.
-- Spelt counts as wheat, and spelt flour as flour.
+- A station can raise dust from any powder. That carries every allergen that the powder contains.
+  A new sieve starts with Wheat flour's and a new grinder with Ground almonds', if that's still a
+  powder in the pantry.
 - Between two clicks, a route finds its own short way round the stations. So putting a bench across
   a route can push it into a zone, or out of one.
 - A route that's walled in passes over a station. The move is allowed, and passing over isn't sharing.
 - *Put the floor back* keeps her assumptions, even one that she was only trying out. Any label that
   it affects stays on the list.
+
+## The pantry
+
+It starts with seventeen ingredients. Spelt counts as wheat, and both flours and both ground nuts are
+powders. A plan that was saved before there was a pantry gets these, and its "Flour" dust becomes
+Wheat flour's.
+
+- **An ingredient** has a name, the allergens that it contains, those that its supplier says it may
+  contain, and whether it's a powder. Putting an allergen on one list takes it off the other. With
+  both lists empty, it reads "No allergens entered". An edit reaches every recipe and zone at once.
+- **A name is refused** if it's blank or another ingredient's, ignoring case and outer spaces.
+- **Removing is refused** while a recipe uses the ingredient or a station raises its dust, and it has
+  to stay a powder while a station raises it. The refusal names them. A station that *Put the floor
+  back* would bring back counts, with the dust that it had in the baseline.
+- A station that's still on the floor counts only with the dust that it has now. If she stops its
+  dust, removes the powder and then removes the station, it comes back without that dust.
+- **A supplier's "may contain"** gives a supplier mark to each product that's made with the
+  ingredient, unless the allergen is in the recipe. It lights nothing, and isn't passed on by sharing
+  or dust. It's flagged when the label says nothing, and "May contain" is enough.
+- **A cell is in the recipe, possible or untraced.** It's possible by contact, a supplier or both.
+  Only a change among those three affects a label or earns a tag, and the baseline remembers its own
+  pantry. *Try every spot* doesn't count cells that have a supplier mark.
+- **There are 24 allergens.** The first seven always have a column. Each of the others has one just
+  while an ingredient or a label names it, or the baseline has a mark for it. An allergen with no
+  column isn't ruled out. The matrix may scroll sideways, with the products' names kept in view.
+
+These must always hold.
+
+- Whatever an ingredient contains, or its supplier warns of, is marked on every product that's made
+  with it. Nothing done to a station or a route clears that.
+- No mark, flag or changed cell is ever without a column.
+- Every contact mark traces to a place that lights up, and the page never declares a product or an
+  ingredient safe.
 
 ## When a mark rests on a guess
 
@@ -59,9 +97,10 @@ These notes change no mark. Where there's nothing to note, the page says nothing
   two that haven't moved, the list of changes and the sheet ask her to check each such stretch. A
   station has moved if it stands on other squares, so turning one counts. A bend that only steps
   aside for a station hasn't moved, and goes by the name of the square that it stepped to.
-- **Dust left out.** Where a recipe brings a powder to a mixer, bench, sieve or grinder with no such
-  dust, the station's panel points it out. *Your assumptions* and the sheet's assumptions name every
-  such station with its powders, and selecting one in *Your assumptions* opens it.
+- **Dust left out.** Where a recipe brings a powder to a mixer, bench, sieve or grinder, and it
+  contains an allergen that none of that station's dust carries, the station's panel points it out.
+  *Your assumptions* and the sheet's assumptions name every such station with its powders, and
+  selecting one in *Your assumptions* opens it.
 
 ## Limits
 
