@@ -23,8 +23,9 @@ h2 { flex: 1 0 auto }
   border-radius: 3px;
   background: var(--primary);
   color: var(--primary-foreground);
-  font: 700 min(9px, 28cqi)/11px var(--font-sans);
+  font: 700 min(9px, 27cqi)/11px var(--font-sans);
   letter-spacing: -0.02em;
+  white-space: nowrap;
 }
 
 @media (prefers-reduced-motion: no-preference) {

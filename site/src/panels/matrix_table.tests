@@ -82,15 +82,16 @@ test "a route out of a walled-in station always has one warning, and its panel h
   }
 }
 
-test "a tag stays within its own column, on any screen" {
+test "a tag stays on one line and within its own column, on any screen" {
   set_time_limit(120s)
   tab = open_tab("/")
   tab.set_reduced_motion(true)
   load(tab, fennel_street().after(:set_route(ProductId(5), [])), fennel_street())
-  for (width, height) in [(360, 740), (667, 375), (1024, 768), (1920, 950)] {
+  for (width, height) in [(360, 740), (390, 800), (667, 375), (1024, 768), (1920, 950)] {
     tab.resize(width, height)
     cell = tab.bounding_box("Meringue, almond")
     tag = tab.bounding_box(css("[aria-label='Meringue, almond'] .tag"))
     expect (width, tag.x >= cell.x and tag.x + tag.width <= cell.x + cell.width) == (width, true)
+    expect (width, tag.height) == (width, 11.0)
   }
 }
