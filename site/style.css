@@ -22,9 +22,14 @@
 html, body { background: var(--paper) }
 
 /* Each powder and each product has one color, which the plan and the panels share. */
-.powder-flour { --dust: light-dark(#c9a227, #d9b945) }
-.powder-almond { --dust: light-dark(#e2622b, #f58a57) }
-.powder-hazelnut { --dust: light-dark(#8d5aa8, #bd8fd6) }
+.shade-0 { --dust: light-dark(#c9a227, #d9b945) }
+.shade-1 { --dust: light-dark(#e2622b, #f58a57) }
+.shade-2 { --dust: light-dark(#8d5aa8, #bd8fd6) }
+.shade-3 { --dust: light-dark(#7a5230, #c49a72) }
+.shade-4 { --dust: light-dark(#6b9a1e, #a3cc5e) }
+.shade-5 { --dust: light-dark(#d6408f, #f58bbd) }
+.shade-6 { --dust: light-dark(#55504b, #c9c2ba) }
+.shade-7 { --dust: light-dark(#b3202c, #ff6b6b) }
 
 .lane-0 { --lane: light-dark(#8a5a2b, #d2a06c) }
 .lane-1 { --lane: light-dark(#5f8a1f, #a3cc5e) }

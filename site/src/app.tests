@@ -6,7 +6,7 @@ with test_tabs
 test "the first screen has the stations, their dust and the routes" {
   tab = open_tab("/")
   expect tab.count(css(".station")) == 14 and tab.count(css(".route")) == 6
-  expect tab.count(css(".zone.powder-flour")) == 4 and tab.count(css(".zone.powder-almond")) == 1
+  expect tab.count(css(".zone.shade-0")) == 4 and tab.count(css(".zone.shade-1")) == 1
 
   // A drop marks a cleaned station. The sieve's name takes two lines.
   expect tab.texts(css(".station:has(.drop) text"))
@@ -17,7 +17,7 @@ test "the first screen has the stations, their dust and the routes" {
     == "M97 257L645 257Q657 257 657 245L657 57"
 
   // The cake mixer's dust is a block of four squares by four, from C13.
-  hazelnut = tab.attribute(css(".zone.powder-hazelnut .wash"), "d") else ""
+  hazelnut = tab.attribute(css(".zone.shade-2 .wash"), "d") else ""
   expect hazelnut.starts_with("M80 480h") and hazelnut.bytes.count(byte => byte == 'M') == 16
 }
 

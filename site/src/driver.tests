@@ -1,8 +1,10 @@
 // What the page tests do to the page, and how they read it back.
-import json
+import json { Json }
 import test_tabs { BrowserTab, css }
 import ./rules/allergens { Allergen }
 import ./rules/bakery { Bakery }
+import ./rules/ingredients { Staple }
+import ./rules/products { ProductId }
 
 // Reads a product's signs, for wheat, almond, hazelnut, sesame, milk, egg and soy. R is the recipe,
 // E is shared equipment and D is dust. ! is missing from the label, and ? is only on the label.
@@ -69,10 +71,19 @@ pub fn corner_of(tab: BrowserTab, station: Str) -> Text {
   "{Char(u8(65 + numbers[0] / 40))}{numbers[1] / 40 + 1}"
 }
 
+pub data Stored { bakery: Bakery, baseline: Bakery }
+pub Stored is Json { is_saved = true }
+
+const tart = ProductId(3)
+
 // Another tab salts the tart, which changes no mark, and this tab doesn't hear of it.
 pub fn miss_a_save(tab: BrowserTab) {
   text = tab.stored(:unsent, "bakery") else panic("the test has saved something")
-  tab.store(:unsent, "bakery", text.replace(`"pears"`, `"pears","salt"`), is_heard: false)
+  var stored = json.decode_saved<Stored>(text)
+  salted = stored.bakery.products[tart].recipe + [Staple.salt.id()]
+  stored.bakery.apply(:set_recipe(tart, salted))
+  stored.baseline.apply(:set_recipe(tart, salted))
+  tab.store(:unsent, "bakery", json.encode(stored), is_heard: false)
 }
 
 // Downloads the review sheet, and returns its lines.
@@ -91,6 +102,5 @@ pub fn wall_in_the_whisk(tab: BrowserTab) {
 
 // Another tab saves this plan, and this tab hears of it.
 pub fn load(tab: BrowserTab, plan: Bakery, baseline: Bakery) {
-  text = `{"bakery":` + json.encode(plan) + `,"baseline":` + json.encode(baseline) + "}"
-  tab.store(:unsent, "bakery", text)
+  tab.store(:unsent, "bakery", json.encode(Stored { bakery: plan, baseline }))
 }

@@ -106,13 +106,13 @@ test "her assumptions name the stations whose dust is left out, until she gives 
   others: List<Text> = [
     "Flour sieve (ground almonds)",
     "Pastry bench (ground almonds)",
-    "Almond grinder (flour)",
+    "Almond grinder (wheat flour)",
   ]
-  bench = "Cake bench (flour, ground almonds and ground hazelnuts)"
+  bench = "Cake bench (wheat flour, ground almonds and ground hazelnuts)"
   expect left_out(tab) == others + [bench]
   tab.click("Open {bench}")
   expect tab.value("Station name") == "Cake bench"
-  for target in ["Flour", "Close the station"] { tab.click(target) }
+  for target in ["Wheat flour", "Close the station"] { tab.click(target) }
   expect left_out(tab) == others + ["Cake bench (ground almonds and ground hazelnuts)"]
   for target in ["Cake bench", "Ground almonds", "Ground hazelnuts", "Close the station"] {
     tab.click(target)
@@ -126,7 +126,13 @@ test "when no dust is left out, nothing is said about it" {
   tab = open_tab("/")
   expect tab.texts(css("dt")).last() == "Dust left out"
   for target in ["Frangipane tart", "Remove", "Hazelnut torte", "Remove"] { tab.click(target) }
-  expect tab.texts(css("dt")) == ["Flour dust", "Almond dust", "Hazelnut dust", "Cleaned"]
+  expect tab.texts(css("dt")) == [
+    "Dust from Wheat flour",
+    "Dust from Spelt flour",
+    "Dust from Ground almonds",
+    "Dust from Ground hazelnuts",
+    "Cleaned",
+  ]
   expect tab.texts(css("[aria-label='Your assumptions'] :is(p, small)"))
     == ["Select a station to change them, or a product to change its route.", sentences.method]
   expect sheet_lines(tab).last() == "- Cake rack, at U14."

@@ -4,6 +4,7 @@ import test_tabs { BrowserTab, css, open_tab }
 import ./driver { click_squares, drag, load, signs }
 import ./rules/bakery { Bakery }
 import ./rules/example { fennel_street }
+import ./rules/ingredients { ids }
 import ./rules/matrix { Mark }
 import ./rules/products { ProductId }
 import ./rules/stations { StationId }
@@ -51,7 +52,7 @@ test "a cell whose mark has gone only says that no contact is traced" {
 fn with_sesame(mark: Mark) -> Bakery {
   (meringue, spiral_mixer) = (ProductId(5), StationId(1))
   match mark {
-    :in_recipe => fennel_street().after(:set_recipe(meringue, [:tahini]))
+    :in_recipe => fennel_street().after(:set_recipe(meringue, ids([:tahini])))
     :contact => fennel_street().after(:set_route(meringue, [:stop(spiral_mixer)]))
     :untraced => fennel_street()
   }

@@ -6,8 +6,5 @@
 .wash { fill: var(--dust); opacity: 0.16 }
 .grain { opacity: 0.55 }
 .rim { fill: none; stroke: var(--dust); stroke-width: 1.5; stroke-dasharray: 5 3 }
-.powder-flour .grain { fill: url(#specks-flour) }
-.powder-almond .grain { fill: url(#specks-almond) }
-.powder-hazelnut .grain { fill: url(#specks-hazelnut) }
 .zone { transition: opacity 150ms }
 .zone.faded { opacity: 0.35 }

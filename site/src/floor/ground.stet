@@ -1,7 +1,8 @@
 // The tiles, the walls, and the dust that lies on the floor.
-import ../rules/allergens { Powder }
 import ../rules/grid
+import ../rules/shades
 import ../rules/stations { Station, StationId }
+import ../state/plan
 import ../state/selection
 import ./shapes { unit }
 
@@ -13,12 +14,12 @@ pub view Ground() {
     <pattern id="tiles" width={unit} height={unit} patternUnits="userSpaceOnUse">
       <rect class="tile" width={unit} height={unit}/>
     </pattern>
-    for powder in Powder.all {
+    for shade in 0..shades.shade_count {
       // Each powder's specks are offset, so that both show where two zones overlap.
       <pattern
-        id="specks-{powder.name}"
-        class="specks powder-{powder.name}"
-        x={Int(powder) * 7}
+        id="specks-{shade}"
+        class="specks shade-{shade}"
+        x={shade * 7}
         width="20"
         height="20"
         patternUnits="userSpaceOnUse"
@@ -48,10 +49,11 @@ pub view DustZone(id: StationId, source: Station) {
     selection.lit_causes.any(cause => cause is not :shared(_, _) and cause.origin() == id)
   live is_faded = not selection.lit_causes.is_empty() and not @is_blamed
 
-  for powder in source.powders {
-    <g class="zone powder-{powder.name}" class.faded={@is_faded}>
+  for powder in source.powders key powder {
+    shade = plan.shade(powder)
+    <g class="zone shade-{shade}" class.faded={@is_faded}>
       <path class="wash" d={@tiles}/>
-      <path class="grain" d={@tiles}/>
+      <path class="grain" d={@tiles} fill="url(#specks-{shade})"/>
       <path class="rim" d={shapes.outline(@squares)}/>
     </g>
   }

@@ -1,6 +1,5 @@
 // While nothing is selected, this says what the matrix rests on.
 import icons { Icon }
-import ../rules/allergens { Powder }
 import ../rules/grid
 import ../rules/guesses
 import ../rules/sentences
@@ -15,8 +14,10 @@ pub view AssumptionsPanel() {
       <p class="muted">"Select a station to change them, or a product to change its route."</p>
     </header>
     <dl>
-      for powder in Powder.all {
-        <dt class="powder-{powder.name}"><i class="swatch"></i>{powder.dust}</dt>
+      for powder in plan.powders key powder {
+        <dt class="shade-{plan.shade(powder)}">
+          <i class="swatch"></i>{sentences.dust(plan.shown, powder)}
+        </dt>
         <Links
           found={plan.shown.stations.filter((_, station) => station.powders.has(powder))}
           shows_reach={true}

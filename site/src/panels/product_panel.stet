@@ -1,8 +1,9 @@
 // The selected product's route, recipe and label.
 import icons { Icon }
+import unicode
 import extra/sortable { Sortable }
 import widgets/combobox { Option }
-import ../rules/allergens { Ingredient }
+import ../rules/ingredients { IngredientId }
 import ../rules/products { Product, ProductId, Step }
 import ../rules/sentences
 import ../state/catalog
@@ -91,24 +92,27 @@ view Steps(id: ProductId, route: [Step]) {
   </div>
 }
 
-fn option(ingredient: Ingredient) -> Option {
-  Option { value: ingredient.name, label: ingredient.label }
+fn option(id: IngredientId) -> Option {
+  Option { value: "{Int(id)}", label: plan.shown.pantry[id].name }
 }
 
-view Recipe(id: ProductId, recipe: [Ingredient]) {
+fn picked(choice: Option) -> IngredientId {
+  IngredientId(choice.value.to_int() else panic("an option's value is an id"))
+}
+
+view Recipe(id: ProductId, recipe: [IngredientId]) {
   var search = ""
-  live matches = Ingredient.all.filter(item => item.label.lower_ascii().contains(@search))
+  live matches =
+    plan.shown.pantry.filter((_, item) => unicode.name_key(item.name).contains(@search)).keys()
 
   <div>
     <combobox.MultiSelect
       aria-label="Recipe"
       placeholder="Add…"
-      chosen={recipe.map(option)}
-      options={@matches.map(option)}
-      on.search={@search = value.trim().lower_ascii()}
-      on.change={plan.make(
-        :set_recipe(id, value.filter_map(item => Ingredient.from_name(item.value)))
-      )}
+      chosen={recipe.map(item => option(item))}
+      options={@matches.map(item => option(item))}
+      on.search={@search = unicode.name_key(value)}
+      on.change={plan.make(:set_recipe(id, value.map(picked)))}
     />
   </div>
 }

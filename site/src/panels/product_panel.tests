@@ -1,6 +1,7 @@
 import test_tabs { css, open_tab, role }
 import ../driver { signs }
 import ../rules/allergens { Allergen }
+import ../rules/ingredients { Staple }
 
 with test_tabs
 
@@ -41,11 +42,11 @@ test "each ingredient that can be picked marks its own allergen, and no other" {
   tab = open_tab("/")
   tab.click("Add")
   tab.click("New product")
-  for ingredient in Ingredient.all {
+  for ingredient in Staple.all {
     tab.type("Recipe", ingredient.label)
     tab.click(role(:option, ingredient.label))
     expected = Allergen.all.map(allergen => {
-      if allergens.sources(allergen).has(ingredient.label) { "R!" } else { "." }
+      if ingredients.sources(allergen).has(ingredient.label) { "R!" } else { "." }
     })
 
     expect signs(tab, "Product 1") == expected.join(" ")

@@ -1,6 +1,5 @@
 // The selected station, and what the technologist assumes about it.
 import icons { Icon }
-import ../rules/allergens { Powder }
 import ../rules/grid
 import ../rules/sentences
 import ../rules/spots
@@ -77,13 +76,13 @@ view DustSettings(id: StationId, station: Station) {
   <div class="stack wide">
     <h3>"Raises dust from"</h3>
     <div class="row">
-      for powder in Powder.all {
+      for powder in plan.powders key powder {
         <button
-          class="small powder powder-{powder.name}"
+          class="small powder shade-{plan.shade(powder)}"
           aria-pressed={station.powders.has(powder)}
           on.click={arranging.toggle_powder(id, powder)}
         >
-          <i class="swatch"></i>{powder.label}
+          <i class="swatch"></i>{plan.shown.pantry[powder].name}
         </button>
       }
     </div>

@@ -11,7 +11,7 @@ test "a shorter reach clears the croissant's mark, one square short of its route
   tab.press_in("Dust reach", "left")
   expect signs(tab, "Croissant") == "R . . . R R ." and tab.texts(css("output")) == ["Reach: 0.5 m"]
   tab.reload()
-  expect tab.texts(css("dd"))[1] == "Almond grinder 0.5 m"
+  expect tab.texts(css("dd"))[2] == "Almond grinder 0.5 m"
 }
 
 test "dust and cleaning are hers to assume" {
@@ -83,11 +83,14 @@ test "a powder that comes to a bench in a recipe is pointed out, until it's give
   expect tab.count(css(".left-out")) == 0
 }
 
-test "spelt flour is pointed out as flour" {
+test "spelt flour is pointed out, until some dust there carries its wheat" {
   tab = open_tab("/")
   tab.click("Meringue")
   tab.type("Recipe", "spelt")
   tab.click(role(:option, "Spelt flour"))
   tab.click("Egg whisk")
-  expect tab.texts(css(".left-out")) == ["You assume no dust here from the flour in the recipes."]
+  expect tab.texts(css(".left-out"))
+    == ["You assume no dust here from the spelt flour in the recipes."]
+  tab.click(each("Wheat flour", "Spelt flour"))
+  expect tab.count(css(".left-out")) == 0
 }

@@ -1,7 +1,8 @@
 // The whole plan, and every way to change it.
 import json { Json }
-import ./allergens { Allergen, Ingredient, Wording }
+import ./allergens { Allergen, Wording }
 import ./grid { Area, Square }
+import ./ingredients { IngredientId, Pantry }
 import ./names { Name }
 import ./products { Product, ProductId, Step }
 import ./stations { Station, StationId }
@@ -9,6 +10,7 @@ import ./stations { Station, StationId }
 pub type Bakery {
   pub readonly stations: Map<StationId, Station> = Map(),
   pub readonly products: Map<ProductId, Product> = Map(),
+  pub readonly pantry: Pantry = ingredients.starting_pantry,
 }
   // No two stations stand on the same square.
   // allow(slow-guard): Fewer than a hundred stations fit on the floor.
@@ -18,6 +20,11 @@ pub type Bakery {
   // A route only stops at stations that are on the floor.
   // allow(slow-guard): This looks at each step of each route once.
   claim every _, product in @products { can_follow(product.route, @stations) }
+  // A recipe only uses what's in the pantry, and a station only raises dust from its powders.
+  // allow(slow-guard): This looks at each item of each recipe once.
+  claim every _, product in @products { can_make(product.recipe, @pantry) }
+  // allow(slow-guard): This looks at each powder of each station once.
+  claim every _, station in @stations { can_raise(station.powders, @pantry) }
 
 pub Bakery is Json
 
@@ -28,16 +35,22 @@ pub type Change =
   | restore_floor(Bakery)
   | name_product(ProductId, Name)
   | remove_product(ProductId)
-  | set_recipe(ProductId, List<Ingredient>)
+  | set_recipe(ProductId, List<IngredientId>)
   | set_route(ProductId, List<Step>)
   | reword(ProductId, Allergen, Wording)
 
-pub type Refusal = no_room | no_such_station | no_such_product
+pub type Refusal = no_room | no_such_station | no_such_product | no_such_ingredient
 
 pub fn Bakery.new() -> Bakery { Bakery {} }
 
 fn can_follow(route: [Step], stations: Map<StationId, Station>) -> Bool {
   route.all(step => is_on_floor(step, stations))
+}
+
+fn can_make(recipe: [IngredientId], pantry: Pantry) -> Bool { recipe.all(id => pantry.has(id)) }
+
+fn can_raise(powders: [IngredientId], pantry: Pantry) -> Bool {
+  powders.all(id => ingredients.is_powder(pantry, id))
 }
 
 pub fn is_on_floor(step: Step, stations: Map<StationId, Station>) -> Bool {
@@ -67,10 +80,12 @@ pub fn Bakery.has_room(self, id: StationId, area: Area) -> Bool {
 spec fn Bakery.allows(self, change: Change) -> Bool {
   match change {
     :put_station(id, station) => @has_room(id, station.area())
+      and every powder in station.powders { @pantry.has(powder) and @pantry[powder].is_powder }
     :set_route(id, route) => @products.has(id) and every stop: StationId {
       if route.has(:stop(stop)) { @stations.has(stop) }
     }
-    :set_recipe(id, _) | :reword(id, _, _) => @products.has(id)
+    :set_recipe(id, recipe) => @products.has(id) and every item in recipe { @pantry.has(item) }
+    :reword(id, _, _) => @products.has(id)
     :remove_station(_) | :restore_floor(_) | :name_product(_, _) | :remove_product(_) => true
   }
 }
@@ -81,7 +96,11 @@ spec fn Bakery.station_after(self, change: Change, id: StationId) -> Station? {
     :remove_station(removed) if removed == id => none
     :restore_floor(earlier) => {
       former = try earlier.stations.get(id)
-      if @stations.get(id) is some(station) { station.put_back(former) } else { former }
+      if @stations.get(id) is some(station) {
+        station.put_back(former)
+      } else {
+        former.stocked_from(@pantry)
+      }
     }
     else => @stations.get(id)
   }
@@ -143,14 +162,17 @@ pub fn Bakery.apply(edit self, change: Change) {
     every id, product in old @products { @products.get(id)?.recipe == product.recipe }
   }
 
-  // A station goes wherever there's room for it.
-  claim if change is :put_station(id, station) and (old self).has_room(id, station.area()) {
+  // A station goes wherever there's room for it, if its dust is from the pantry's powders.
+  claim if change is :put_station(id, station)
+      and (old self).has_room(id, station.area())
+      and can_raise(station.powders, old @pantry) {
     succeeds and @stations.get(id) == station
   }
 
   match change {
     :put_station(id, station) => {
       if not @has_room(id, station.area()) { fail Refusal.no_room }
+      if not can_raise(station.powders, @pantry) { fail Refusal.no_such_ingredient }
       @stations[id] = station
     }
     :remove_station(id) => @remove_station(id)
@@ -158,6 +180,7 @@ pub fn Bakery.apply(edit self, change: Change) {
     :name_product(id, name) => @products.get_or_insert(id, Product { name }).name = name
     :remove_product(id) => @products.retain((other, _) => other != id)
     :set_recipe(id, recipe) => {
+      if not can_make(recipe, @pantry) { fail Refusal.no_such_ingredient }
       edit product = @products.get(id) else fail Refusal.no_such_product
       product.recipe = recipe
     }
@@ -201,7 +224,8 @@ fn Bakery.remove_station(edit self, id: StationId) {
   @stations.retain((other, _) => other != id)
 }
 
-// Brings back the stations and the routes, and keeps today's assumptions, recipes and labels.
+// Brings back the stations and the routes, and keeps today's pantry, assumptions, recipes and
+// labels.
 fn Bakery.restore_floor(edit self, earlier: Bakery) {
   @stations = @stations_put_back(earlier)
   for id, edit product in @products {
@@ -227,7 +251,7 @@ fn Bakery.stations_put_back(self, earlier: Bakery) -> Map<StationId, Station> {
     restored[id] = if @stations.get(id) is some(station) {
       station.put_back(former)
     } else {
-      former
+      former.stocked_from(@pantry)
     }
   }
 

@@ -1,4 +1,5 @@
 import ./fixtures { add_product, at, grinder, loaf, mixer, move, oven, small_bakery, tart }
+import ./ingredients { ids }
 
 test "a station can stand beside another, but not on it" {
   var bakery = small_bakery()
@@ -29,23 +30,49 @@ test "putting the floor back keeps the recipes, and drops stops at newer station
   bakery.apply(:put_station(rack, Station { name: "Rack", kind: :rack, corner: at(5, 5) }))
   add_product(edit bakery, tart, [:eggs], [:stop(oven), :stop(rack)])
   bakery.apply(:remove_station(mixer))
-  bakery.apply(:set_recipe(loaf, [:tahini]))
+  bakery.apply(:set_recipe(loaf, ids([:tahini])))
   bakery.apply(:restore_floor(small_bakery()))
-  expect bakery.stations == small_bakery().stations and bakery.products[loaf].recipe == [:tahini]
+  expect bakery.stations == small_bakery().stations
+    and bakery.products[loaf].recipe == ids([:tahini])
   expect bakery.products[loaf].stops_at(mixer) and bakery.products[tart].route == [:stop(oven)]
+}
+
+// Versions are only read inside a saved type, such as the one that the page stores.
+data Stored { bakery: Bakery }
+Stored is Json { is_saved = true }
+
+fn read_saved(bakery: Str) -> Bakery {
+  json.decode_saved<Stored>(`{"bakery":` + bakery + "}").bakery
 }
 
 test "a plan that the first version saved reads back the same, with all three powders" {
   text = `{"stations":[[3,{"name":"Grinder","kind":"grinder","corner":{"x":10,"y":10},`
     + `"is_turned":false,"powders":["flour","almond","hazelnut"],"reach":2,"is_cleaned":false}]],`
     + `"products":[]}`
-  expect json.decode<Bakery>(text).stations[grinder]
-    == Station { ..small_bakery().stations[grinder], powders: [:flour, :almond, :hazelnut] }
+  expect read_saved(text).stations[grinder] == Station {
+    ..small_bakery().stations[grinder],
+    powders: ids([:flour, :ground_almonds, :ground_hazelnuts]),
+  }
+}
+
+// With the test above, this is why every plan from before the pantry keeps the Bakery's claims.
+test "each ingredient that an earlier version could save is in the starting pantry" {
+  staple = each(ingredients.Staple.all)
+  text = `{"stations":[],"products":[[1,{"name":"Loaf","recipe":["?"]}]]}`.replace("?", staple.name)
+  bakery = read_saved(text)
+  expect bakery.products[loaf].recipe.map(id => bakery.pantry[id].name) == [staple.label]
 }
 
 test "a station that's put back is turned back too, and keeps its new name and dust" {
   was = copy small_bakery().stations[oven]
-  edited = Station { ..was, name: "Deck", powders: [:flour], reach: 7, is_cleaned: true }
+  edited = Station { ..was, name: "Deck", powders: ids([:flour]), reach: 7, is_cleaned: true }
   moved = small_bakery().after(:put_station(oven, edited.placed(at(22, 9), true)))
   expect moved.after(:restore_floor(small_bakery())).stations[oven] == edited
+}
+
+test "a recipe only takes what's in the pantry, and a station only raises its powders" {
+  var bakery = small_bakery()
+  expect bakery.apply(:set_recipe(loaf, [IngredientId(99)])) fails :no_such_ingredient
+  buttery = Station { ..bakery.stations[mixer], powders: ids([:butter]) }
+  expect bakery.apply(:put_station(mixer, buttery)) fails :no_such_ingredient
 }

@@ -32,7 +32,7 @@ pub spec fn is_cause(
       station = bakery.stations.get(stop) else return false
       other = bakery.products.get(other_id) else return false
       other_id != id
-        and other.is_made_with(allergen)
+        and other.is_made_with(bakery.pantry, allergen)
         and other.stops_at(stop)
         and product.stops_at(stop)
         and not station.is_cleaned
@@ -40,12 +40,14 @@ pub spec fn is_cause(
     :dusted(stop, source_id) => {
       station = bakery.stations.get(stop) else return false
       source = bakery.stations.get(source_id) else return false
-      product.stops_at(stop) and source.sheds(allergen) and source.reaches_into(station.area())
+      product.stops_at(stop)
+        and source.sheds(bakery.pantry, allergen)
+        and source.reaches_into(station.area())
     }
     :crossed(index, source_id) => {
       stretch = stretches.get(index) else return false
       source = bakery.stations.get(source_id) else return false
-      source.sheds(allergen) and stretch.any(square => source.reaches(square))
+      source.sheds(bakery.pantry, allergen) and stretch.any(square => source.reaches(square))
     }
   }
 }
@@ -75,7 +77,7 @@ pub fn causes(
       found.append(shared_uses(bakery, id, station_id, allergen))
     }
 
-    if station.sheds(allergen) {
+    if station.sheds(bakery.pantry, allergen) {
       found.append(dusted_stops(bakery, product, station_id, station))
       found.append(crossings(stretches, station_id, station))
     }
@@ -131,12 +133,12 @@ pub fn shared_uses(
         and other_id != id
         and bakery.products.get(other_id) is some(other)
         and other.stops_at(stop)
-        and other.is_made_with(allergen))
+        and other.is_made_with(bakery.pantry, allergen))
   }
 
   others = bakery.products.keys().filter(other_id => {
     other = bakery.products[other_id]
-    other_id != id and other.stops_at(stop) and other.is_made_with(allergen)
+    other_id != id and other.stops_at(stop) and other.is_made_with(bakery.pantry, allergen)
   })
 
   others.map(other => Cause.shared(stop, other))

@@ -1,7 +1,7 @@
 // Rearranges the example at random, and compares the matrix with a slow and plain model of it.
 // The model takes the squares of each route from the code, and works out the rest by itself.
 import random
-import ./allergens
+import ./ingredients { IngredientId }
 import ./bakery { Change }
 import ./matrix { Mark, Row }
 import ./report
@@ -10,12 +10,19 @@ import ./sentences
 
 type LineIndex = Int where 0 <= it < 6
 
+table Powder | staple: Staple {
+  flour      | :flour
+  spelt      | :spelt
+  almond     | :ground_almonds
+  hazelnut   | :ground_hazelnuts
+}
+
 type Move =
   | put(Place, Square, is_turned: Bool)
   | assume(Place, Powder, Reach, is_cleaned: Bool)
   | remove(Place)
   | reroute(LineIndex, [Square; 3])
-  | rewrite(LineIndex, [Ingredient; 2])
+  | rewrite(LineIndex, [Staple; 2])
   | restore
 
 fn change_for(bakery: Bakery, move: Move) -> Change? {
@@ -24,12 +31,17 @@ fn change_for(bakery: Bakery, move: Move) -> Change? {
       :put_station(place.id(), (try bakery.stations.get(place.id())).placed(corner, is_turned))
     :assume(place, powder, reach, is_cleaned) => {
       station = try bakery.stations.get(place.id())
-      :put_station(place.id(), Station { ..station, powders: [powder], reach, is_cleaned })
+      :put_station(place.id(), Station {
+        ..station,
+        powders: [powder.staple.id()],
+        reach,
+        is_cleaned,
+      })
     }
     :remove(place) => :remove_station(place.id())
     :reroute(line, clicks) =>
       :set_route(ProductId(line), clicks.map(square => routes.step_at(bakery, square)))
-    :rewrite(line, recipe) => :set_recipe(ProductId(line), recipe)
+    :rewrite(line, recipe) => :set_recipe(ProductId(line), ingredients.ids(recipe))
     :restore => :restore_floor(fennel_street())
   }
 }
@@ -57,8 +69,8 @@ fn footprint(station: Station) -> List<Square> {
   })
 }
 
-fn brings(recipe: [Ingredient], allergen: Allergen) -> Bool {
-  recipe.any(ingredient => allergens.sources(allergen).has(ingredient.label))
+fn brings(bakery: Bakery, items: [IngredientId], allergen: Allergen) -> Bool {
+  items.flat_map(item => bakery.pantry[item].contains).has(allergen)
 }
 
 // Measures between the two squares' nearest edges.
@@ -69,18 +81,19 @@ fn is_within(reach: Reach, a: Square, b: Square) -> Bool {
 
 fn plain_mark(bakery: Bakery, row: Row, allergen: Allergen) -> Mark {
   product = bakery.products[row.id]
-  if brings(product.recipe, allergen) { return :in_recipe }
+  if brings(bakery, product.recipe, allergen) { return :in_recipe }
   var visited = row.stretches.flat_map(stretch => stretch)
   for step in product.route {
     :stop(id) = step else continue
     visited.append(footprint(bakery.stations[id]))
-    is_left_there =
-      bakery.products.any((_, other) => other.route.has(step) and brings(other.recipe, allergen))
+    is_left_there = bakery.products.any(
+      (_, other) => other.route.has(step) and brings(bakery, other.recipe, allergen)
+    )
     if is_left_there and not bakery.stations[id].is_cleaned { return :contact }
   }
 
   for _, source in bakery.stations {
-    if not source.powders.any(powder => powder.dust == allergens.dust_of(allergen)) { continue }
+    if not brings(bakery, source.powders, allergen) { continue }
     for from in footprint(source) {
       if visited.any(square => is_within(source.reach, from, square)) { return :contact }
     }
@@ -241,18 +254,15 @@ test "the sheet notes just the stretches of an affected product that went anothe
 fn plain_left_out(bakery: Bakery, id: StationId) -> List<Text> {
   station = bakery.stations[id]
   if station.kind is not (:mixer | :bench | :sieve | :grinder) { return [] }
-  powders: List<(Text, List<Ingredient>)> = [
-    ("Flour", [:flour, :spelt]),
-    ("Ground almonds", [:ground_almonds]),
-    ("Ground hazelnuts", [:ground_hazelnuts]),
-  ]
-
   users = bakery.products.values().filter(product => product.route.has(:stop(id)))
-  powders.filter_map(((name, sources)) => {
-    is_brought = users.any(user => user.recipe.any(item => sources.has(item)))
-    is_raised = station.powders.any(powder => powder.label == name)
-    if is_brought and not is_raised { some(name.lower_ascii()) } else { none }
-  })
+  var names = List<Text>()
+  for item, ingredient in bakery.pantry {
+    is_brought = ingredient.is_powder and users.any(user => user.recipe.has(item))
+    is_carried = ingredient.contains.all(allergen => brings(bakery, station.powders, allergen))
+    if is_brought and not is_carried { names.push(ingredient.name.lower_ascii()) }
+  }
+
+  names
 }
 
 test "the sheet's assumptions name just the stations whose panels say that dust is left out" (

@@ -1,8 +1,8 @@
 // Small bakeries for the tests, whose answers can be worked out by hand.
-import ./allergens { Ingredient }
 import ./bakery { Bakery }
 import ./example
 import ./grid { Square, X, Y }
+import ./ingredients { Staple, ids }
 import ./products { ProductId, Step }
 import ./stations { Station, StationId }
 
@@ -23,16 +23,16 @@ pub fn small_bakery() -> Bakery {
     name: "Grinder",
     kind: :grinder,
     corner: at(10, 10),
-    powders: [:almond],
+    powders: ids([:ground_almonds]),
   }))
 
   add_product(edit bakery, loaf, [:flour, :salt], [:stop(mixer), :stop(oven)])
   bakery
 }
 
-pub fn add_product(edit bakery: Bakery, id: ProductId, recipe: [Ingredient], route: [Step]) {
+pub fn add_product(edit bakery: Bakery, id: ProductId, recipe: [Staple], route: [Step]) {
   bakery.apply(:name_product(id, if id == loaf { "Loaf" } else { "Tart" }))
-  bakery.apply(:set_recipe(id, recipe))
+  bakery.apply(:set_recipe(id, ids(recipe)))
   bakery.apply(:set_route(id, route))
 }
 

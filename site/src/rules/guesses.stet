@@ -1,6 +1,7 @@
 // Finds where a mark rests on a guess. Nothing here alters what counts as contact.
-import ./allergens { Allergen, Powder }
+import ./allergens { Allergen }
 import ./bakery { Bakery }
+import ./ingredients { IngredientId }
 import ./matrix { Row }
 import ./products { ProductId, Step }
 import ./review
@@ -129,15 +130,18 @@ pub proof fn no_detour_is_missed(
   prove every step in bakery.products[id].route { not has_moved(step, bakery, baseline) }
 }
 
-// The powders that the recipes bring to a station, and that she assumes raise no dust there.
-pub fn powders_left_out(bakery: Bakery, id: StationId) -> List<Powder> {
-  claim every powder: Powder {
+// The powders that the recipes bring to a station, with an allergen that none of its dust carries.
+pub fn powders_left_out(bakery: Bakery, id: StationId) -> List<IngredientId> {
+  claim every powder: IngredientId {
     result.has(powder)
       == (bakery.stations[id].kind is :mixer | :bench | :sieve | :grinder
-        and not bakery.stations[id].powders.has(powder)
+        and bakery.pantry.get(powder) is some(ingredient)
+        and ingredient.is_powder
+        and (any allergen in ingredient.contains {
+          not bakery.stations[id].sheds(bakery.pantry, allergen)
+        })
         and any _, product in bakery.products {
-          product.stops_at(id)
-            and any item in product.recipe { allergens.powder_of(item) == powder }
+          product.stops_at(id) and product.recipe.has(powder)
         })
   }
 
@@ -145,13 +149,14 @@ pub fn powders_left_out(bakery: Bakery, id: StationId) -> List<Powder> {
 
   // By these stages, a product has been mixed.
   if station.kind is :oven | :rack | :packing { return [] }
-  Powder.all.filter(powder => is_brought(bakery, id, powder) and not station.powders.has(powder))
+  ingredients.powders(bakery.pantry).filter(powder => {
+    is_brought(bakery, id, powder)
+      and bakery.pantry[powder].contains.any(allergen => not station.sheds(bakery.pantry, allergen))
+  })
 }
 
-fn is_brought(bakery: Bakery, id: StationId, powder: Powder) -> Bool {
-  bakery.products.any((_, product) => {
-    product.stops_at(id) and product.recipe.any(item => allergens.powder_of(item) == powder)
-  })
+fn is_brought(bakery: Bakery, id: StationId, powder: IngredientId) -> Bool {
+  bakery.products.any((_, product) => product.stops_at(id) and product.recipe.has(powder))
 }
 
 pub fn stations_with_dust_left_out(bakery: Bakery) -> List<StationId> {

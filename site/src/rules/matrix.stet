@@ -46,9 +46,10 @@ spec fn is_faithful(cell: Cell, bakery: Bakery, id: ProductId, stretches: [Stret
   }
 
   lists_the_causes and cell.wording == product.wording(cell.allergen) and match cell.mark {
-    :in_recipe => product.is_made_with(cell.allergen)
-    :contact => not product.is_made_with(cell.allergen) and not cell.causes.is_empty()
-    :untraced => not product.is_made_with(cell.allergen) and cell.causes.is_empty()
+    :in_recipe => product.is_made_with(bakery.pantry, cell.allergen)
+    :contact =>
+      not product.is_made_with(bakery.pantry, cell.allergen) and not cell.causes.is_empty()
+    :untraced => not product.is_made_with(bakery.pantry, cell.allergen) and cell.causes.is_empty()
   }
 }
 
@@ -57,7 +58,7 @@ fn cell_for(bakery: Bakery, id: ProductId, stretches: [Stretch], allergen: Aller
 
   product = bakery.products[id]
   causes = contact.causes(bakery, id, stretches, allergen)
-  mark = mark_for(product.is_made_with(allergen), not causes.is_empty())
+  mark = mark_for(product.is_made_with(bakery.pantry, allergen), not causes.is_empty())
   Cell { allergen, mark, causes, wording: product.wording(allergen) }
 }
 
@@ -98,7 +99,7 @@ pub proof fn moving_keeps_ingredients(
   allergen: Allergen,
 ) {
   require change is :put_station(_, _) | :remove_station(_) | :restore_floor(_) | :set_route(_, _)
-  require before.products.get(id) is some(product) and product.is_made_with(allergen)
+  require before.products.get(id) is some(product) and product.is_made_with(before.pantry, allergen)
   claim if before.after(change) returns after { after.products.has(id) }
   claim if before.after(change) returns after {
     if row_for(after, id) returns row { row.cell(allergen).mark == :in_recipe }

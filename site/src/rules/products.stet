@@ -1,6 +1,8 @@
 // A product has a recipe, a label as it's printed today, and a route across the floor.
-import ./allergens { Allergen, Ingredient, Wording }
+import json { Json }
+import ./allergens { Allergen, Wording }
 import ./grid { Square }
+import ./ingredients { IngredientId, Pantry, Staple }
 import ./names { Name }
 import ./stations { StationId }
 
@@ -14,15 +16,37 @@ pub fn is_complete(route: [Step]) -> Bool { route.count(step => step is :stop(_)
 
 pub data Product {
   name: Name,
-  recipe: List<Ingredient> = [],
+  recipe: List<IngredientId> = [],
   label: Map<Allergen, Wording> = Map(),
   route: List<Step> = [],
 }
 
-pub fn Product.is_made_with(self, allergen: Allergen) -> Bool {
-  claim result == any ingredient in @recipe { ingredient.allergen == allergen }
+pub Product is Json {
+  version = 2
+  fn upgrade(take old: ProductV1) -> Product {
+    Product {
+      name: old.name,
+      recipe: ingredients.ids(old.recipe),
+      label: old.label,
+      route: old.route,
+    }
+  }
+}
 
-  @recipe.any(ingredient => ingredient.allergen == allergen)
+// A product as it was saved before there was a pantry.
+data ProductV1 {
+  name: Name,
+  recipe: List<Staple> = [],
+  label: Map<Allergen, Wording> = Map(),
+  route: List<Step> = [],
+}
+
+pub ProductV1 is Json
+
+pub fn Product.is_made_with(self, pantry: Pantry, allergen: Allergen) -> Bool {
+  claim result == any id in @recipe { pantry.has(id) and pantry[id].contains.has(allergen) }
+
+  @recipe.any(id => ingredients.contains(pantry, id, allergen))
 }
 
 pub fn Product.stops_at(self, station: StationId) -> Bool {

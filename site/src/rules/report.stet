@@ -23,7 +23,7 @@ pub fn sheet(bakery: Bakery, baseline: Bakery) -> Text {
   }
 
   lines.append(["", "ASSUMPTIONS", sentences.method])
-  for _, station in bakery.stations { lines.push(station_line(station)) }
+  for _, station in bakery.stations { lines.push(station_line(bakery, station)) }
   left_out =
     guesses.stations_with_dust_left_out(bakery).map(id => sentences.with_dust_left_out(bakery, id))
   if not left_out.is_empty() { lines.push("Dust left out: {sentences.listed(left_out)}.") }
@@ -56,10 +56,10 @@ fn route_text(bakery: Bakery, route: [Step]) -> Text {
   }
 }
 
-fn station_line(station: Station) -> Text {
+fn station_line(bakery: Bakery, station: Station) -> Text {
   var line = "- {station.name}, at {station.corner.name()}."
   for powder in station.powders {
-    line.add(" {powder.dust} reaches {grid.in_meters(station.reach)}.")
+    line.add(" {sentences.dust(bakery, powder)} reaches {grid.in_meters(station.reach)}.")
   }
 
   if station.is_cleaned { line.add(" Cleaned between products.") }

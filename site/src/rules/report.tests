@@ -20,8 +20,8 @@ test "the sheet has each finding, its causes and the assumptions" {
     {sentences.method}
     - Mixer, at A1.
     - Oven, at U1.
-    - Grinder, at K3. Almond dust reaches 1 m.
-    Dust left out: Mixer (flour).
+    - Grinder, at K3. Dust from Ground almonds reaches 1 m.
+    Dust left out: Mixer (wheat flour).
 
     """
 }

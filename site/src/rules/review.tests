@@ -1,3 +1,4 @@
+import ./ingredients
 import ./fixtures { add_product, at, grinder, loaf, mixer, move, small_bakery, tart }
 
 fn affected_names(now: Bakery, baseline: Bakery) -> List<Text> {
@@ -26,6 +27,6 @@ test "contact that becomes an ingredient is a change, but another cause for it i
   move(edit baseline, grinder, at(10, 2))
   move(edit now, grinder, at(0, 3))
   expect affected_names(now, baseline).is_empty()
-  now.apply(:set_recipe(loaf, [:flour, :marzipan]))
+  now.apply(:set_recipe(loaf, ingredients.ids([:flour, :marzipan])))
   expect affected_names(now, baseline) == ["Loaf"]
 }

@@ -1,8 +1,10 @@
 // Puts the findings into words. They report contact, and never give a verdict on a product.
-import ./allergens { Allergen, Powder, Wording }
+import unicode
+import ./allergens { Allergen, Wording }
 import ./bakery { Bakery }
 import ./contact { Cause }
 import ./guesses
+import ./ingredients { IngredientId }
 import ./matrix { Cell, Mark, Row }
 import ./products { Product, Step }
 import ./routes
@@ -57,8 +59,10 @@ pub fn finding(bakery: Bakery, row: Row, cell: Cell) -> Text {
   count = cell.causes.size
   match cell.mark {
     :in_recipe => {
-      ingredients = bakery.products[row.id].recipe.filter(item => item.allergen == cell.allergen)
-      names = listed(ingredients.map(item => item.label.lower_ascii()))
+      sources = bakery.products[row.id].recipe.filter(
+        item => ingredients.contains(bakery.pantry, item, cell.allergen)
+      )
+      names = ingredient_names(bakery, sources)
       besides = if count > 0 { " It could also arrive by contact:" } else { "" }
       "It's in the recipe, as {names}. No move can change that.{besides}"
     }
@@ -122,16 +126,29 @@ pub fn users(bakery: Bakery, id: StationId) -> Text {
 pub fn dust_left_out(bakery: Bakery, id: StationId) -> Text? {
   left_out = guesses.powders_left_out(bakery, id)
   if left_out.is_empty() { return none }
-  "You assume no dust here from the {powder_names(left_out)} in the recipes."
+  "You assume no dust here from the {ingredient_names(bakery, left_out)} in the recipes."
 }
 
-// As in "Almond grinder (flour)".
+// As in "Almond grinder (wheat flour)".
 pub fn with_dust_left_out(bakery: Bakery, id: StationId) -> Text {
-  "{bakery.stations[id].name} ({powder_names(guesses.powders_left_out(bakery, id))})"
+  "{bakery.stations[id].name} ({ingredient_names(bakery, guesses.powders_left_out(bakery, id))})"
 }
 
-fn powder_names(powders: [Powder]) -> Text {
-  listed(powders.map(powder => powder.label.lower_ascii()))
+fn ingredient_names(bakery: Bakery, ids: [IngredientId]) -> Text {
+  listed(ids.map(id => mid_sentence(bakery.pantry[id].name)))
+}
+
+// A name loses its first capital, unless it has others, as a brand or a code does.
+fn mid_sentence(name: Str) -> Text {
+  lower = unicode.lower(name)
+  if name.chars.list()[1..] == lower.chars.list()[1..] { lower } else { name }
+}
+
+expect mid_sentence("Épeautre flour") == "épeautre flour"
+  and mid_sentence("Flour T55") == "Flour T55"
+
+pub fn dust(bakery: Bakery, powder: IngredientId) -> Text {
+  "Dust from {bakery.pantry[powder].name}"
 }
 
 // The allergen statement, as it's printed today.

@@ -1,6 +1,8 @@
 // A station is a piece of equipment. This file says where one stands, and how far its dust goes.
-import ./allergens { Allergen, Powder }
+import json { Json }
+import ./allergens { Allergen }
 import ./grid { Area, Square }
+import ./ingredients { IngredientId, Pantry, Staple }
 import ./names { Name }
 
 pub const max_reach = 10
@@ -35,12 +37,48 @@ pub data Station {
   kind: Kind,
   corner: Square,
   is_turned: Bool = false,
-  powders: List<Powder> = [],
+  powders: List<IngredientId> = [],
   reach: Reach = 2,
   is_cleaned: Bool = false,
 }
   where corner.x + kind.width(is_turned) <= grid.columns,
     corner.y + kind.height(is_turned) <= grid.rows
+
+pub Station is Json {
+  version = 2
+  fn upgrade(take old: StationV1) -> Station {
+    Station {
+      name: old.name,
+      kind: old.kind,
+      corner: old.corner,
+      is_turned: old.is_turned,
+      powders: old.powders.map(powder => powder.staple.id()),
+      reach: old.reach,
+      is_cleaned: old.is_cleaned,
+    }
+  }
+}
+
+// A station as it was saved before there was a pantry, when there were three kinds of dust.
+data StationV1 {
+  name: Name,
+  kind: Kind,
+  corner: Square,
+  is_turned: Bool = false,
+  powders: List<PowderV1> = [],
+  reach: Reach = 2,
+  is_cleaned: Bool = false,
+}
+  where corner.x + kind.width(is_turned) <= grid.columns,
+    corner.y + kind.height(is_turned) <= grid.rows
+
+pub StationV1 is Json
+
+table PowderV1 | staple: Staple {
+  flour        | :flour
+  almond       | :ground_almonds
+  hazelnut     | :ground_hazelnuts
+}
 
 // A station runs east from its corner for its kind's length, or south if it's turned.
 pub spec fn Station.stands_on(self, square: Square) -> Bool {
@@ -83,15 +121,15 @@ pub fn Station.put_back(self, former: Station) -> Station {
   Station { ..self, kind: former.kind, corner: former.corner, is_turned: former.is_turned }
 }
 
-pub fn Station.sheds(self, allergen: Allergen) -> Bool {
-  claim result == match allergen {
-    :wheat => @powders.has(:flour)
-    :almond => @powders.has(:almond)
-    :hazelnut => @powders.has(:hazelnut)
-    :sesame | :milk | :egg | :soy => false
-  }
+pub fn Station.sheds(self, pantry: Pantry, allergen: Allergen) -> Bool {
+  claim result == any id in @powders { pantry.has(id) and pantry[id].contains.has(allergen) }
 
-  @powders.any(powder => powder.allergen == allergen)
+  @powders.any(id => ingredients.contains(pantry, id, allergen))
+}
+
+// Returns the station without the dust of anything that the pantry doesn't have as a powder.
+pub fn Station.stocked_from(self, pantry: Pantry) -> Station {
+  Station { ..self, powders: @powders.filter(id => ingredients.is_powder(pantry, id)) }
 }
 
 // Dust covers the station itself, and every square of which any part is nearer than the reach.

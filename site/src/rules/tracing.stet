@@ -53,7 +53,7 @@ pub fn set_aside(bakery: Bakery, id: ProductId, allergen: Allergen) -> List<Stat
         and station.is_cleaned
         and bakery.products[id].stops_at(stop)
         and any other_id, other in bakery.products {
-          other_id != id and other.stops_at(stop) and other.is_made_with(allergen)
+          other_id != id and other.stops_at(stop) and other.is_made_with(bakery.pantry, allergen)
         })
   }
 

@@ -1,7 +1,7 @@
 // Changes to the stations that are made with a key or a button.
 import widgets/toasts
-import ../rules/allergens { Powder }
 import ../rules/grid { Heading, Square }
+import ../rules/ingredients { IngredientId, Staple }
 import ../rules/names { Name }
 import ../rules/stations { Kind, Reach, Station, StationId }
 import ../rules/walking
@@ -24,8 +24,8 @@ pub fn add(kind: Kind) {
     name: unused_name(kind),
     kind,
     corner: Square { x: 0, y: 0 },
-    powders: usual_powders(kind),
-  }
+    powders: ingredients.ids(usual_powders(kind)),
+  }.stocked_from(plan.saved.pantry)
 
   middle = Square { x: grid.columns / 2, y: grid.rows / 2 }
   for corner in grid.all_squares.sorted_by(square => walking.distance(square, middle)) {
@@ -39,9 +39,9 @@ pub fn add(kind: Kind) {
   toasts.show("There's no room for another {kind.label.lower_ascii()}.")
 }
 
-table usual_powders(kind: Kind) -> List<Powder> {
+table usual_powders(kind: Kind) -> List<Staple> {
   :sieve   => [:flour]
-  :grinder => [:almond]
+  :grinder => [:ground_almonds]
   else     => []
 }
 
@@ -84,9 +84,10 @@ pub fn set_cleaned(id: StationId, is_cleaned: Bool) {
   plan.make(:put_station(id, Station { ..plan.saved.stations[id], is_cleaned }))
 }
 
-pub fn toggle_powder(id: StationId, toggled: Powder) {
+pub fn toggle_powder(id: StationId, toggled: IngredientId) {
   station = plan.saved.stations[id]
-  powders = Powder.all.filter(powder => station.powders.has(powder) != (powder == toggled))
+  powders = ingredients.powders(plan.saved.pantry)
+    .filter(powder => station.powders.has(powder) != (powder == toggled))
   plan.make(:put_station(id, Station { ..station, powders }))
 }
 

@@ -1,10 +1,11 @@
 // The proofs say what a change does. These tests check that each gesture asks for the right one.
-import json { Json }
+import json
 import test_tabs { BrowserTab, open_tab }
-import ../driver { drag }
+import ../driver { Stored, drag }
 import ../rules/bakery { Bakery }
 import ../rules/example { fennel_street }
 import ../rules/fixtures { at }
+import ../rules/ingredients { ids }
 import ../rules/products { ProductId, Step }
 
 with test_tabs
@@ -12,11 +13,8 @@ with test_tabs
 const pastry_bench = StationId(5)
 const croissant = ProductId(2)
 
-data Stored { bakery: Bakery, baseline: Bakery }
-Stored is Json
-
 fn expect_saved(tab: BrowserTab, bakery: Bakery) {
-  stored = json.decode<Stored>(tab.stored(:unsent, "bakery") else "")
+  stored = json.decode_saved<Stored>(tab.stored(:unsent, "bakery") else "")
   expect stored == Stored { bakery, baseline: fennel_street() }
 }
 
@@ -41,7 +39,7 @@ test "each way of moving or editing a station changes that one thing in the save
   expect_bench(tab, bench)
 
   tab.click("Ground hazelnuts")
-  bench.powders = [:flour, :hazelnut]
+  bench.powders = ids([:flour, :ground_hazelnuts])
   expect_bench(tab, bench)
 
   tab.press_in("Dust reach", "left")
@@ -61,8 +59,14 @@ test "each way of moving or editing a station changes that one thing in the save
 test "a new sieve or grinder raises its usual dust, and takes no other station's place" {
   tab = open_tab("/")
   for target in ["Cake rack", "Remove", "Add", "Sieve", "Add", "Grinder"] { tab.click(target) }
-  sieve = Station { name: "Sieve 1", kind: :sieve, corner: at(12, 8), powders: [:flour] }
-  grinder = Station { name: "Grinder 1", kind: :grinder, corner: at(12, 6), powders: [:almond] }
+  sieve = Station { name: "Sieve 1", kind: :sieve, corner: at(12, 8), powders: ids([:flour]) }
+  grinder = Station {
+    name: "Grinder 1",
+    kind: :grinder,
+    corner: at(12, 6),
+    powders: ids([:ground_almonds]),
+  }
+
   var expected = fennel_street()
   expected.apply(:remove_station(StationId(13)))
   expected.apply(:put_station(StationId(14), sieve))

@@ -5,10 +5,12 @@ import extra/undo
 import widgets/toasts
 import ../rules/bakery { Bakery, Change }
 import ../rules/example
+import ../rules/ingredients { IngredientId }
 import ../rules/lanes { Lane }
 import ../rules/matrix { Row }
 import ../rules/products { ProductId }
 import ../rules/review
+import ../rules/shades
 
 const caught_up = "Another tab had changed the plan, so that wasn't saved. Try it again."
 
@@ -17,7 +19,7 @@ pub type Attempt = done | refused | out_of_date
 
 // The baseline is the plan that changes are measured from.
 data Saved { bakery: Bakery, baseline: Bakery }
-Saved is Json
+Saved is Json { is_saved = true }
 
 // In any other area, a browser that's killed can lose a minute of saves.
 live store =
@@ -40,6 +42,7 @@ pub live saved = @current.bakery
 pub live shown = if @trial is some(change) { outcome(change) else @saved } else { @saved }
 pub live rows = matrix.rows(@shown)
 pub live gap_count = @rows.sum(row => row.gaps().size)
+pub live powders = ingredients.powders(@shown.pantry)
 pub live product_lanes = lanes.assign(@saved.products.keys())
 
 pub live baseline = @current.baseline
@@ -61,6 +64,8 @@ pub fn row(id: ProductId) -> Row? { @rows.first_where(row => row.id == id) }
 pub fn lane(id: ProductId) -> Lane {
   @product_lanes[@saved.products.keys().find(id) else panic("only the plan's products are drawn")]
 }
+
+pub fn shade(powder: IngredientId) -> Int { shades.shade_of(@shown.pantry, powder) }
 
 fn outcome(change: Change) -> Bakery? {
   @saved.after(change) catch _ { return none }

@@ -1,5 +1,7 @@
 import test_tabs { BrowserTab, css, open_tab, role }
 import ../driver { corner_of, drag, signs }
+import ../rules/fixtures
+import ../rules/stations { StationId }
 
 with test_tabs
 
@@ -28,8 +30,9 @@ test "a tab that slept through another's save doesn't take an ingredient back ou
   set_time_limit(120s)
   tab = open_tab("/")
   drag(tab, "K9", "K5")
-  text = tab.stored(:unsent, "bakery") else ""
-  tab.store(:unsent, "bakery", text.replace("vanilla", "tahini"), is_heard: false)
+  var stored = json.decode_saved<Saved>(tab.stored(:unsent, "bakery") else "")
+  stored.bakery.apply(:set_recipe(ProductId(5), ingredients.ids([:eggs, :sugar, :tahini])))
+  tab.store(:unsent, "bakery", json.encode(stored), is_heard: false)
   match each("drag", "arrow key", "Undo", "Make this the baseline", "Put the floor back") {
     "drag" => drag(tab, "K5", "L5")
     "arrow key" => tab.press_in("Almond grinder", "right")
@@ -59,7 +62,13 @@ test "a saved plan that breaks the rules is refused, and the page says so" {
   tab = open_tab("/")
   drag(tab, "K9", "K5")
   text = tab.stored(:unsent, "bakery") else ""
-  tab.store(:unsent, "bakery", text.replace(`"x":10,"y":4`, `"x":10,"y":1`))
+  (part, damaged) = each(
+    (`"x":10,"y":4`, `"x":10,"y":1`),
+    (`"recipe":[0,`, `"recipe":[99,`),
+    (`"is_powder":true`, `"is_powder":false`),
+    (`"may_contain":[]`, `"may_contain":["wheat"]`),
+  )
+  tab.store(:unsent, "bakery", text.replace(part, damaged))
   tab.reload()
   expect tab.has_text(role(:alert), "couldn't be read") and corner_of(tab, "Almond grinder") == "K9"
 }
@@ -71,8 +80,34 @@ test "a change is saved where it outlasts a crash" {
   expect (tab.stored(:unsent, "bakery") else "").contains(`"x":10,"y":4`)
 }
 
+// The page saved this before it had a pantry. The sourdough has spelt, and the grinder is at K12.
+const before_the_pantry: Str = embed "before_the_pantry.json"
+
+test "a plan from before the pantry has the same ingredients, dust and baseline" {
+  var expected = first_visit()
+  expected.bakery.apply(:set_recipe(ProductId(0), ingredients.ids([:flour, :salt, :spelt])))
+  fixtures.move(edit expected.bakery, StationId(6), fixtures.at(10, 11))
+  expect json.decode_saved<Saved>(before_the_pantry) == expected
+}
+
+test "a plan from before the pantry opens with the same marks, and Wheat flour's dust" {
+  tab = open_tab("/")
+  tab.store(:unsent, "bakery", before_the_pantry)
+  tab.reload()
+  expect tab.texts(css(".totals .badge")) == ["1 label affected", "2 marks missing from labels"]
+  expect tab.texts(css(".affected b")) == ["Croissant"]
+  expect tab.texts(css(".dust-left-out button")) == [
+    "Flour sieve (ground almonds)",
+    "Pastry bench (ground almonds)",
+    "Almond grinder (wheat flour)",
+    "Cake bench (wheat flour, ground almonds and ground hazelnuts)",
+  ]
+  tab.click("Flour sieve")
+  expect tab.texts(css(".powder[aria-pressed=true]")) == ["Wheat flour"]
+}
+
 test "a plan that an earlier version saved is taken up, and never replaces a later one" {
-  older = json.encode(first_visit()).replace("Egg whisk", "Big whisk")
+  older = before_the_pantry.replace("Egg whisk", "Big whisk")
   tab = open_tab("/")
   tab.store(:local, "bakery", older[1..])
   tab.reload()
@@ -80,7 +115,7 @@ test "a plan that an earlier version saved is taken up, and never replaces a lat
 
   tab.store(:local, "bakery", older)
   tab.reload()
-  drag(tab, "K9", "K5")
+  drag(tab, "K12", "K5")
   tab.reload()
   expect corner_of(tab, "Big whisk") == "B11" and corner_of(tab, "Almond grinder") == "K5"
 
