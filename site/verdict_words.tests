@@ -7,13 +7,18 @@ const verdict_words: List<Text> = [
   "no allergens", "contains no", "not contain", "doesn t contain", "to eat", "can eat",
 ]
 
+// The owner asked for these very words, which give no verdict. Only a whole string is let off.
+const required: List<Text> = [`"An allergen with no column isn't ruled out."`]
+
 const source_files: [(Str, Str)] = embed "src/"
 const index_page: Str = embed "index.html"
 const style_sheet: Str = embed "style.css"
 
 // Matches whole words, so "nut-free" is found and "freezer" isn't.
 fn gives_verdict(text: Str) -> Bool {
-  letters = text.lower_ascii().bytes.map(byte => if byte is 'a'..='z' { byte } else { u8(' ') })
+  var rest: Text = text
+  for string in required { rest = rest.replace(string, "") }
+  letters = rest.lower_ascii().bytes.map(byte => if byte is 'a'..='z' { byte } else { u8(' ') })
   words = " {letters.utf8_lossy().words().list().join(" ")} "
   verdict_words.any(word => words.contains(" {word} "))
 }
@@ -27,6 +32,7 @@ fn verdicts_in(source: Str) -> List<Text> {
 expect verdicts_in("  <p>\"Every product is SAFE.\"</p>") == ["<p>\"Every product is SAFE.\"</p>"]
 expect verdicts_in("  // It isn't called safe.\n\"Blast freezer\"").is_empty()
 expect gives_verdict(`content: "nut-free"`) and gives_verdict("It doesn't contain egg.")
+expect gives_verdict(`"An allergen with no column is ruled out."`)
 
 test "no view, sentence, tooltip or style has a word that gives a verdict" {
   shipped = source_files.filter(((name, _)) => not name.ends_with(".tests"))

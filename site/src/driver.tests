@@ -1,18 +1,20 @@
 // What the page tests do to the page, and how they read it back.
 import json { Json }
 import test_tabs { BrowserTab, css }
-import ./rules/allergens { Allergen }
 import ./rules/bakery { Bakery }
+import ./rules/columns
 import ./rules/ingredients { Staple }
 import ./rules/products { ProductId }
 
 // Reads a product's signs, for wheat, almond, hazelnut, sesame, milk, egg and soy. R is the recipe,
 // E is shared equipment and D is dust. ! is missing from the label, and ? is only on the label.
 pub fn signs(tab: BrowserTab, product: Str) -> Text {
-  Allergen.all.map(allergen => sign(tab, "[aria-label='{product}, {allergen.name}']")).join(" ")
+  columns.always_shown.map(allergen => sign(tab, "{product}, {allergen.name}")).join(" ")
 }
 
-fn sign(tab: BrowserTab, cell: Str) -> Text {
+// The same for one cell, such as "Croissant, almond".
+pub fn sign(tab: BrowserTab, label: Str) -> Text {
+  cell = "[aria-label='{label}']"
   classes = tab.attribute(css("{cell} .sign"), "class") else ""
   gap = if classes.contains("gap") { "!" } else { "" }
   if classes.contains("mark-in_recipe") { return "R{gap}" }

@@ -16,6 +16,7 @@ fn panel(tab: BrowserTab, label: Str) -> Text {
 }
 
 const caveat = "Contact follows from your assumptions. An empty cell doesn't rule an allergen out."
+const no_column = "An allergen with no column isn't ruled out."
 
 test "nothing is concluded on the first screen, or once every label has caught up" {
   tab = open_tab("/")
@@ -31,9 +32,9 @@ test "nothing is concluded on the first screen, or once every label has caught u
   expect panel(tab, "Labels that need another look")
     == "Labels that need another look Changed since the baseline {invitation}"
   expect tab.texts(css(".totals > *")) == ["0 labels affected", "0 marks missing from labels"]
-  expect tab.is_visible(caveat)
+  expect tab.is_visible(caveat) and tab.is_visible(no_column)
   tab.resize(360, 740)
-  expect tab.is_visible(caveat)
+  expect tab.is_visible(caveat) and tab.is_visible(no_column)
 }
 
 test "a cell whose mark has gone only says that no contact is traced" {

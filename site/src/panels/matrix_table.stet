@@ -17,8 +17,9 @@ pub data Entry { id: Int, name: Text }
 pub Entry is fields.Fields
 
 fn columns() -> List<Column> {
-  allergens =
-    Allergen.all.map(allergen => data_table.column(allergen.name, allergen.label, has_data: false))
+  allergens = plan.allergens.map(
+    allergen => data_table.column(allergen.name, allergen.label, has_data: false)
+  )
   [data_table.column("name", "Product")] + allergens
 }
 
@@ -47,7 +48,7 @@ pub view MatrixTable() {
       }
     </data_table.Table>
     <Legend/>
-    <p class="caveat">{sentences.caveat}</p>
+    <p class="caveat"><span>{sentences.caveat}</span>" "<span>{sentences.no_column}</span></p>
   </article>
 }
 
@@ -82,7 +83,7 @@ view MarkCell(row: Row, cell: Cell) {
 
   <button
     class="plain mark"
-    aria-label="{row.name}, {cell.allergen.name}"
+    aria-label="{row.name}, {cell.allergen.word()}"
     aria-description={sentences.summary(cell)}
     aria-pressed={selection.is_traced(row.id, cell.allergen)}
     data-tip="{cell.allergen.label}: {sentences.summary(cell)}"

@@ -1,5 +1,5 @@
 import test_tabs { css, open_tab }
-import ../driver { click_squares, load, signs }
+import ../driver { click_squares, load, sign, signs }
 import ../rules/example { fennel_street }
 import ../rules/fixtures { at, move }
 import ../rules/products { Step }
@@ -94,4 +94,19 @@ test "a tag stays on one line and within its own column, on any screen" {
     expect (width, tag.x >= cell.x and tag.x + tag.width <= cell.x + cell.width) == (width, true)
     expect (width, tag.height) == (width, 11.0)
   }
+}
+
+test "a column that only a label names goes with its wording, and takes its open cell along" {
+  tab = open_tab("/")
+  load(
+    tab,
+    fennel_street().after(:reword(ProductId(2), :brazil_nut, :may_contain)),
+    fennel_street(),
+  )
+  expect tab.texts(css("th")).last() == "Brazil nut" and sign(tab, "Croissant, Brazil nut") == ".?"
+  expect driver.sheet_lines(tab).has("Label: Contains wheat, milk and egg. May contain Brazil nut.")
+  tab.click("Croissant, Brazil nut")
+  expect tab.texts(css("#trace h2")) == ["Croissant and Brazil nut"]
+  tab.click("Nothing")
+  expect tab.texts(css("th")).last() == "Soy" and tab.count(css("#trace")) == 0
 }

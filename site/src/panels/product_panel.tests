@@ -1,6 +1,6 @@
 import test_tabs { css, open_tab, role }
 import ../driver { signs }
-import ../rules/allergens { Allergen }
+import ../rules/columns
 import ../rules/ingredients { Staple }
 
 with test_tabs
@@ -45,7 +45,7 @@ test "each ingredient that can be picked marks its own allergen, and no other" {
   for ingredient in Staple.all {
     tab.type("Recipe", ingredient.label)
     tab.click(role(:option, ingredient.label))
-    expected = Allergen.all.map(allergen => {
+    expected = columns.always_shown.map(allergen => {
       if ingredients.sources(allergen).has(ingredient.label) { "R!" } else { "." }
     })
 

@@ -13,7 +13,7 @@ pub view TracePanel(row: Row, cell: Cell) {
   <article id="trace" class="panel" aria-label="Selected mark">
     <header>
       <Sign cell={cell}/>
-      <h2>"{row.name} and {cell.allergen.name}"</h2>
+      <h2>"{row.name} and {cell.allergen.word()}"</h2>
       <CloseButton aria-label="Close the mark" on.click={selection.close_trace()}/>
     </header>
     <WordingChoice row={row} cell={cell}/>

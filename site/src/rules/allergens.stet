@@ -8,6 +8,28 @@ pub table Allergen | label: Str {
   milk             | "Milk"
   egg              | "Egg"
   soy              | "Soy"
+  rye              | "Rye"
+  barley           | "Barley"
+  oats             | "Oats"
+  walnut           | "Walnut"
+  pecan            | "Pecan"
+  cashew           | "Cashew"
+  pistachio        | "Pistachio"
+  brazil_nut       | "Brazil nut"
+  macadamia        | "Macadamia"
+  peanut           | "Peanut"
+  lupin            | "Lupin"
+  mustard          | "Mustard"
+  celery           | "Celery"
+  sulphites        | "Sulphites"
+  fish             | "Fish"
+  crustaceans      | "Crustaceans"
+  molluscs         | "Molluscs"
+}
+
+// Its name in the middle of a sentence.
+pub fn Allergen.word(self) -> Str {
+  if self == :brazil_nut { @label } else { @name }
 }
 
 // There is no case for "free from", since nothing that the page works out could support it.

@@ -9,6 +9,7 @@ pub table sources(allergen: Allergen) -> List<Text> {
   :milk     => ["Butter", "Cream"]
   :egg      => ["Eggs"]
   :soy      => ["Soy lecithin"]
+  else      => []
 }
 
 fn names_where(is_wanted: fn(Ingredient) -> Bool) -> List<Text> {

@@ -1,5 +1,6 @@
 // The review sheet, which is plain text to file with the labels.
 import ./bakery { Bakery }
+import ./columns
 import ./grid
 import ./guesses
 import ./matrix { Row }
@@ -11,9 +12,11 @@ import ./stations { Station }
 pub fn sheet(bakery: Bakery, baseline: Bakery) -> Text {
   (rows, earlier) = (matrix.rows(bakery), matrix.rows(baseline))
   affected = review.affected(rows, earlier).map(row => row.name)
+  tracked = columns.shown(bakery, earlier).map(allergen => "{allergen.word()}")
   var lines: List<Text> = [
     "ALLERGEN LABEL REVIEW",
     "This reports contact under the assumptions below. It doesn't rule any allergen out.",
+    "The matrix has columns for {sentences.listed(tracked)}. {sentences.no_column}",
     "Labels affected since the baseline: {if affected.is_empty() { "none" } else { sentences.listed(affected) }}.",
   ]
 

@@ -7,6 +7,7 @@ test "the sheet has each finding, its causes and the assumptions" {
   expect sheet(bakery, small_bakery()) == """
     ALLERGEN LABEL REVIEW
     This reports contact under the assumptions below. It doesn't rule any allergen out.
+    The matrix has columns for wheat, almond, hazelnut, sesame, milk, egg and soy. An allergen with no column isn't ruled out.
     Labels affected since the baseline: Loaf.
 
     Loaf

@@ -14,6 +14,8 @@ import ./tracing
 pub const caveat =
   "Contact follows from your assumptions. An empty cell doesn't rule an allergen out."
 
+pub const no_column = "An allergen with no column isn't ruled out."
+
 pub const method = "Each square is 0.5 m. A product carries its whole recipe to every stop, and "
   + "finds a short way round any station in its path. Contact isn't passed on a second time, and "
   + "hands, tools, drafts and suppliers aren't modeled."
@@ -157,7 +159,7 @@ pub fn label(product: Product) -> Text {
   for wording in [Wording.contains, Wording.may_contain] {
     named = Allergen.all.filter(allergen => product.wording(allergen) == wording)
     if not named.is_empty() {
-      parts.push("{wording.label} {listed(named.map(allergen => "{allergen.name}"))}.")
+      parts.push("{wording.label} {listed(named.map(allergen => "{allergen.word()}"))}.")
     }
   }
 
