@@ -1,8 +1,9 @@
 // The whole plan, and every way to change it.
 import json { Json }
+import unicode
 import ./allergens { Allergen, Wording }
 import ./grid { Area, Square }
-import ./ingredients { IngredientId, Pantry }
+import ./ingredients { Ingredient, IngredientId, Pantry }
 import ./names { Name }
 import ./products { Product, ProductId, Step }
 import ./stations { Station, StationId }
@@ -28,7 +29,8 @@ pub type Bakery {
 
 pub Bakery is Json
 
-// With a new id, `put_station` adds a station and `name_product` adds a product.
+// With a new id, `put_station`, `name_product` and `put_ingredient` each add one. A change to the
+// pantry is given the baseline, since putting the floor back can bring back a station's dust.
 pub type Change =
   | put_station(StationId, Station)
   | remove_station(StationId)
@@ -38,8 +40,16 @@ pub type Change =
   | set_recipe(ProductId, List<IngredientId>)
   | set_route(ProductId, List<Step>)
   | reword(ProductId, Allergen, Wording)
+  | put_ingredient(IngredientId, Ingredient, baseline: Bakery)
+  | remove_ingredient(IngredientId, baseline: Bakery)
 
-pub type Refusal = no_room | no_such_station | no_such_product | no_such_ingredient
+pub type Refusal =
+  | no_room
+  | no_such_station
+  | no_such_product
+  | no_such_ingredient
+  | name_taken
+  | in_use
 
 pub fn Bakery.new() -> Bakery { Bakery {} }
 
@@ -77,6 +87,59 @@ pub fn Bakery.has_room(self, id: StationId, area: Area) -> Bool {
   @stations.all((other_id, other) => other_id == id or not other.area().overlaps(area))
 }
 
+// Whether an ingredient other than this one has the name, ignoring case and outer spaces.
+pub fn Bakery.is_name_taken(self, id: IngredientId, name: Str) -> Bool {
+  @pantry.any(
+    (other_id, other) => other_id != id and unicode.name_key(other.name) == unicode.name_key(name)
+  )
+}
+
+// The products whose recipes use an ingredient.
+pub fn Bakery.made_with(self, ingredient: IngredientId) -> List<ProductId> {
+  claim every id: ProductId {
+    result.has(id) == (@products.get(id) is some(product) and product.recipe.has(ingredient))
+  }
+
+  @products.keys().filter(id => @products[id].recipe.has(ingredient))
+}
+
+// The stations that raise a powder's dust.
+pub fn Bakery.raising(self, powder: IngredientId) -> List<StationId> {
+  claim every id: StationId {
+    result.has(id) == (@stations.get(id) is some(station) and station.powders.has(powder))
+  }
+
+  @stations.keys().filter(id => @stations[id].powders.has(powder))
+}
+
+// The baseline's stations that have been removed, and would come back raising a powder's dust.
+pub fn Bakery.would_raise(self, powder: IngredientId, baseline: Bakery) -> List<StationId> {
+  claim every id: StationId {
+    result.has(id) == (not @stations.has(id) and @comes_back_raising(id, powder, baseline))
+  }
+
+  if not ingredients.is_powder(@pantry, powder) { return [] }
+  baseline.raising(powder).filter(id => not @stations.has(id))
+}
+
+spec fn Bakery.comes_back_raising(
+  self,
+  id: StationId,
+  powder: IngredientId,
+  baseline: Bakery,
+) -> Bool {
+  @station_after(:restore_floor(baseline), id) is some(station) and station.powders.has(powder)
+}
+
+// Whether any station raises a powder's dust, now or once the floor is put back.
+fn Bakery.is_raised(self, powder: IngredientId, baseline: Bakery) -> Bool {
+  claim result
+    == ((any _, station in @stations { station.powders.has(powder) })
+      or any id: StationId { @comes_back_raising(id, powder, baseline) })
+
+  not @raising(powder).is_empty() or not @would_raise(powder, baseline).is_empty()
+}
+
 spec fn Bakery.allows(self, change: Change) -> Bool {
   match change {
     :put_station(id, station) => @has_room(id, station.area())
@@ -86,6 +149,13 @@ spec fn Bakery.allows(self, change: Change) -> Bool {
     }
     :set_recipe(id, recipe) => @products.has(id) and every item in recipe { @pantry.has(item) }
     :reword(id, _, _) => @products.has(id)
+    :put_ingredient(id, ingredient, baseline) => (ingredient.is_powder
+        or not @is_raised(id, baseline))
+      and every other_id, other in @pantry {
+        other_id == id or unicode.name_key(other.name) != unicode.name_key(ingredient.name)
+      }
+    :remove_ingredient(id, baseline) => not @is_raised(id, baseline)
+      and every _, product in @products { not product.recipe.has(id) }
     :remove_station(_) | :restore_floor(_) | :name_product(_, _) | :remove_product(_) => true
   }
 }
@@ -103,6 +173,14 @@ spec fn Bakery.station_after(self, change: Change, id: StationId) -> Station? {
       }
     }
     else => @stations.get(id)
+  }
+}
+
+spec fn Bakery.ingredient_after(self, change: Change, id: IngredientId) -> Ingredient? {
+  match change {
+    :put_ingredient(put, ingredient, _) if put == id => ingredient
+    :remove_ingredient(removed, _) if removed == id => none
+    else => @pantry.get(id)
   }
 }
 
@@ -140,7 +218,12 @@ pub fn Bakery.apply(edit self, change: Change) {
   claim succeeds == (old self).allows(change)
   claim if fails { identical(self, old self) }
 
-  // A change does what it says, and every other station, stop and label stays as it was.
+  // A change does what it says, and every other station, stop, label and ingredient stays as it
+  // was.
+  claim if succeeds {
+    every id: IngredientId { @pantry.get(id) == (old self).ingredient_after(change, id) }
+  }
+
   claim if succeeds {
     every id: StationId { @stations.get(id) == (old self).station_after(change, id) }
   }
@@ -193,12 +276,25 @@ pub fn Bakery.apply(edit self, change: Change) {
       edit product = @products.get(id) else fail Refusal.no_such_product
       product.reword(allergen, wording)
     }
+    :put_ingredient(id, ingredient, baseline) => {
+      if @is_name_taken(id, ingredient.name) { fail Refusal.name_taken }
+      if not ingredient.is_powder and @is_raised(id, baseline) { fail Refusal.in_use }
+      @pantry[id] = ingredient
+    }
+    :remove_ingredient(id, baseline) => {
+      if not @made_with(id).is_empty() or @is_raised(id, baseline) { fail Refusal.in_use }
+      @pantry.retain((other, _) => other != id)
+    }
   }
 }
 
 // The page makes every change through this, so it has to promise what `apply` does.
 pub fn Bakery.after(self, change: Change) -> Bakery {
   claim succeeds == @allows(change)
+  claim if succeeds {
+    every id: IngredientId { result.pantry.get(id) == @ingredient_after(change, id) }
+  }
+
   claim if succeeds {
     every id: StationId { result.stations.get(id) == @station_after(change, id) }
   }

@@ -1,5 +1,5 @@
 import ./fixtures { add_product, at, grinder, loaf, mixer, move, oven, small_bakery, tart }
-import ./ingredients { ids }
+import ./ingredients { Staple, ids }
 
 test "a station can stand beside another, but not on it" {
   var bakery = small_bakery()
@@ -57,7 +57,7 @@ test "a plan that the first version saved reads back the same, with all three po
 
 // With the test above, this is why every plan from before the pantry keeps the Bakery's claims.
 test "each ingredient that an earlier version could save is in the starting pantry" {
-  staple = each(ingredients.Staple.all)
+  staple = each(Staple.all)
   text = `{"stations":[],"products":[[1,{"name":"Loaf","recipe":["?"]}]]}`.replace("?", staple.name)
   bakery = read_saved(text)
   expect bakery.products[loaf].recipe.map(id => bakery.pantry[id].name) == [staple.label]
@@ -75,4 +75,51 @@ test "a recipe only takes what's in the pantry, and a station only raises its po
   expect bakery.apply(:set_recipe(loaf, [IngredientId(99)])) fails :no_such_ingredient
   buttery = Station { ..bakery.stations[mixer], powders: ids([:butter]) }
   expect bakery.apply(:put_station(mixer, buttery)) fails :no_such_ingredient
+}
+
+const almonds = Staple.ground_almonds.id()
+const almond_paste = Ingredient { name: "Ground almonds", contains: [:almond] }
+
+test "an ingredient can't take another's name, whatever the case and outer spaces, but keeps its own" {
+  var bakery = small_bakery()
+  fixtures.stock(edit bakery, Ingredient { name: "Crème fraîche" })
+  for name in [" butter ", "BUTTER", "CRÈME FRAÎCHE\u{a0}"] {
+    for id in [IngredientId(99), Staple.salt.id()] {
+      expect bakery.apply(:put_ingredient(id, Ingredient { name }, Bakery())) fails :name_taken
+    }
+  }
+
+  bakery.apply(:put_ingredient(Staple.butter.id(), Ingredient { name: "BUTTER" }, Bakery()))
+  expect bakery.pantry[Staple.butter.id()].name == "BUTTER" and bakery.pantry.size == 18
+}
+
+test "an ingredient stays while a recipe uses it, but not for the baseline's recipe" {
+  var bakery = small_bakery()
+  removal = Change.remove_ingredient(Staple.salt.id(), small_bakery())
+  expect bakery.apply(removal) fails :in_use
+  bakery.apply(:remove_product(loaf))
+  expect bakery.after(removal).pantry.size == 16
+}
+
+test "a powder stays, as a powder, while a station raises it or would come back raising it" {
+  var bakery = small_bakery()
+  if each(false, true) { bakery.apply(:remove_station(grinder)) }
+  expect bakery.apply(:remove_ingredient(almonds, small_bakery())) fails :in_use
+  expect bakery.apply(:put_ingredient(almonds, almond_paste, small_bakery())) fails :in_use
+}
+
+test "a station whose dust was stopped comes back without it, if that's no longer a powder" {
+  var bakery = small_bakery()
+  bakery.apply(:put_station(grinder, Station { ..bakery.stations[grinder], powders: [] }))
+  change: Change = each(
+    Change.remove_ingredient(almonds, small_bakery()),
+    Change.put_ingredient(almonds, almond_paste, small_bakery()),
+  )
+  bakery.apply(change)
+  bakery.apply(:remove_station(grinder))
+
+  // The station that has gone doesn't hold up a later edit.
+  bakery.apply(change)
+  restored = bakery.after(:restore_floor(small_bakery()))
+  expect restored.stations[grinder].powders == [] and restored.pantry == bakery.pantry
 }

@@ -1,4 +1,5 @@
-import ./fixtures { loaf, small_bakery }
+import ./fixtures { loaf, small_bakery, stock }
+import ./ingredients { Ingredient }
 
 test "the allergens come in the owner's order" {
   expect Allergen.all.map(allergen => "{allergen.word()}").join(", ")
@@ -14,4 +15,13 @@ test "a label gives an allergen a column, in its own place, but the baseline's l
   bakery.apply(:reword(loaf, :rye, :may_contain))
   expect shown(bakery, []) == always_shown + [Allergen.rye, Allergen.fish]
   expect shown(small_bakery(), matrix.rows(bakery)) == always_shown
+}
+
+test "an ingredient that's gone keeps a column only if the baseline has a mark for it" {
+  var baseline = small_bakery()
+  stock(edit baseline, Ingredient { name: "Stock", contains: [:celery], may_contain: [:mustard] })
+  rye = stock(edit baseline, Ingredient { name: "Rye flour", contains: [:rye] })
+  baseline.apply(:set_recipe(loaf, [rye]))
+  expect shown(baseline, [])[7..] == [:rye, :mustard, :celery]
+  expect shown(Bakery(), matrix.rows(baseline))[7..] == [:rye]
 }

@@ -2,7 +2,7 @@
 import ./bakery { Bakery }
 import ./example
 import ./grid { Square, X, Y }
-import ./ingredients { Staple, ids }
+import ./ingredients { Ingredient, IngredientId, Staple, ids }
 import ./products { ProductId, Step }
 import ./stations { Station, StationId }
 
@@ -34,6 +34,14 @@ pub fn add_product(edit bakery: Bakery, id: ProductId, recipe: [Staple], route: 
   bakery.apply(:name_product(id, if id == loaf { "Loaf" } else { "Tart" }))
   bakery.apply(:set_recipe(id, ids(recipe)))
   bakery.apply(:set_route(id, route))
+}
+
+// Adds an ingredient to the pantry, or replaces the one with its name, and returns its id.
+pub fn stock(edit bakery: Bakery, ingredient: Ingredient) -> ignorable IngredientId {
+  id = bakery.pantry.keys().first_where(other => bakery.pantry[other].name == ingredient.name)
+    else IngredientId(100 + bakery.pantry.size)
+  bakery.apply(:put_ingredient(id, ingredient, Bakery()))
+  id
 }
 
 pub fn move(edit bakery: Bakery, id: StationId, corner: Square) {
