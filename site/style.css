@@ -17,6 +17,7 @@
   --lit: light-dark(#00b4d8, #3fd4f2);
   --water: light-dark(#3d8fd1, #7fbdf0);
   --contact: light-dark(#9a5b00, #f0b25a);
+  --supplier: light-dark(#5b3aa6, #c9b3ff);
 }
 
 html, body { background: var(--paper) }

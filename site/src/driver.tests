@@ -7,7 +7,8 @@ import ./rules/ingredients { Staple }
 import ./rules/products { ProductId }
 
 // Reads a product's signs, for wheat, almond, hazelnut, sesame, milk, egg and soy. R is the recipe,
-// E is shared equipment and D is dust. ! is missing from the label, and ? is only on the label.
+// E is shared equipment, D is dust and S is a supplier. ! is missing from the label, and ? is only
+// on the label.
 pub fn signs(tab: BrowserTab, product: Str) -> Text {
   columns.always_shown.map(allergen => sign(tab, "{product}, {allergen.name}")).join(" ")
 }
@@ -24,6 +25,7 @@ pub fn sign(tab: BrowserTab, label: Str) -> Text {
 
   "E".repeat(tab.count(css("{cell} .by-equipment")))
     + "D".repeat(tab.count(css("{cell} .by-dust")))
+    + "S".repeat(tab.count(css("{cell} .by-supplier")))
     + gap
 }
 

@@ -54,7 +54,7 @@ fn with_sesame(mark: Mark) -> Bakery {
   (meringue, spiral_mixer) = (ProductId(5), StationId(1))
   match mark {
     :in_recipe => fennel_street().after(:set_recipe(meringue, ids([:tahini])))
-    :contact => fennel_street().after(:set_route(meringue, [:stop(spiral_mixer)]))
+    :possible => fennel_street().after(:set_route(meringue, [:stop(spiral_mixer)]))
     :untraced => fennel_street()
   }
 }
@@ -63,7 +63,7 @@ table words_in_cell(was: Mark, now: Mark) -> Str {
   :untraced  | :untraced  => "·"
   _          | :untraced  => "· changed"
   :in_recipe | :in_recipe => ""
-  :contact   | :contact   => ""
+  :possible  | :possible  => ""
   _          | _          => "new"
 }
 

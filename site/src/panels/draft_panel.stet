@@ -8,7 +8,7 @@ import ../state/drafting
 import ../state/plan
 
 pub view DraftPanel(row: Row, steps: [Step]) {
-  live met = row.cells.filter(cell => cell.mark == :contact).map(cell => "{cell.allergen.word()}")
+  live met = row.cells.filter(cell => cell.has_contact_mark()).map(cell => "{cell.allergen.word()}")
   live blockages = drafting.rerouted.map(bakery => sentences.blockages(bakery, row)) else []
 
   <article class="panel lane-{plan.lane(row.id)}" aria-label="New route">

@@ -12,7 +12,8 @@
 
 .sign :global(svg) { flex: 0 1 auto; width: 14px; min-width: 0; height: 14px }
 .mark-in_recipe { background: var(--wall); color: var(--floor) }
-.mark-contact { background: light-dark(#fbe7bd, #493614); color: var(--contact) }
+.mark-possible { background: light-dark(#fbe7bd, #493614); color: var(--contact) }
+.sign :global(.by-supplier) { color: var(--supplier) }
 .mark-untraced { color: var(--muted-foreground) }
 .mark-untraced.named { border: 1.5px dashed var(--input) }
 .gap { border-color: var(--destructive) }

@@ -10,13 +10,14 @@ pub view Sign(cell: Cell) {
   >
     match cell.mark {
       :in_recipe => <Icon name={icons.chef_hat}/>
-      :contact => {
+      :possible => {
         if cell.causes.any(cause => cause is :shared(_, _)) {
           <Icon class="by-equipment" name={icons.link_2}/>
         }
         if cell.causes.any(cause => cause is not :shared(_, _)) {
           <Icon class="by-dust" name={icons.wind}/>
         }
+        if not cell.warnings.is_empty() { <Icon class="by-supplier" name={icons.truck}/> }
       }
       :untraced => "·"
     }
@@ -26,8 +27,9 @@ pub view Sign(cell: Cell) {
 pub view Legend() {
   <ul class="legend" aria-label="Key to the matrix">
     <li><span class="sign mark-in_recipe"><Icon name={icons.chef_hat}/></span>"In the recipe"</li>
-    <li><span class="sign mark-contact"><Icon name={icons.link_2}/></span>"Shared equipment"</li>
-    <li><span class="sign mark-contact"><Icon name={icons.wind}/></span>"Dust zone"</li>
+    <li><span class="sign mark-possible"><Icon name={icons.link_2}/></span>"Shared equipment"</li>
+    <li><span class="sign mark-possible"><Icon name={icons.wind}/></span>"Dust zone"</li>
+    <li><span class="sign mark-possible"><Icon class="by-supplier" name={icons.truck}/></span>"Supplier's warning"</li>
     <li><span class="sign gap"></span>"Missing from label"</li>
     <li><span class="sign mark-untraced named">"·"</span>"On label, not traced"</li>
     <li><span class="sign mark-untraced">"·"</span>"No contact traced"</li>

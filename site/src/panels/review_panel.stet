@@ -69,7 +69,7 @@ view Reasons(row: Row, cells: [Cell], notes: [Text] = []) {
           class.missing={cell.is_gap()}
           on.click={selection.toggle_mark(row.id, cell.allergen)}
         >
-          {sentences.reason(review.mark_in(plan.baseline_rows, row.id, cell.allergen), cell)}
+          {sentences.reason(plan.baseline_rows, row, cell)}
         </button>
       }
       for i, note in notes key i {

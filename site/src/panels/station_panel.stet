@@ -54,12 +54,14 @@ pub view StationPanel(id: StationId, station: Station) {
 view ScoutReport(id: StationId, station: Station) {
   live fewer = scouting.found.count(spot => spot.change < 0)
   live more = scouting.found.count(spot => spot.change > 0)
+  live has_supplier_marks = plan.rows.any(row => row.cells.any(cell => not cell.warnings.is_empty()))
 
   <div class="scout">
     <p role="status">
       if scouting.is_complete {
         "Each dot is a spot for its middle, so click one to try it. The total of contact marks "
         "falls at {@fewer} of the {scouting.found.size}, and rises at {@more}."
+        if @has_supplier_marks { " Cells with a supplier mark aren't counted." }
       } else {
         "Trying every spot…"
       }

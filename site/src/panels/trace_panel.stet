@@ -25,6 +25,9 @@ pub view TracePanel(row: Row, cell: Cell) {
         }
       </ul>
     }
+    for i, warning in sentences.warnings(plan.shown, cell) key i {
+      <p class="supplier"><Icon name={icons.truck}/>{warning}</p>
+    }
     if sentences.set_aside(plan.shown, row, cell) is some(note) {
       <p class="set-aside"><Icon name={icons.droplet}/>{note}</p>
     }

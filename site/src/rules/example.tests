@@ -89,13 +89,13 @@ fn plain_mark(bakery: Bakery, row: Row, allergen: Allergen) -> Mark {
     is_left_there = bakery.products.any(
       (_, other) => other.route.has(step) and brings(bakery, other.recipe, allergen)
     )
-    if is_left_there and not bakery.stations[id].is_cleaned { return :contact }
+    if is_left_there and not bakery.stations[id].is_cleaned { return :possible }
   }
 
   for _, source in bakery.stations {
     if not brings(bakery, source.powders, allergen) { continue }
     for from in footprint(source) {
-      if visited.any(square => is_within(source.reach, from, square)) { return :contact }
+      if visited.any(square => is_within(source.reach, from, square)) { return :possible }
     }
   }
 

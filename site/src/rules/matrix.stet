@@ -2,17 +2,22 @@
 import ./allergens { Allergen, Wording }
 import ./bakery { Bakery, Change }
 import ./contact { Cause }
+import ./ingredients { IngredientId }
 import ./products { ProductId }
 import ./routes { Stretch }
 
-// There's no case for "safe". The last one only says that this plan shows no cause.
-pub table Mark | label: Str {
-  in_recipe    | "in the recipe"
-  contact      | "possible contact"
-  untraced     | "no contact traced"
-}
+// An allergen is possible by contact, by a supplier's warning, or by both. There's no case for
+// "safe". The last one only says that this plan shows no cause.
+pub type Mark = in_recipe | possible | untraced
 
-pub data Cell { key allergen: Allergen, mark: Mark, causes: List<Cause>, wording: Wording }
+// `warnings` has the ingredients that give the cell a supplier mark.
+pub data Cell {
+  key allergen: Allergen,
+  mark: Mark,
+  causes: List<Cause>,
+  warnings: List<IngredientId>,
+  wording: Wording,
+}
 
 // `stretches` is what the causes were found on, so that the plan draws the very same squares.
 pub data Row { key id: ProductId, name: Text, stretches: List<Stretch>, cells: List<Cell> }
@@ -37,20 +42,32 @@ pub fn row_for(bakery: Bakery, id: ProductId) -> Row {
   Row { id, name: product.name, stretches, cells }
 }
 
-// An ingredient is marked whatever the floor looks like. A contact mark always has a cause to show,
-// and a cell is blank only when no cause at all is left.
+// An ingredient is marked whatever the floor looks like. A possible one always has a cause or a
+// warning to show, and a cell is blank only when none at all is left.
 spec fn is_faithful(cell: Cell, bakery: Bakery, id: ProductId, stretches: [Stretch]) -> Bool {
   product = bakery.products.get(id) else return false
   lists_the_causes = every cause: Cause {
     cell.causes.has(cause) == contact.is_cause(bakery, id, stretches, cell.allergen, cause)
   }
 
-  lists_the_causes and cell.wording == product.wording(cell.allergen) and match cell.mark {
-    :in_recipe => product.is_made_with(bakery.pantry, cell.allergen)
-    :contact =>
-      not product.is_made_with(bakery.pantry, cell.allergen) and not cell.causes.is_empty()
-    :untraced => not product.is_made_with(bakery.pantry, cell.allergen) and cell.causes.is_empty()
+  // A warning comes from the product's own recipe, so neither sharing nor dust passes one on.
+  lists_the_warnings = every item: IngredientId {
+    cell.warnings.has(item)
+      == (cell.mark != :in_recipe
+        and product.recipe.has(item)
+        and bakery.pantry.get(item) is some(ingredient)
+        and ingredient.may_contain.has(cell.allergen))
   }
+
+  has_reason = not cell.causes.is_empty() or not cell.warnings.is_empty()
+  lists_the_causes
+    and lists_the_warnings
+    and cell.wording == product.wording(cell.allergen)
+    and match cell.mark {
+      :in_recipe => product.is_made_with(bakery.pantry, cell.allergen)
+      :possible => not product.is_made_with(bakery.pantry, cell.allergen) and has_reason
+      :untraced => not product.is_made_with(bakery.pantry, cell.allergen) and not has_reason
+    }
 }
 
 fn cell_for(bakery: Bakery, id: ProductId, stretches: [Stretch], allergen: Allergen) -> Cell {
@@ -58,17 +75,21 @@ fn cell_for(bakery: Bakery, id: ProductId, stretches: [Stretch], allergen: Aller
 
   product = bakery.products[id]
   causes = contact.causes(bakery, id, stretches, allergen)
-  mark = mark_for(product.is_made_with(bakery.pantry, allergen), not causes.is_empty())
-  Cell { allergen, mark, causes, wording: product.wording(allergen) }
+  is_in_recipe = product.is_made_with(bakery.pantry, allergen)
+  warnings = if is_in_recipe { [] } else { product.warnings(bakery.pantry, allergen) }
+  mark = mark_for(is_in_recipe, not causes.is_empty() or not warnings.is_empty())
+  Cell { allergen, mark, causes, warnings, wording: product.wording(allergen) }
 }
 
-table mark_for(is_in_recipe: Bool, has_cause: Bool) -> Mark {
+table mark_for(is_in_recipe: Bool, has_reason: Bool) -> Mark {
   true  | _     => :in_recipe
-  false | true  => :contact
+  false | true  => :possible
   false | false => :untraced
 }
 
 pub fn Row.cell(self, allergen: Allergen) -> read Cell { @cells[Int(allergen)] }
+
+pub fn Cell.has_contact_mark(self) -> Bool { @mark == :possible and not @causes.is_empty() }
 
 // Whether the label says less than the recipe and the plan do.
 pub fn Cell.is_gap(self) -> Bool {
@@ -79,12 +100,12 @@ pub fn Cell.is_gap(self) -> Bool {
   claim if @mark == :in_recipe and @wording == :may_contain { result }
   claim if @mark == :untraced or @wording == :contains { not result }
 
-  // A warning is enough for contact.
-  claim if @mark == :contact and @wording == :may_contain { not result }
+  // "May contain" is enough for contact, and for a supplier's warning.
+  claim if @mark == :possible and @wording == :may_contain { not result }
 
   match @mark {
     :in_recipe => @wording != :contains
-    :contact => @wording == :nothing
+    :possible => @wording == :nothing
     :untraced => false
   }
 }

@@ -1,4 +1,5 @@
-import ./fixtures { add_product, at, grinder, loaf, mixer, move, oven, small_bakery, tart }
+import ./fixtures { add_product, at, grinder, loaf, mixer, move, oven, small_bakery, stock, tart }
+import ./ingredients { Ingredient }
 import ./stations { Station }
 
 fn almond_in_loaf(bakery: Bakery) -> Cell { row_for(bakery, loaf).cell(:almond) }
@@ -24,7 +25,7 @@ test "a mark stays until its last cause is gone" {
   move(edit bakery, grinder, at(10, 2))
   expect almond_in_loaf(bakery).causes == [:shared(mixer, tart), :crossed(0, grinder)]
   move(edit bakery, grinder, at(10, 10))
-  expect almond_in_loaf(bakery).mark == :contact
+  expect almond_in_loaf(bakery).mark == :possible
   bakery.apply(:put_station(mixer, Station { ..bakery.stations[mixer], is_cleaned: true }))
   expect almond_in_loaf(bakery).mark == :untraced
 }
@@ -38,10 +39,34 @@ test "a product with no route still has its ingredients" {
 test "a warning covers contact, but an ingredient has to be declared" {
   for (mark, gaps) in [
     (Mark.in_recipe, [true, true, false]),
-    (Mark.contact, [true, false, false]),
+    (Mark.possible, [true, false, false]),
     (Mark.untraced, [false, false, false]),
   ] {
-    expect Wording.all.map(wording => Cell { allergen: :egg, mark, causes: [], wording }.is_gap())
-      == gaps
+    expect Wording.all.map(
+      wording => Cell { allergen: :egg, mark, causes: [], warnings: [], wording }.is_gap()
+    ) == gaps
   }
+}
+
+test "a supplier's warning marks its own product, and neither sharing nor dust passes it on" {
+  var bakery = small_bakery()
+  add_product(edit bakery, tart, [:ground_almonds], [:stop(mixer)])
+  move(edit bakery, grinder, at(10, 2))
+  almonds = stock(edit bakery, Ingredient {
+    name: "Ground almonds",
+    contains: [:almond],
+    may_contain: [:peanut],
+    is_powder: true,
+  })
+
+  expect row_for(bakery, tart).cell(:peanut) == Cell {
+    allergen: :peanut,
+    mark: :possible,
+    causes: [],
+    warnings: [almonds],
+    wording: :nothing,
+  }
+
+  expect almond_in_loaf(bakery).causes.size == 2
+  expect row_for(bakery, loaf).cell(:peanut).mark == :untraced
 }

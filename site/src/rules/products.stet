@@ -49,6 +49,15 @@ pub fn Product.is_made_with(self, pantry: Pantry, allergen: Allergen) -> Bool {
   @recipe.any(id => ingredients.contains(pantry, id, allergen))
 }
 
+// The ingredients of the recipe whose suppliers say that they may contain an allergen.
+pub fn Product.warnings(self, pantry: Pantry, allergen: Allergen) -> List<IngredientId> {
+  claim every id: IngredientId {
+    result.has(id) == (@recipe.has(id) and pantry.has(id) and pantry[id].may_contain.has(allergen))
+  }
+
+  @recipe.filter(id => pantry.get(id) is some(ingredient) and ingredient.may_contain.has(allergen))
+}
+
 pub fn Product.stops_at(self, station: StationId) -> Bool {
   claim result == any step in @route { step == :stop(station) }
 

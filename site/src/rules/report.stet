@@ -41,9 +41,10 @@ fn product_lines(bakery: Bakery, row: Row, earlier: [Row]) -> List<Text> {
   for cell in row.cells {
     was = review.mark_in(earlier, row.id, cell.allergen)
     if was == :untraced and cell.mark == :untraced { continue }
-    lines.push("{if cell.is_gap() { "!" } else { "-" }} {sentences.reason(was, cell)}")
-    if cell.mark != :contact { continue }
+    lines.push("{if cell.is_gap() { "!" } else { "-" }} {sentences.reason(earlier, row, cell)}")
+    if cell.mark != :possible { continue }
     for cause in cell.causes { lines.push("    {sentences.cause(bakery, row, cause)}") }
+    for warning in sentences.warnings(bakery, cell) { lines.push("    {warning}") }
   }
 
   lines

@@ -1,4 +1,5 @@
-import ./fixtures { at, grinder, loaf, mixer, move, oven, small_bakery }
+import ./fixtures { at, grinder, loaf, mixer, move, oven, small_bakery, stock }
+import ./ingredients { Ingredient }
 
 test "the sheet has each finding, its causes and the assumptions" {
   var bakery = small_bakery()
@@ -25,6 +26,54 @@ test "the sheet has each finding, its causes and the assumptions" {
     Dust left out: Mixer (wheat flour).
 
     """
+}
+
+test "each warning has its own line, unless the allergen is in the recipe" {
+  var bakery = small_bakery()
+  stock(edit bakery, Ingredient {
+    name: "Wheat flour",
+    contains: [:wheat],
+    may_contain: [:brazil_nut],
+  })
+
+  stock(edit bakery, Ingredient { name: "Salt", may_contain: [:wheat, :brazil_nut] })
+  expect sheet(bakery, small_bakery()).lines().filter(line => line.contains("supplier of")) == [
+    "    The supplier of Wheat flour says it may contain Brazil nut.",
+    "    The supplier of Salt says it may contain Brazil nut.",
+  ]
+}
+
+// The loaf's almond mark is in the recipe (R), from dust (D), from a supplier (S), or none of them.
+fn with_almond(signs: Str) -> Bakery {
+  var bakery = small_bakery()
+  if signs.has('R') {
+    stock(edit bakery, Ingredient { name: "Salt", contains: [:almond] })
+  }
+
+  if signs.has('D') { move(edit bakery, grinder, at(10, 2)) }
+  if signs.has('S') {
+    stock(edit bakery, Ingredient { name: "Salt", may_contain: [:almond] })
+  }
+
+  bakery
+}
+
+test "a warning isn't called contact, and doesn't affect a label whose mark was already possible" {
+  for (was, now, words, affected) in [
+    ("", "S", "now has a supplier's warning", "Loaf"),
+    ("S", "", "no longer has a supplier's warning", "Loaf"),
+    ("R", "S", "has left the recipe, but has a supplier's warning", "Loaf"),
+    ("S", "R", "is now in the recipe", "Loaf"),
+    ("DS", "", "contact is no longer traced", "Loaf"),
+    ("S", "S", "has a supplier's warning", "none"),
+    ("D", "S", "has a supplier's warning", "none"),
+    ("S", "D", "contact is possible", "none"),
+    ("D", "DS", "contact is possible", "none"),
+  ] {
+    text = sheet(with_almond(now), with_almond(was))
+    expect text.contains(" Almond {words}, and the label says nothing.\n")
+    expect text.contains("Labels affected since the baseline: {affected}.\n")
+  }
 }
 
 fn detours(bakery: Bakery, baseline: Bakery) -> List<Text> {

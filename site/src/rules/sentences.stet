@@ -5,7 +5,7 @@ import ./bakery { Bakery }
 import ./contact { Cause }
 import ./guesses
 import ./ingredients { IngredientId }
-import ./matrix { Cell, Mark, Row }
+import ./matrix { Cell, Row }
 import ./products { Product, Step }
 import ./routes
 import ./stations { StationId }
@@ -18,7 +18,7 @@ pub const no_column = "An allergen with no column isn't ruled out."
 
 pub const method = "Each square is 0.5 m. A product carries its whole recipe to every stop, and "
   + "finds a short way round any station in its path. Contact isn't passed on a second time, and "
-  + "hands, tools, drafts and suppliers aren't modeled."
+  + "hands, tools and drafts aren't modeled. A supplier's warning isn't passed on by sharing or dust."
 
 pub table label_says(wording: Wording) -> Str {
   :nothing     => "the label says nothing"
@@ -26,22 +26,49 @@ pub table label_says(wording: Wording) -> Str {
   :contains    => "the label says “contains”"
 }
 
-pub fn summary(cell: Cell) -> Text { "{cell.mark.label}, and {label_says(cell.wording)}" }
+// A cell's mark, with a possible one told apart by whether it has any contact.
+type Basis = in_recipe | contact | supplier | untraced
 
-table movement(was: Mark, now: Mark) -> Str {
+fn basis(cell: Cell) -> Basis {
+  match cell.mark {
+    :in_recipe => :in_recipe
+    :possible => if cell.has_contact_mark() { :contact } else { :supplier }
+    :untraced => :untraced
+  }
+}
+
+pub fn summary(cell: Cell) -> Text {
+  found = match basis(cell) {
+    :in_recipe => "in the recipe"
+    :contact if cell.warnings.is_empty() => "possible contact"
+    :contact => "possible contact and a supplier's warning"
+    :supplier => "a supplier's warning"
+    :untraced => "no contact traced"
+  }
+
+  "{found}, and {label_says(cell.wording)}"
+}
+
+table movement(was: Basis, now: Basis) -> Str {
   :in_recipe | :in_recipe => "is in the recipe"
   _          | :in_recipe => "is now in the recipe"
   :in_recipe | :contact   => "has left the recipe, but contact is possible"
+  :in_recipe | :supplier  => "has left the recipe, but has a supplier's warning"
   :in_recipe | :untraced  => "has left the recipe"
-  :contact   | :contact   => "contact is possible"
   :untraced  | :contact   => "contact is now possible"
+  _          | :contact   => "contact is possible"
+  :untraced  | :supplier  => "now has a supplier's warning"
+  _          | :supplier  => "has a supplier's warning"
   :contact   | :untraced  => "contact is no longer traced"
+  :supplier  | :untraced  => "no longer has a supplier's warning"
   :untraced  | :untraced  => "contact isn't traced"
 }
 
-// Why a label needs another look. `was` is the cell's mark in the baseline.
-pub fn reason(was: Mark, cell: Cell) -> Text {
-  "{cell.allergen.label} {movement(was, cell.mark)}, and {label_says(cell.wording)}."
+// Why a label needs another look. `earlier` is the baseline's matrix.
+pub fn reason(earlier: [Row], row: Row, cell: Cell) -> Text {
+  former = earlier.first_where(other => other.id == row.id)
+  was = if former is some(found) { basis(found.cell(cell.allergen)) } else { :untraced }
+  "{cell.allergen.label} {movement(was, basis(cell))}, and {label_says(cell.wording)}."
 }
 
 // Joins words as in "wheat, milk and egg".
@@ -59,7 +86,7 @@ pub fn step(bakery: Bakery, shown: Step) -> Text {
 
 pub fn finding(bakery: Bakery, row: Row, cell: Cell) -> Text {
   count = cell.causes.size
-  match cell.mark {
+  match basis(cell) {
     :in_recipe => {
       sources = bakery.products[row.id].recipe.filter(
         item => ingredients.contains(bakery.pantry, item, cell.allergen)
@@ -68,10 +95,17 @@ pub fn finding(bakery: Bakery, row: Row, cell: Cell) -> Text {
       besides = if count > 0 { " It could also arrive by contact:" } else { "" }
       "It's in the recipe, as {names}. No move can change that.{besides}"
     }
+    :contact if not cell.warnings.is_empty() =>
+      "Contact is possible, and is lit on the plan. A supplier also warns of it, so no move can clear the mark."
     :contact if count == 1 => "Contact is possible. Its one cause is lit on the plan."
     :contact => "Contact is possible. The mark stays until the last of its {count} causes is gone."
+    :supplier => "A supplier warns of it, so no move can clear the mark. Nothing is lit on the plan."
     :untraced => "No contact is traced under your assumptions. That doesn't rule it out."
   }
+}
+
+pub fn warnings(bakery: Bakery, cell: Cell) -> List<Text> {
+  cell.warnings.map(id => "The supplier of {bakery.pantry[id].name} says it may contain {cell.allergen.word()}.")
 }
 
 pub fn cause(bakery: Bakery, row: Row, found: Cause) -> Text {

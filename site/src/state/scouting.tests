@@ -17,9 +17,9 @@ test "the dots foretell what a move does to the matrix" {
     css(".scout"),
     "at {fewer} of the {tab.count(css(".spot"))}, and rises at {more}.",
   )
-  expect tab.count(css("td .mark-contact")) == 9
+  expect tab.count(css("td .mark-possible")) == 9
   tab.click("Move it for 1 fewer")
-  expect tab.count(css("td .mark-contact")) == 8 and corner_of(tab, "Almond grinder") == "K12"
+  expect tab.count(css("td .mark-possible")) == 8 and corner_of(tab, "Almond grinder") == "K12"
 
   // The dots are worked out again from the new place.
   expect becomes_true(10s, () => tab.has_text(css(".scout"), "Each dot"))
@@ -27,7 +27,7 @@ test "the dots foretell what a move does to the matrix" {
   tab.point_at(css("#floor"), 440.0, 200.0)
   tab.pointer_down()
   tab.pointer_up()
-  expect tab.count(css("td .mark-contact")) == 10 and corner_of(tab, "Almond grinder") == "K5"
+  expect tab.count(css("td .mark-possible")) == 10 and corner_of(tab, "Almond grinder") == "K5"
 
   // The dots are for one station, so they go when another is selected.
   tab.click("Cake rack")
