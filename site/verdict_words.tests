@@ -8,7 +8,10 @@ const verdict_words: List<Text> = [
 ]
 
 // The owner asked for these very words, which give no verdict. Only a whole string is let off.
-const required: List<Text> = [`"An allergen with no column isn't ruled out."`]
+const required: List<Text> = [
+  `"An allergen with no column isn't ruled out."`,
+  `"No allergens entered"`,
+]
 
 const source_files: [(Str, Str)] = embed "src/"
 const index_page: Str = embed "index.html"
@@ -32,7 +35,9 @@ fn verdicts_in(source: Str) -> List<Text> {
 expect verdicts_in("  <p>\"Every product is SAFE.\"</p>") == ["<p>\"Every product is SAFE.\"</p>"]
 expect verdicts_in("  // It isn't called safe.\n\"Blast freezer\"").is_empty()
 expect gives_verdict(`content: "nut-free"`) and gives_verdict("It doesn't contain egg.")
+
 expect gives_verdict(`"An allergen with no column is ruled out."`)
+  and gives_verdict(`"No allergens"`)
 
 test "no view, sentence, tooltip or style has a word that gives a verdict" {
   shipped = source_files.filter(((name, _)) => not name.ends_with(".tests"))

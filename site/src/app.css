@@ -28,5 +28,5 @@ section { display: grid; grid-template-columns: minmax(0, 1fr); gap: 10px }
 
 @media (max-width: 1000px) and (orientation: portrait) {
   .plan { position: sticky; top: 0; z-index: 5; padding-bottom: 4px; background: var(--paper) }
-  section :global(:is(button, input)) { scroll-margin-top: min(70vw, 520px) }
+  section :global(:is(button, input, [tabindex])) { scroll-margin-top: min(70vw, 520px) }
 }

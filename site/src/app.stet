@@ -4,7 +4,9 @@ import widgets/tooltips
 import ./floor/floor { Floor }
 import ./panels/assumptions_panel { AssumptionsPanel }
 import ./panels/draft_panel { DraftPanel }
+import ./panels/ingredient_panel { IngredientPanel }
 import ./panels/matrix_table { MatrixTable }
+import ./panels/pantry_panel { PantryPanel }
 import ./panels/product_panel { ProductPanel }
 import ./panels/review_panel { ReviewPanel }
 import ./panels/station_panel { StationPanel }
@@ -51,6 +53,10 @@ view Inspector() {
     <StationPanel key={id} id={id} station={plan.shown.stations[id]}/>
   } else if selection.product is some(id) {
     <ProductPanel key={id} id={id} product={plan.shown.products[id]}/>
+  } else if selection.ingredient is some(id) {
+    <IngredientPanel key={id} id={id} ingredient={plan.shown.pantry[id]}/>
+  } else if selection.is_in_pantry {
+    <PantryPanel/>
   } else {
     <AssumptionsPanel/>
   }

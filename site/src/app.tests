@@ -44,7 +44,14 @@ test "the page says so when there are no products" {
 test "every panel fits a phone" {
   tab = open_tab("/")
   tab.resize(360, 740)
-  for target in ["Hazelnut torte, almond", "Cake bench", "Frangipane tart", "Draw a new route"] {
+  for target in [
+    "Hazelnut torte, almond",
+    "Pantry",
+    "Edit Butter",
+    "Cake bench",
+    "Frangipane tart",
+    "Draw a new route",
+  ] {
     tab.click(target)
     expect not tab.overflows_horizontally(css("html, .panel"))
   }
@@ -91,7 +98,7 @@ test "a long name for the grinder doesn't push its reach off a phone's screen" {
   expect not tab.overflows_horizontally(css("html, .panel"))
 }
 
-test "every panel fits a phone, whatever the stations and products are called" {
+test "every panel fits a phone, whatever the stations, products and ingredients are called" {
   set_time_limit(120s)
   long = each("by the door ", "W").repeat(40).first_bytes(70)
   tab = open_tab("/")
@@ -102,6 +109,8 @@ test "every panel fits a phone, whatever the stations and products are called" {
   for target in [
     "Close the station",
     "{long}Hazelnut torte, almond",
+    "Pantry",
+    "Edit {long}Wheat flour",
     "{long}Cake bench",
     "{long}Frangipane tart",
     "Draw a new route",

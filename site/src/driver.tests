@@ -1,6 +1,6 @@
 // What the page tests do to the page, and how they read it back.
 import json { Json }
-import test_tabs { BrowserTab, css }
+import test_tabs { BrowserTab, css, role }
 import ./rules/bakery { Bakery }
 import ./rules/columns
 import ./rules/ingredients { Staple }
@@ -107,4 +107,51 @@ pub fn wall_in_the_whisk(tab: BrowserTab) {
 // Another tab saves this plan, and this tab hears of it.
 pub fn load(tab: BrowserTab, plan: Bakery, baseline: Bakery) {
   tab.store(:unsent, "bakery", json.encode(Stored { bakery: plan, baseline }))
+}
+
+// Adds to a field of chips, such as "Recipe" or "It may contain".
+pub fn pick(tab: BrowserTab, field: Str, options: [Str]) {
+  for option in options {
+    tab.type(field, option)
+    tab.click(role(:option, option))
+  }
+}
+
+pub fn open_ingredient(tab: BrowserTab, name: Str) {
+  tab.click("Pantry")
+  tab.click("Edit {name}")
+}
+
+// Leaves the new ingredient's panel open.
+pub fn add_ingredient(tab: BrowserTab, name: Str, contains: [Str] = [], may_contain: [Str] = []) {
+  tab.click("Pantry")
+  tab.type("New ingredient", name)
+  tab.click("Add ingredient")
+  pick(tab, "It contains", contains)
+  pick(tab, "It may contain", may_contain)
+}
+
+pub fn add_to_recipe(tab: BrowserTab, product: Str, ingredient: Str) {
+  tab.click(product)
+  pick(tab, "Recipe", [ingredient])
+}
+
+pub fn affected(tab: BrowserTab) -> List<Text> { tab.texts(css(".affected b")) }
+
+pub fn missing(tab: BrowserTab) -> Int {
+  total = tab.texts(css(".totals .badge"))[1]
+  total.cut(' ').0.to_int() else panic("the total starts with a number")
+}
+
+pub fn tags(tab: BrowserTab, cell: Str) -> List<Text> {
+  tab.texts(css("[aria-label='{cell}'] .tag")).map(tag => tag.lower_ascii())
+}
+
+pub fn columns_after_soy(tab: BrowserTab) -> List<Text> { tab.texts(css(".matrix th"))[8..] }
+
+// Reads the one notice that's showing, and dismisses it.
+pub fn notice(tab: BrowserTab) -> Text {
+  text = tab.texts(css(".toast")).join(" | ")
+  tab.click("Dismiss")
+  text.replace(" ×", "")
 }

@@ -1,6 +1,6 @@
 // Where a mark rests on a guess, the page and the sheet say so.
 import test_tabs { BrowserTab, css, open_tab }
-import ./driver { corner_of, drag, sheet_lines, signs, wall_in_the_whisk }
+import ./driver { corner_of, drag, sheet_lines, signs, tags, wall_in_the_whisk }
 import ./rules/sentences
 
 with test_tabs
@@ -50,10 +50,6 @@ test "a route that's being drawn through a mixer is called blocked before it's f
   expect tab.texts(css(".inspector .blocked")) == [over_the_mixer]
   tab.click("Back a step")
   expect tab.count(css(".inspector .blocked")) == 0
-}
-
-fn tags(tab: BrowserTab, cell: Str) -> List<Text> {
-  tab.texts(css("[aria-label='{cell}'] .tag")).map(tag => tag.lower_ascii())
 }
 
 test "a mark that clears because its route found a new way says so, until that's undone" {

@@ -11,6 +11,7 @@
 }
 
 .sign :global(svg) { flex: 0 1 auto; width: 14px; min-width: 0; height: 14px }
+.sign:has(> :nth-child(3)) { width: min(46px, 100% + 4px) }
 .mark-in_recipe { background: var(--wall); color: var(--floor) }
 .mark-possible { background: light-dark(#fbe7bd, #493614); color: var(--contact) }
 .sign :global(.by-supplier) { color: var(--supplier) }

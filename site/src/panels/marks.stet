@@ -29,7 +29,10 @@ pub view Legend() {
     <li><span class="sign mark-in_recipe"><Icon name={icons.chef_hat}/></span>"In the recipe"</li>
     <li><span class="sign mark-possible"><Icon name={icons.link_2}/></span>"Shared equipment"</li>
     <li><span class="sign mark-possible"><Icon name={icons.wind}/></span>"Dust zone"</li>
-    <li><span class="sign mark-possible"><Icon class="by-supplier" name={icons.truck}/></span>"Supplier's warning"</li>
+    <li>
+      <span class="sign mark-possible"><Icon class="by-supplier" name={icons.truck}/></span>
+      "Supplier's warning"
+    </li>
     <li><span class="sign gap"></span>"Missing from label"</li>
     <li><span class="sign mark-untraced named">"·"</span>"On label, not traced"</li>
     <li><span class="sign mark-untraced">"·"</span>"No contact traced"</li>

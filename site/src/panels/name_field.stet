@@ -1,12 +1,12 @@
 import ../rules/names { Name }
 
 // A heading that can be typed over. If it's left blank, the old name comes back.
-pub view NameField(label: Str, name: Str, on.rename: Name) {
+pub view NameField(label: Str, name: Str, on.rename: Name, on.blank) {
   var typed: Text? = none
 
   fn keep_typed() {
     text = @typed.take() else return
-    if Name.of(text.trim()) is some(new_name) { on.rename(new_name) }
+    if Name.of(text.trim()) is some(new_name) { on.rename(new_name) } else { on.blank() }
   }
 
   // A finger on the plan removes the field while it has the focus, so it gets no `on.change`.

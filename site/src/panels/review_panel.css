@@ -7,3 +7,7 @@ li button:hover { background: var(--secondary) }
 .detour { padding: 3px 6px; line-height: 1.35 }
 .missing { color: var(--destructive) }
 .row { margin-bottom: 4px }
+
+/* This keeps room for the buttons. A name is saved at the next press, and if they then made this
+   column longer, the plan's column would slide out from under that press. */
+.unchanged:not(:has(+ .row)) { min-height: calc(1lh + 37px) }

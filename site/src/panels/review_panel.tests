@@ -54,3 +54,17 @@ test "putting the floor back keeps her assumptions, and the marks that follow fr
   expect tab.texts(css(".affected b")).has("Sourdough loaf")
   expect tab.is_disabled("Put the floor back")
 }
+
+test "a click that saves a typed name still lands, at the foot of a long list" {
+  tab = open_tab("/")
+  tab.resize(1280, 650)
+  for target in ["Packing table", "Cleaned between products", "Make this the baseline"] {
+    tab.click(target)
+  }
+
+  tab.scroll_by(css("main"), 0.0, 2000.0)
+  tab.type("Station name", "Wrapping table")
+  tab.click("Ground almonds")
+  expect tab.attribute("Ground almonds", "aria-pressed") == "true"
+    and tab.is_visible("Wrapping table")
+}

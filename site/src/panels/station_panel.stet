@@ -54,7 +54,8 @@ pub view StationPanel(id: StationId, station: Station) {
 view ScoutReport(id: StationId, station: Station) {
   live fewer = scouting.found.count(spot => spot.change < 0)
   live more = scouting.found.count(spot => spot.change > 0)
-  live has_supplier_marks = plan.rows.any(row => row.cells.any(cell => not cell.warnings.is_empty()))
+  live has_supplier_marks =
+    plan.rows.any(row => row.cells.any(cell => not cell.warnings.is_empty()))
 
   <div class="scout">
     <p role="status">

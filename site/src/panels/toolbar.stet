@@ -9,15 +9,22 @@ import ../state/arranging
 import ../state/catalog
 import ../state/drafting
 import ../state/plan
+import ../state/selection
 
 fn download_sheet() {
   Files.download(File([report.sheet(plan.saved, plan.baseline)], "label-review.txt"))
 }
 
+// On a phone the pantry is below the matrix, and the focus brings it into view.
+fn open_pantry() {
+  selection.choose(:pantry)
+  Window.focus("pantry")
+}
+
 action ask_to_start_over() {
   skip if running
 
-  detail = "The example bakery will replace your stations, products and labels."
+  detail = "The example bakery will replace your stations, products, labels and pantry."
   if await dialog.confirm("Start over?", detail, accept: "Replace my plan", is_destructive: true) {
     if plan.start_over() == :done { drafting.cancel() }
   }
@@ -26,6 +33,9 @@ action ask_to_start_over() {
 pub view Toolbar() {
   <div class="row">
     <AddMenu/>
+    <button class="ghost" disabled={drafting.is_drawing} on.click={open_pantry()}>
+      <Icon name={icons.shopping_basket}/>"Pantry"
+    </button>
     <button class="ghost" on.click={download_sheet()}>
       <Icon name={icons.download}/>"Review sheet"
     </button>

@@ -12,6 +12,47 @@ pub data Ingredient {
   is_powder: Bool = false,
 } where contains.all(allergen => not may_contain.has(allergen))
 
+pub table Listing | label: Str {
+  contains        | "Contains"
+  may_contain     | "May contain"
+}
+
+pub fn Ingredient.list(self, listing: Listing) -> List<Allergen> {
+  if listing == :contains { @contains } else { @may_contain }
+}
+
+pub fn Ingredient.has_empty_lists(self) -> Bool { @contains.is_empty() and @may_contain.is_empty() }
+
+// Returns the ingredient with just these allergens on one list. That takes them off the other.
+pub fn Ingredient.with_list(self, listing: Listing, chosen: [Allergen]) -> Ingredient {
+  claim result.name == @name and result.is_powder == @is_powder
+  claim every which: Listing {
+    every allergen: Allergen {
+      result.list(which).has(allergen)
+        == if which == listing {
+          chosen.has(allergen)
+        } else {
+          @list(which).has(allergen) and not chosen.has(allergen)
+        }
+    }
+  }
+
+  // The order is fixed, so that two ingredients which read the same are equal.
+  listed = Allergen.all.filter(allergen => chosen.has(allergen))
+  match listing {
+    :contains => Ingredient {
+      ..self,
+      contains: listed,
+      may_contain: @may_contain.filter(other => not chosen.has(other)),
+    }
+    :may_contain => Ingredient {
+      ..self,
+      contains: @contains.filter(other => not chosen.has(other)),
+      may_contain: listed,
+    }
+  }
+}
+
 pub type Pantry = Map<IngredientId, Ingredient>
 
 // Every pantry starts with these. Plans that were saved before there was a pantry name them by

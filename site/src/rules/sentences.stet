@@ -4,7 +4,7 @@ import ./allergens { Allergen, Wording }
 import ./bakery { Bakery }
 import ./contact { Cause }
 import ./guesses
-import ./ingredients { IngredientId }
+import ./ingredients { Ingredient, IngredientId }
 import ./matrix { Cell, Row }
 import ./products { Product, Step }
 import ./routes
@@ -66,8 +66,8 @@ table movement(was: Basis, now: Basis) -> Str {
 
 // Why a label needs another look. `earlier` is the baseline's matrix.
 pub fn reason(earlier: [Row], row: Row, cell: Cell) -> Text {
-  former = earlier.first_where(other => other.id == row.id)
-  was = if former is some(found) { basis(found.cell(cell.allergen)) } else { :untraced }
+  former = earlier.find_where(other => other.id == row.id)
+  was = if former is some(index) { basis(earlier[index].cell(cell.allergen)) } else { :untraced }
   "{cell.allergen.label} {movement(was, basis(cell))}, and {label_says(cell.wording)}."
 }
 
@@ -95,17 +95,19 @@ pub fn finding(bakery: Bakery, row: Row, cell: Cell) -> Text {
       besides = if count > 0 { " It could also arrive by contact:" } else { "" }
       "It's in the recipe, as {names}. No move can change that.{besides}"
     }
-    :contact if not cell.warnings.is_empty() =>
-      "Contact is possible, and is lit on the plan. A supplier also warns of it, so no move can clear the mark."
+    :contact if not cell.warnings.is_empty() => "Contact is possible, and is lit on the plan. A supplier also warns of it, so no move can clear the mark."
     :contact if count == 1 => "Contact is possible. Its one cause is lit on the plan."
     :contact => "Contact is possible. The mark stays until the last of its {count} causes is gone."
-    :supplier => "A supplier warns of it, so no move can clear the mark. Nothing is lit on the plan."
+    :supplier =>
+      "A supplier warns of it, so no move can clear the mark. Nothing is lit on the plan."
     :untraced => "No contact is traced under your assumptions. That doesn't rule it out."
   }
 }
 
 pub fn warnings(bakery: Bakery, cell: Cell) -> List<Text> {
-  cell.warnings.map(id => "The supplier of {bakery.pantry[id].name} says it may contain {cell.allergen.word()}.")
+  cell.warnings.map(
+    id => "The supplier of {bakery.pantry[id].name} says it may contain {cell.allergen.word()}."
+  )
 }
 
 pub fn cause(bakery: Bakery, row: Row, found: Cause) -> Text {
@@ -185,6 +187,36 @@ expect mid_sentence("Épeautre flour") == "épeautre flour"
 
 pub fn dust(bakery: Bakery, powder: IngredientId) -> Text {
   "Dust from {bakery.pantry[powder].name}"
+}
+
+// An empty list only means that she has entered nothing.
+pub fn lists(ingredient: Ingredient) -> Text {
+  if ingredient.has_empty_lists() { return "No allergens entered" }
+  "Contains: {entered(ingredient.contains)}. May contain: {entered(ingredient.may_contain)}."
+}
+
+fn entered(list: [Allergen]) -> Text {
+  if list.is_empty() { "none entered" } else { listed(list.map(allergen => "{allergen.word()}")) }
+}
+
+// Names the recipes that use an ingredient, if there are any.
+pub fn used_in(bakery: Bakery, id: IngredientId) -> Text? {
+  names = bakery.made_with(id).map(product => bakery.products[product].name)
+  if names.is_empty() { none } else { "It's used in {listed(names)}." }
+}
+
+// Names the stations that raise a powder's dust, or would come back raising it, if there are any.
+pub fn raised_at(bakery: Bakery, id: IngredientId, baseline: Bakery) -> Text? {
+  names = bakery.raising(id).map(station => bakery.stations[station].name)
+    + bakery.would_raise(id, baseline).map(
+      station => "{baseline.stations[station].name} (which “Put the floor back” would bring back)"
+    )
+  if names.is_empty() { none } else { "Its dust is raised at {listed(names)}." }
+}
+
+pub fn uses(bakery: Bakery, id: IngredientId, baseline: Bakery) -> Text {
+  found = [used_in(bakery, id), raised_at(bakery, id, baseline)].filter_map(part => part)
+  if found.is_empty() { "No recipe or station uses it." } else { found.join(" ") }
 }
 
 // The allergen statement, as it's printed today.

@@ -31,6 +31,8 @@ fn back_out() {
     selection.close_trace()
   } else if drafting.is_drawing {
     drafting.cancel()
+  } else if selection.ingredient is not none {
+    selection.choose(:pantry)
   } else {
     selection.choose(none)
   }

@@ -2,13 +2,14 @@
 // up afresh, so it follows the plan, and lapses when its subject is gone.
 import ../rules/allergens { Allergen }
 import ../rules/contact { Cause }
+import ../rules/ingredients { IngredientId }
 import ../rules/matrix { Cell, Row }
 import ../rules/products { ProductId }
 import ../rules/stations { StationId }
 import ../rules/tracing { Place }
 import ./plan
 
-pub type Item = station(StationId) | product(ProductId)
+pub type Item = station(StationId) | product(ProductId) | pantry | ingredient(IngredientId)
 pub data Trace { row: Row, cell: Cell }
 
 var chosen_item: Item? = none
@@ -28,6 +29,16 @@ pub live product: ProductId? = if @chosen_item is some(:product(id))
 } else {
   none
 }
+
+pub live ingredient: IngredientId? = if @chosen_item is some(:ingredient(id))
+    and plan.shown.pantry.has(id) {
+  id
+} else {
+  none
+}
+
+// The pantry stays open when its chosen ingredient has gone.
+pub live is_in_pantry = @chosen_item is some(:pantry | :ingredient(_))
 
 // The product whose route stands out on the plan.
 pub live followed: ProductId? = if @traced is some(trace) { trace.row.id } else { @product }
