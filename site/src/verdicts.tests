@@ -94,7 +94,7 @@ test "a route that meets nothing, and a product with no marks, get no comment" {
   expect tab.downloads()[0]
     .text()
     .contains(
-      "\nProduct 1\nLabel: It says nothing about allergens.\nRoute: Cake oven → Packing table\n\nASSUMPTIONS"
+      "\nProduct 1\nLabel: It says nothing about allergens.\nRoute: Cake oven → Packing table\n\nINGREDIENTS"
     )
 }
 

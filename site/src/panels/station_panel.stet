@@ -79,6 +79,7 @@ view DustSettings(id: StationId, station: Station) {
   <div class="stack wide">
     <h3>"Raises dust from"</h3>
     <div class="row">
+      if plan.powders.is_empty() { <span class="muted">"The pantry has no powders."</span> }
       for powder in plan.powders key powder {
         <button
           class="small powder shade-{plan.shade(powder)}"

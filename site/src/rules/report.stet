@@ -25,6 +25,7 @@ pub fn sheet(bakery: Bakery, baseline: Bakery) -> Text {
     lines.append(sentences.detours(bakery, row, baseline, earlier))
   }
 
+  lines.append(ingredient_lines(bakery))
   lines.append(["", "ASSUMPTIONS", sentences.method])
   for _, station in bakery.stations { lines.push(station_line(bakery, station)) }
   left_out =
@@ -58,6 +59,15 @@ fn route_text(bakery: Bakery, route: [Step]) -> Text {
   } else {
     "{steps} (incomplete, with fewer than two stops)"
   }
+}
+
+fn ingredient_lines(bakery: Bakery) -> List<Text> {
+  used = bakery.pantry.filter(
+    (id, _) => not bakery.made_with(id).is_empty() or not bakery.raising(id).is_empty()
+  )
+  if used.is_empty() { return [] }
+  heading: List<Text> = ["", "INGREDIENTS"]
+  heading + used.map((_, ingredient) => "- {ingredient.name}. {sentences.lists(ingredient)}")
 }
 
 fn station_line(bakery: Bakery, station: Station) -> Text {

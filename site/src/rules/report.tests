@@ -1,7 +1,7 @@
 import ./fixtures { at, grinder, loaf, mixer, move, oven, small_bakery, stock }
 import ./ingredients { Ingredient }
 
-test "the sheet has each finding, its causes and the assumptions" {
+test "the sheet has each finding, its causes, the ingredients in use and the assumptions" {
   var bakery = small_bakery()
   move(edit bakery, grinder, at(10, 2))
   bakery.apply(:reword(loaf, :wheat, :contains))
@@ -17,6 +17,11 @@ test "the sheet has each finding, its causes and the assumptions" {
     - Wheat is in the recipe, and the label says “contains”.
     ! Almond contact is now possible, and the label says nothing.
         Crosses the dust from Grinder at I1–N1, between Mixer and Oven
+
+    INGREDIENTS
+    - Wheat flour. Contains: wheat. May contain: none entered.
+    - Ground almonds. Contains: almond. May contain: none entered.
+    - Salt. No allergens entered
 
     ASSUMPTIONS
     {sentences.method}

@@ -85,3 +85,21 @@ test "bending a route keeps its stops, and removing a step takes only that one" 
   route.remove(3)
   expect_saved(tab, fennel_street().after(:set_route(croissant, route)))
 }
+
+test "a new sieve raises no dust once Wheat flour has gone, even if another powder has come" {
+  var bakery = fennel_street()
+  for id in bakery.stations.keys() { bakery.apply(:remove_station(id)) }
+  for id in bakery.products.keys() { bakery.apply(:remove_product(id)) }
+  for id in bakery.pantry.keys() { bakery.apply(:remove_ingredient(id, Bakery())) }
+  tab = open_tab("/")
+  driver.load(tab, bakery, bakery)
+  tab.click("Pantry")
+  expect tab.is_visible("There are no ingredients yet.")
+  tab.click("Add")
+  tab.click("Grinder")
+  expect tab.is_visible("The pantry has no powders.")
+  driver.add_ingredient(tab, "Rye flour")
+  for target in ["It's a powder", "Add", "Sieve"] { tab.click(target) }
+  expect tab.value("Station name") == "Sieve 1"
+    and tab.attribute("Rye flour", "aria-pressed") == "false"
+}

@@ -26,13 +26,52 @@ test "two tabs keep each other's work, even in the middle of a drag" {
   expect first.is_disabled("Undo")
 }
 
+test "two tabs share a pantry, and one lets go of an ingredient that the other removes" {
+  set_time_limit(120s)
+  (first, second) = (open_tab("/"), open_tab("/"))
+  driver.add_ingredient(first, "Walnut pieces", contains: ["Walnut"])
+  first.type("Ingredient name", "Walnut halves")
+  expect driver.columns_after_soy(second) == ["Walnut"]
+  driver.open_ingredient(second, "Walnut pieces")
+  second.click("Remove")
+  first.click("Close the pantry")
+  expect driver.columns_after_soy(first) == [] and first.is_disabled("Undo")
+}
+
+test "a tab that slept through another's save doesn't remove an ingredient that's now in use" {
+  tab = open_tab("/")
+  drag(tab, "K9", "K5")
+  driver.open_ingredient(tab, "Tahini")
+  miss_tahini_in_the_meringue(tab)
+  tab.click("Remove")
+  expect driver.notice(tab) == caught_up
+  tab.click("Remove")
+  expect driver.notice(tab) == "Tahini can't be removed. It's used in Meringue."
+}
+
+// This isn't among `ways_to_save`, since a field of chips announces a removal by itself.
+test "a tab that slept through another's save leaves an ingredient's lists as they were" {
+  tab = open_tab("/")
+  drag(tab, "K9", "K5")
+  driver.open_ingredient(tab, "Tahini")
+  miss_tahini_in_the_meringue(tab)
+  tab.click("Remove: Sesame")
+  expect driver.notice(tab) == caught_up and driver.sign(tab, "Meringue, sesame") == "R!"
+  tab.click("Remove: Sesame")
+  expect driver.sign(tab, "Meringue, sesame") == "."
+}
+
+fn miss_tahini_in_the_meringue(tab: BrowserTab) {
+  var stored = json.decode_saved<Saved>(tab.stored(:unsent, "bakery") else "")
+  stored.bakery.apply(:set_recipe(ProductId(5), ingredients.ids([:eggs, :sugar, :tahini])))
+  tab.store(:unsent, "bakery", json.encode(stored), is_heard: false)
+}
+
 test "a tab that slept through another's save doesn't take an ingredient back out" {
   set_time_limit(120s)
   tab = open_tab("/")
   drag(tab, "K9", "K5")
-  var stored = json.decode_saved<Saved>(tab.stored(:unsent, "bakery") else "")
-  stored.bakery.apply(:set_recipe(ProductId(5), ingredients.ids([:eggs, :sugar, :tahini])))
-  tab.store(:unsent, "bakery", json.encode(stored), is_heard: false)
+  miss_tahini_in_the_meringue(tab)
   match each("drag", "arrow key", "Undo", "Make this the baseline", "Put the floor back") {
     "drag" => drag(tab, "K5", "L5")
     "arrow key" => tab.press_in("Almond grinder", "right")
@@ -135,6 +174,8 @@ const ways_to_save: List<List<Text>> = [
   ["Croissant, almond", "May contain"],
   ["Meringue", "Remove step 1, Egg whisk"],
   ["Draw a new route", "Egg whisk", "Cake oven", "Finish route"],
+  ["Remove"],
+  ["Pantry", "Edit Tahini", "It's a powder"],
   ["Remove"],
   ["Put the floor back"],
   ["Make this the baseline"],
