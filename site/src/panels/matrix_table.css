@@ -40,3 +40,14 @@ h2 { flex: 1 0 auto }
   .matrix :global(:is(th, td):first-child) { width: 29% }
   .matrix :global(th:not(:first-child)) { height: 54px; padding-bottom: 5px; writing-mode: vertical-rl; text-align: end }
 }
+
+/* More than seven columns keep their width, and scroll past the products' names. */
+.matrix.crowded { --names: 132px; --column: 40px }
+.crowded > :global(div) { margin-inline-start: 0; padding-inline-start: 0; scroll-padding-inline-start: var(--names) }
+.crowded :global(table) { min-width: calc(var(--names) + var(--columns) * var(--column)) !important }
+.matrix.crowded :global(:is(th, td):first-child) { width: var(--names) }
+.crowded :global(th:not(:first-child)) { height: 72px; padding-bottom: 5px; writing-mode: vertical-rl; text-align: end; white-space: nowrap }
+
+@media (max-width: 500px), (max-width: 1000px) and (orientation: landscape) {
+  .matrix.crowded { --names: 100px; --column: 36px }
+}

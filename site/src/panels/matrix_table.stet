@@ -2,6 +2,7 @@
 import fields
 import extra/data_table { Column }
 import ../rules/allergens { Allergen }
+import ../rules/columns { always_shown }
 import ../rules/guesses { Warning }
 import ../rules/matrix { Cell, Row }
 import ../rules/products { ProductId }
@@ -16,7 +17,7 @@ import ./marks { Legend, Sign }
 pub data Entry { id: Int, name: Text }
 pub Entry is fields.Fields
 
-fn columns() -> List<Column> {
+fn table_columns() -> List<Column> {
   allergens = plan.allergens.map(
     allergen => data_table.column(allergen.name, allergen.label, has_data: false)
   )
@@ -25,14 +26,16 @@ fn columns() -> List<Column> {
 
 pub view MatrixTable() {
   live entries = plan.rows.map(row => Entry { id: Int(row.id), name: row.name })
-  live table = data_table.table(@entries, entry => "{entry.id}", columns(), is_paged: false)
+  live table = data_table.table(@entries, entry => "{entry.id}", table_columns(), is_paged: false)
+  live is_crowded = plan.allergens.size > always_shown.size
 
-  <article class="panel matrix">
+  <article class="panel matrix" class.crowded={@is_crowded} style.--columns="{plan.allergens.size}">
     <header>
       <h2>"Allergens"</h2>
       <Totals/>
     </header>
     <data_table.Table
+      class="pin-first"
       table={@table}
       label="Products and allergens"
       empty="There are no products yet."
@@ -47,6 +50,11 @@ pub view MatrixTable() {
         }
       }
     </data_table.Table>
+    if @is_crowded {
+      <small class="muted">
+        "There are {plan.allergens.size} columns. Scroll sideways for any that are out of view."
+      </small>
+    }
     <Legend/>
     <p class="caveat"><span>{sentences.caveat}</span>" "<span>{sentences.no_column}</span></p>
   </article>
@@ -81,13 +89,20 @@ view ProductCell(row: Row, warning: Warning?) {
 view MarkCell(row: Row, cell: Cell) {
   live has_changed = cell.mark != review.mark_in(plan.baseline_rows, row.id, cell.allergen)
 
+  // The browser leaves a focused cell where it is, even if it's mostly under the products' names.
   <button
+    id="cell-{Int(row.id)}-{Int(cell.allergen)}"
     class="plain mark"
     aria-label="{row.name}, {cell.allergen.word()}"
     aria-description={sentences.summary(cell)}
     aria-pressed={selection.is_traced(row.id, cell.allergen)}
     data-tip="{cell.allergen.label}: {sentences.summary(cell)}"
     on.click={selection.toggle_mark(row.id, cell.allergen)}
+    on.keyup={
+      if event.key == "Tab" {
+        Window.scroll_into_view("cell-{Int(row.id)}-{Int(cell.allergen)}")
+      }
+    }
   >
     <Sign cell={cell}/>
     if @has_changed {

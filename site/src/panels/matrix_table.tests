@@ -1,7 +1,8 @@
-import test_tabs { css, open_tab }
+import test_tabs { BoundingBox, css, open_tab }
 import ../driver { click_squares, load, sign, signs }
 import ../rules/example { fennel_street }
-import ../rules/fixtures { at, move }
+import ../rules/fixtures { at, move, stock }
+import ../rules/ingredients { Ingredient }
 import ../rules/products { Step }
 import ../rules/stations { StationId }
 
@@ -109,4 +110,48 @@ test "a column that only a label names goes with its wording, and takes its open
   expect tab.texts(css("#trace h2")) == ["Croissant and Brazil nut"]
   tab.click("Nothing")
   expect tab.texts(css("th")).last() == "Soy" and tab.count(css("#trace")) == 0
+}
+
+fn is_within(inner: BoundingBox, outer: BoundingBox) -> Bool {
+  inner.x >= outer.x and inner.x + inner.width <= outer.x + outer.width
+}
+
+test "all 24 columns can be reached with the product's name in view, and the page stays put" {
+  set_time_limit(120s)
+  (width, height) = each((1440, 900), (390, 800))
+  var bakery = fennel_street()
+  everything = stock(edit bakery, Ingredient { name: "Everything", contains: Allergen.all })
+  bakery.apply(:set_recipe(ProductId(0), bakery.products[ProductId(0)].recipe + [everything]))
+  tab = open_tab("/")
+  tab.set_reduced_motion(true)
+  tab.resize(width, height)
+  load(tab, bakery, fennel_street())
+  expect tab.count(css(".matrix th")) == 1 + 24 and driver.missing(tab) == 48
+  expect driver.affected(tab) == ["Sourdough loaf", "Sesame bagel"]
+
+  tab.scroll_by("Sesame bagel, wheat", 2000.0, 0.0)
+  (name, cell) = (tab.bounding_box("Sesame bagel"), tab.bounding_box("Sesame bagel, molluscs"))
+  panel = tab.bounding_box(css(".matrix"))
+  expect is_within(name, panel) and is_within(cell, panel) and not name.overlaps(cell)
+  tab.click("Sesame bagel, molluscs")
+  expect tab.texts(css("#trace h2")) == ["Sesame bagel and molluscs"]
+  expect not tab.overflows_horizontally(css("html, .panel"))
+  tab.screenshot("wide-{width}")
+
+  // The names are on top of the cells that pass under them, and the keyboard doesn't land there.
+  tab.click("Sesame bagel")
+  expect tab.value("Product name") == "Sesame bagel"
+  tab.focus("Sesame bagel, molluscs")
+  for allergen in reverse Allergen.all[..23] {
+    tab.press("shift+tab")
+    focused = tab.bounding_box("Sesame bagel, {allergen.word()}")
+    expect (allergen, focused.x + 1.0 >= name.x + name.width) == (allergen, true)
+  }
+
+  for _ in 0..3 { tab.press_in("Almond grinder", "down") }
+  tag = css("[aria-label='Croissant, almond'] .tag")
+  expect tab.texts(tag) == ["changed"] and tab.bounding_box(tag).height == 11.0
+  expect is_within(tab.bounding_box(tag), tab.bounding_box("Croissant, almond"))
+  tab.scroll_by("Sesame bagel, almond", -2000.0, -2000.0)
+  tab.screenshot("tag-{width}")
 }
