@@ -1,12 +1,15 @@
 // Rearranges the example at random, and compares the matrix with a slow and plain model of it.
 // The model takes the squares of each route from the code, and works out the rest by itself.
 import random
-import ./ingredients { IngredientId }
+import ./columns
+import ./ingredients { Ingredient, IngredientId }
 import ./bakery { Change }
 import ./matrix { Mark, Row }
 import ./report
 import ./routes
 import ./sentences
+import ./review
+import ./guesses
 
 type LineIndex = Int where 0 <= it < 6
 
@@ -79,9 +82,20 @@ fn is_within(reach: Reach, a: Square, b: Square) -> Bool {
   a == b or (across * across + down * down).sqrt() < F64(reach)
 }
 
+// The ingredients whose suppliers warn of an allergen that isn't in the recipe.
+fn plain_warnings(bakery: Bakery, row: Row, allergen: Allergen) -> List<Text> {
+  recipe = bakery.products[row.id].recipe
+  if brings(bakery, recipe, allergen) { return [] }
+  recipe
+    .map(item => bakery.pantry[item])
+    .filter(item => item.may_contain.has(allergen))
+    .map(item => item.name)
+}
+
 fn plain_mark(bakery: Bakery, row: Row, allergen: Allergen) -> Mark {
   product = bakery.products[row.id]
   if brings(bakery, product.recipe, allergen) { return :in_recipe }
+  if not plain_warnings(bakery, row, allergen).is_empty() { return :possible }
   var visited = row.stretches.flat_map(stretch => stretch)
   for step in product.route {
     :stop(id) = step else continue
@@ -282,4 +296,98 @@ test "the sheet's assumptions name just the stations whose panels say that dust 
   assumptions = sheet.cut_text("\nASSUMPTIONS\n").1 else panic("the sheet has assumptions")
   expect assumptions.lines().filter(line => line.contains("left out")).join("\n")
     == if named.is_empty() { "" } else { "Dust left out: {sentences.listed(named)}." }
+}
+
+fn one_of<T: Copy>(edit rng: random.Rng, choices: [T]) -> T { choices[rng.below(choices.size)] }
+
+// A change to the pantry, or to a recipe, a station or a label that depends on it.
+fn restocking(bakery: Bakery, baseline: Bakery, edit rng: random.Rng) -> Change {
+  item = one_of(edit rng, bakery.pantry.keys())
+  (product, place) = (ProductId(rng.below(6)), one_of(edit rng, Place.all).id())
+  var allergens: List<Allergen> = Allergen.all
+  rng.shuffle(edit allergens)
+  drawn = Ingredient {
+    name: "Mix {rng.below(20)}",
+    contains: allergens[..rng.below(3)],
+    may_contain: allergens[2..2 + rng.below(3)],
+    is_powder: rng.below(3) > 0,
+  }
+
+  match rng.below(9) {
+    0 => :put_ingredient(IngredientId(17 + rng.below(6)), drawn, baseline)
+    1 | 2 => :put_ingredient(item, drawn, baseline)
+    3 => :remove_ingredient(item, baseline)
+    4 => :set_recipe(product, [item, one_of(edit rng, bakery.pantry.keys())])
+    5 => :reword(product, allergens[0], :may_contain)
+    6 => :remove_station(place)
+    else => {
+      station = bakery.stations.get(place) else return :restore_floor(baseline)
+      powders = ingredients.powders(bakery.pantry).filter(_ => rng.below(3) == 0)
+      :put_station(place, Station { ..station, powders })
+    }
+  }
+}
+
+// Returns a plan and its baseline, each with a pantry of its own.
+fn restocked(seed: u32) -> (Bakery, Bakery) {
+  var bakery = fennel_street(), baseline = fennel_street(), rng = random.new(seed)
+  for step in 0..40 {
+    if step == 25 { baseline = bakery }
+    bakery.apply(restocking(bakery, baseline, edit rng)) catch :in_use | :name_taken { continue }
+  }
+
+  (bakery, baseline)
+}
+
+fn is_named(bakery: Bakery, allergen: Allergen) -> Bool {
+  bakery.pantry.values().flat_map(item => item.contains + item.may_contain).has(allergen)
+    or bakery.products.values().any(product => product.label.has(allergen))
+}
+
+test "whatever the pantry holds, the marks, warnings, columns and affected labels match the model" (
+  seed: u32,
+) {
+  set_time_limit(120s)
+  (bakery, baseline) = restocked(seed)
+  (rows, earlier, sheet) =
+    (matrix.rows(bakery), matrix.rows(baseline), report.sheet(bakery, baseline))
+  var affected = List<Text>(), once_marked = List<Allergen>()
+  for i, row in rows {
+    marks = Allergen.all.map(allergen => plain_mark(bakery, row, allergen))
+    former = Allergen.all.map(allergen => plain_mark(baseline, earlier[i], allergen))
+    expect row.cells.map(cell => cell.mark) == marks
+    if marks != former { affected.push(row.name) }
+    once_marked.append(Allergen.all.filter(allergen => former[Int(allergen)] != :untraced))
+    expect said_of(sheet, row, "supplier of") == Allergen.all.flat_map(allergen => {
+      plain_warnings(bakery, row, allergen)
+        .map(name => "    The supplier of {name} says it may contain {allergen.word()}.")
+    })
+  }
+
+  expect review.affected(rows, earlier).map(row => row.name) == affected
+  expect columns.shown(bakery, earlier) == Allergen.all.filter(allergen => {
+    Int(allergen) < 7 or is_named(bakery, allergen) or once_marked.has(allergen)
+  })
+
+  for id, _ in bakery.stations {
+    expect guesses.powders_left_out(bakery, id)
+        .map(powder => bakery.pantry[powder].name.lower_ascii())
+      == plain_left_out(bakery, id)
+  }
+}
+
+test "restocked plans have warnings with and without contact, and columns that only the baseline keeps" {
+  set_time_limit(120s)
+  var cells = List<matrix.Cell>(), kept = 0
+  for seed in 0..10 {
+    (bakery, baseline) = restocked(u32(seed))
+    cells.append(matrix.rows(bakery).flat_map(row => row.cells))
+    kept += columns.shown(bakery, matrix.rows(baseline))[7..]
+      .count(allergen => not is_named(bakery, allergen))
+  }
+
+  warned = cells.filter(cell => not cell.warnings.is_empty())
+  expect warned.any(cell => cell.causes.is_empty())
+    and warned.any(cell => not cell.causes.is_empty())
+  expect kept > 0
 }
