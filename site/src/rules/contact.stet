@@ -65,7 +65,10 @@ pub fn causes(
     result.has(cause) == is_cause(bakery, id, stretches, allergen, cause)
   }
 
+  // Most allergens are in no ingredient, and this runs for every cell at each step of a drag.
+  if not bakery.pantry.any((_, item) => item.contains.has(allergen)) { return [] }
   product = bakery.products[id]
+  others = carriers(bakery, id, allergen)
   var found = List<Cause>()
   for station_id, station in bakery.stations {
     invariant every cause: Cause {
@@ -74,7 +77,7 @@ pub fn causes(
     }
 
     if product.stops_at(station_id) and not station.is_cleaned {
-      found.append(shared_uses(bakery, id, station_id, allergen))
+      found.append(shared_uses(bakery, others, station_id))
     }
 
     if station.sheds(bakery.pantry, allergen) {
@@ -120,28 +123,28 @@ pub proof fn assumptions_are_kept(before: Bakery, change: Change, id: StationId)
   }
 }
 
-pub fn shared_uses(
-  bakery: Bakery,
-  id: ProductId,
-  stop: StationId,
-  allergen: Allergen,
-) -> List<Cause> {
+// The other products that are made with an allergen.
+pub fn carriers(bakery: Bakery, id: ProductId, allergen: Allergen) -> List<ProductId> {
+  claim every other_id: ProductId {
+    result.has(other_id)
+      == (other_id != id
+        and bakery.products.get(other_id) is some(other)
+        and other.is_made_with(bakery.pantry, allergen))
+  }
+
+  bakery.products.keys().filter(other => other != id and bakery.products[other].is_made_with(bakery.pantry, allergen))
+}
+
+pub fn shared_uses(bakery: Bakery, others: [ProductId], stop: StationId) -> List<Cause> {
   claim every cause: Cause {
     result.has(cause)
       == (cause is :shared(at, other_id)
         and at == stop
-        and other_id != id
-        and bakery.products.get(other_id) is some(other)
-        and other.stops_at(stop)
-        and other.is_made_with(bakery.pantry, allergen))
+        and others.has(other_id)
+        and bakery.products[other_id].stops_at(stop))
   }
 
-  others = bakery.products.keys().filter(other_id => {
-    other = bakery.products[other_id]
-    other_id != id and other.stops_at(stop) and other.is_made_with(bakery.pantry, allergen)
-  })
-
-  others.map(other => Cause.shared(stop, other))
+  others.filter(other => bakery.products[other].stops_at(stop)).map(other => Cause.shared(stop, other))
 }
 
 fn dusted_stops(

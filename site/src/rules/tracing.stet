@@ -57,9 +57,10 @@ pub fn set_aside(bakery: Bakery, id: ProductId, allergen: Allergen) -> List<Stat
         })
   }
 
+  others = contact.carriers(bakery, id, allergen)
   bakery.stations.keys().filter(stop => {
     bakery.stations[stop].is_cleaned
       and bakery.products[id].stops_at(stop)
-      and not contact.shared_uses(bakery, id, stop, allergen).is_empty()
+      and not contact.shared_uses(bakery, others, stop).is_empty()
   })
 }
