@@ -124,7 +124,7 @@ pub proof fn assumptions_are_kept(before: Bakery, change: Change, id: StationId)
 }
 
 // The other products that are made with an allergen.
-pub fn carriers(bakery: Bakery, id: ProductId, allergen: Allergen) -> List<ProductId> {
+fn carriers(bakery: Bakery, id: ProductId, allergen: Allergen) -> List<ProductId> {
   claim every other_id: ProductId {
     result.has(other_id)
       == (other_id != id
@@ -132,10 +132,11 @@ pub fn carriers(bakery: Bakery, id: ProductId, allergen: Allergen) -> List<Produ
         and other.is_made_with(bakery.pantry, allergen))
   }
 
-  bakery.products.keys().filter(other => other != id and bakery.products[other].is_made_with(bakery.pantry, allergen))
+  bakery.products.keys()
+    .filter(other => other != id and bakery.products[other].is_made_with(bakery.pantry, allergen))
 }
 
-pub fn shared_uses(bakery: Bakery, others: [ProductId], stop: StationId) -> List<Cause> {
+fn shared_uses(bakery: Bakery, others: [ProductId], stop: StationId) -> List<Cause> {
   claim every cause: Cause {
     result.has(cause)
       == (cause is :shared(at, other_id)
@@ -144,7 +145,9 @@ pub fn shared_uses(bakery: Bakery, others: [ProductId], stop: StationId) -> List
         and bakery.products[other_id].stops_at(stop))
   }
 
-  others.filter(other => bakery.products[other].stops_at(stop)).map(other => Cause.shared(stop, other))
+  others
+    .filter(other => bakery.products[other].stops_at(stop))
+    .map(other => Cause.shared(stop, other))
 }
 
 fn dusted_stops(

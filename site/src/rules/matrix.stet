@@ -126,3 +126,40 @@ pub proof fn moving_keeps_ingredients(
     if row_for(after, id) returns row { row.cell(allergen).mark == :in_recipe }
   }
 }
+
+// The harm would be an allergen that an ingredient contains, or that its supplier warns of, missing
+// from a product that's made with it. This holds for any plan, so it does after any change.
+pub proof fn every_ingredient_is_marked(
+  bakery: Bakery,
+  id: ProductId,
+  item: IngredientId,
+  allergen: Allergen,
+) {
+  require bakery.products.get(id) is some(product) and product.recipe.has(item)
+  claim bakery.pantry.has(item)
+  claim if row_for(bakery, id) returns row and bakery.pantry[item].contains.has(allergen) {
+    row.cell(allergen).mark == :in_recipe
+  }
+
+  claim if row_for(bakery, id) returns row and bakery.pantry[item].may_contain.has(allergen) {
+    row.cell(allergen).mark == :in_recipe
+      or (row.cell(allergen).mark == :possible and row.cell(allergen).warnings.has(item))
+  }
+}
+
+// Nothing that's done to a station or a route adds or clears a supplier mark.
+pub proof fn moving_keeps_warnings(
+  before: Bakery,
+  change: Change,
+  id: ProductId,
+  item: IngredientId,
+  allergen: Allergen,
+) {
+  require change is :put_station(_, _) | :remove_station(_) | :restore_floor(_) | :set_route(_, _)
+  require before.products.has(id)
+  claim if before.after(change) returns after and row_for(before, id) returns was {
+    if row_for(after, id) returns now {
+      now.cell(allergen).warnings.has(item) == was.cell(allergen).warnings.has(item)
+    }
+  }
+}

@@ -129,6 +129,11 @@ pub fn Station.sheds(self, pantry: Pantry, allergen: Allergen) -> Bool {
 
 // Returns the station without the dust of anything that the pantry doesn't have as a powder.
 pub fn Station.stocked_from(self, pantry: Pantry) -> Station {
+  claim result == Station { ..self, powders: result.powders }
+  claim every id: IngredientId {
+    result.powders.has(id) == (@powders.has(id) and pantry.has(id) and pantry[id].is_powder)
+  }
+
   Station { ..self, powders: @powders.filter(id => ingredients.is_powder(pantry, id)) }
 }
 

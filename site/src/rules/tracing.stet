@@ -57,10 +57,13 @@ pub fn set_aside(bakery: Bakery, id: ProductId, allergen: Allergen) -> List<Stat
         })
   }
 
-  others = contact.carriers(bakery, id, allergen)
   bakery.stations.keys().filter(stop => {
     bakery.stations[stop].is_cleaned
       and bakery.products[id].stops_at(stop)
-      and not contact.shared_uses(bakery, others, stop).is_empty()
+      and bakery.products.any(
+        (other_id, other) => other_id != id
+          and other.stops_at(stop)
+          and other.is_made_with(bakery.pantry, allergen)
+      )
   })
 }
