@@ -4,6 +4,11 @@ import ./driver {
   add_ingredient, add_to_recipe, affected, corner_of, drag, missing, open_ingredient, pick,
   sheet_lines, sign, tags,
 }
+import ./rules/example { fennel_street }
+import ./rules/fixtures { stock }
+import ./rules/ingredients { Ingredient }
+import ./rules/products { ProductId }
+import ./rules/stations { Station, StationId }
 
 with test_tabs
 
@@ -134,4 +139,41 @@ test "a multigrain mix's dust carries its rye and barley, but not its supplier's
 
 fn mix_left_out(tab: BrowserTab) -> List<Text> {
   tab.texts(css(".dust-left-out button")).filter(text => text.contains("multigrain"))
+}
+
+test "her assumptions say how far a warning goes, and not that suppliers are left out" {
+  tab = open_tab("/")
+  ending = "hands, tools and drafts aren't modeled. A supplier's warning isn't passed on by sharing or dust."
+  expect tab.has_text(css("[aria-label='Your assumptions']"), ending)
+  expect sheet_lines(tab).any(line => line.ends_with(ending))
+}
+
+test "starting over takes her own powder out of every panel that's showing it" {
+  set_time_limit(120s)
+  var bakery = fennel_street()
+  mix = stock(edit bakery, Ingredient {
+    name: "Rye mix",
+    contains: [:rye],
+    may_contain: [:soy],
+    is_powder: true,
+  })
+
+  bakery.apply(:set_recipe(ProductId(0), [mix]))
+  bakery.apply(:put_station(StationId(0), Station {
+    ..bakery.stations[StationId(0)],
+    powders: [mix],
+  }))
+
+  tab = open_tab("/")
+  driver.load(tab, bakery, bakery)
+  tab.click("Sourdough loaf, soy")
+  panels: List<List<Text>> = [[], ["Flour sieve"], ["Sourdough loaf"], ["Pantry"], ["Edit Rye mix"]]
+  for clicks in panels {
+    for target in clicks { tab.click(target) }
+    expect tab.screen().contains("The supplier of Rye mix")
+    for target in ["Start over", "Replace my plan"] { tab.click(target) }
+    expect (clicks, tab.screen().contains("Rye"), tab.count(css(".inspector .panel")))
+      == (clicks, false, 1)
+    tab.click("Undo")
+  }
 }

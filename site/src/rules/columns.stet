@@ -48,7 +48,6 @@ pub proof fn nothing_is_hidden(bakery: Bakery, earlier: [Row], id: ProductId, al
   claim shown(bakery, earlier).has(allergen)
 
   if cell.mark != :untraced { marks_come_from_the_pantry(bakery, id, allergen) }
-  prove has_column(bakery, earlier, allergen)
 }
 
 proof fn marks_come_from_the_pantry(bakery: Bakery, id: ProductId, allergen: Allergen) {
