@@ -32,6 +32,8 @@ pub fn Allergen.word(self) -> Str {
   if self == :brazil_nut { @label } else { @name }
 }
 
+pub fn Allergen.is_plural(self) -> Bool { self is :oats | :sulphites | :crustaceans | :molluscs }
+
 // There is no case for "free from", since nothing that the page works out could support it.
 pub table Wording | label: Str {
   nothing         | "Nothing"

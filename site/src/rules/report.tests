@@ -48,6 +48,13 @@ test "each warning has its own line, unless the allergen is in the recipe" {
   ]
 }
 
+test "an allergen with a plural name takes a plural verb" {
+  var bakery = small_bakery()
+  stock(edit bakery, Ingredient { name: "Salt", contains: [:oats], may_contain: [:sulphites] })
+  text = sheet(bakery, small_bakery())
+  expect text.contains("! Oats are now in the recipe,") and text.contains("! Sulphites now have a")
+}
+
 // The loaf's almond mark is in the recipe (R), from dust (D), from a supplier (S), or none of them.
 fn with_almond(signs: Str) -> Bakery {
   var bakery = small_bakery()

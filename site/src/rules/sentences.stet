@@ -49,26 +49,29 @@ pub fn summary(cell: Cell) -> Text {
   "{found}, and {label_says(cell.wording)}"
 }
 
-table movement(was: Basis, now: Basis) -> Str {
-  :in_recipe | :in_recipe => "is in the recipe"
-  _          | :in_recipe => "is now in the recipe"
-  :in_recipe | :contact   => "has left the recipe, but contact is possible"
-  :in_recipe | :supplier  => "has left the recipe, but has a supplier's warning"
-  :in_recipe | :untraced  => "has left the recipe"
-  :untraced  | :contact   => "contact is now possible"
-  _          | :contact   => "contact is possible"
-  :untraced  | :supplier  => "now has a supplier's warning"
-  _          | :supplier  => "has a supplier's warning"
-  :contact   | :untraced  => "contact is no longer traced"
-  :supplier  | :untraced  => "no longer has a supplier's warning"
-  :untraced  | :untraced  => "contact isn't traced"
+fn movement(allergen: Allergen, was: Basis, now: Basis) -> Text {
+  (be, have) = if allergen.is_plural() { ("are", "have") } else { ("is", "has") }
+  match (was, now) {
+    (:in_recipe, :in_recipe) => "{be} in the recipe"
+    (_, :in_recipe) => "{be} now in the recipe"
+    (:in_recipe, :contact) => "{have} left the recipe, but contact is possible"
+    (:in_recipe, :supplier) => "{have} left the recipe, but {have} a supplier's warning"
+    (:in_recipe, :untraced) => "{have} left the recipe"
+    (:untraced, :contact) => "contact is now possible"
+    (_, :contact) => "contact is possible"
+    (:untraced, :supplier) => "now {have} a supplier's warning"
+    (_, :supplier) => "{have} a supplier's warning"
+    (:contact, :untraced) => "contact is no longer traced"
+    (:supplier, :untraced) => "no longer {have} a supplier's warning"
+    (:untraced, :untraced) => "contact isn't traced"
+  }
 }
 
 // Why a label needs another look. `earlier` is the baseline's matrix.
 pub fn reason(earlier: [Row], row: Row, cell: Cell) -> Text {
   former = earlier.find_where(other => other.id == row.id)
   was = if former is some(index) { basis(earlier[index].cell(cell.allergen)) } else { :untraced }
-  "{cell.allergen.label} {movement(was, basis(cell))}, and {label_says(cell.wording)}."
+  "{cell.allergen.label} {movement(cell.allergen, was, basis(cell))}, and {label_says(cell.wording)}."
 }
 
 // Joins words as in "wheat, milk and egg".
