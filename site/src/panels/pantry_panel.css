@@ -9,3 +9,8 @@ article :global(:is(th, td)) { height: 30px; padding-block: 2px; white-space: no
 article :global(:is(th, td):first-child) { width: 40% }
 
 @media (max-width: 500px) { form { flex-basis: 100%; order: 1 } }
+
+/* Beside the matrix, this column sticks, so the end of a long list would be hard to scroll to. */
+@media (min-width: 1001px), (min-width: 641px) and (orientation: landscape) {
+  article > :global(div) { max-height: max(230px, 100dvh - 670px) }
+}
