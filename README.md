@@ -18,11 +18,11 @@ It's written in Stet, whose pages are experimental. It has only been tried in Ch
 - **Select a product** to edit its recipe, or to click out a new route. Dragging a route's line
   bends it, and dropping the line on a station adds a stop. With a keyboard, draw a new route and
   type each bend's square. A route that's left with fewer than two stops is marked as incomplete.
-- **Open the pantry** to add an ingredient, or to edit or remove one.
+- **Open the pantry** to add an ingredient by name, or select one there to edit or remove it.
 - Changes are measured from a **baseline**. A cell is tagged "changed" if its mark has cleared since
-  then, and "new" if its mark is new. Take a new baseline when the labels have been dealt with.
-  *Put the floor back* restores which stations there are, where they stand, and the routes. It leaves
-  the pantry, recipes and labels alone, and the name, dust and cleaning of each station that's in both
+  then, and "new" if its mark is new. Take a new baseline when the labels have been dealt with. *Put
+  the floor back* restores which stations there are, where they stand, and the routes. It leaves the
+  pantry, recipes and labels alone, and the name, dust and cleaning of each station that's in both
   plans. *Start over* resets everything, the pantry included.
 - *Review sheet* downloads the findings, the ingredients that a recipe or a station uses, and the
   assumptions. Ctrl+Z undoes, and Escape backs out.
@@ -48,7 +48,8 @@ These are the rules.
   powder in the pantry.
 - Between two clicks, a route finds its own short way round the stations. So putting a bench across
   a route can push it into a zone, or out of one.
-- A route that's walled in passes over a station. The move is allowed, and passing over isn't sharing.
+- A route that's walled in passes over a station. The move is allowed, and passing over isn't
+  sharing.
 - *Put the floor back* keeps her assumptions, even one that she was only trying out. Any label that
   it affects stays on the list.
 
@@ -109,6 +110,9 @@ another. Five of the twelve are also dashed. More can be added, but they repeat 
 look. A product keeps its look as others come and go, unless it was added to a plan that already
 had twelve, or by an earlier version of the page.
 
+Dust has **eight colors**. The four starting powders keep theirs, and her own take turns with the other
+four, so a fifth repeats one. The pantry itself has no limit.
+
 The owner also accepts these two limits.
 
 - If two tabs save within a few milliseconds, one change can be lost, with no notice.
@@ -121,29 +125,39 @@ The owner also accepts these two limits.
 These hold for any plan, of each call that returns. It isn't proved that nothing panics or hangs.
 The proofs cover site/src/rules, so they stop short of what a gesture asks for and what's drawn.
 
-- **Moving things never removes an ingredient's allergen.** No change to a station or a route alters
-  a recipe, and a recipe's allergens are always marked as such. Which allergen each ingredient
-  brings is only tested.
+- **Whatever an ingredient contains, or its supplier warns of, is marked** on every product that's
+  made with it. No change to a station or a route alters a recipe, the pantry or a supplier mark.
+  What the seventeen starting ingredients contain is only tested.
+- **A supplier mark comes from the product's own recipe alone.** A cell lists just the ingredients
+  that warn of its allergen, and none if the allergen is in the recipe.
+- **No mark, flag or changed cell is without a column,** and an allergen has one just when the rule
+  above gives it one. The columns' order, and that each is drawn, are only tested.
 - **A change does what it says, and nothing else.** Moving or editing a station keeps every route's
   steps, every label and every other station. Removing one also takes its own stops off the routes.
-  Putting the floor back keeps the recipes and labels. A change is refused only if there's no room,
-  or if it needs a station or a product that isn't there.
+  Putting the floor back keeps the pantry, recipes and labels. Editing or removing an ingredient
+  alters nothing else. A change outside the pantry is refused only if there's no room, or if it needs
+  a station, a product, an ingredient or a powder that isn't there.
+- **A change to the pantry is refused just when** the name is another ingredient's, or it would
+  remove an ingredient that a recipe uses, or a station would be left raising something that's gone
+  or isn't a powder. That counts the stations that putting the floor back would bring back. How
+  names are compared, the refusal of a blank one, and the wording are only tested.
+- **An allergen that's put on one of an ingredient's lists leaves the other,** and no other does.
 - **Her assumptions stay hers.** While a station is on the floor, no change but an edit of that
   station alters its dust, reach or cleaning. Undo and *Start over* replace the whole plan, so they
   aren't covered.
 - **A contact mark clears only when its last cause is gone.** A cell lists exactly the causes that
-  hold. Unless the allergen is in the recipe, it has a contact mark just when there's at least one.
+  hold. Unless the allergen is in the recipe, it's possible just when there's a cause or a warning.
   Moving, editing or removing a station neither adds nor clears a cause that it has no part in,
   unless a route then crosses other squares. Which way a route goes between steps is only tested.
 - **Dust covers exactly its station and the squares within reach of it,** and carries just the
-  allergens of the powders that were chosen. Each kind of station's size is only tested.
+  allergens that the chosen powders contain. Each kind of station's size is only tested.
 - **Every cause has a place:** the station that the product stops at, or just those squares of a
   stretch that the dust covers, of which there's at least one. A route runs unbroken from each step
   to the next, and a stop is on its station, so it can't jump a zone.
-- **A mark is flagged whenever its label says nothing,** or only warns of an ingredient. A new
+- **A mark is flagged whenever its label says nothing,** or only warns of what's in the recipe. A new
   baseline doesn't take it off the list.
 - **A label counts as affected** just when one of its marks differs from the one that the baseline's
-  plan gives that product. A product that's new since then counts as having had none.
+  plan and pantry give that product. A product that's new since then counts as having had none.
 - **A route that passes over a station always gets a warning,** and no other is called blocked. Just
   the stretches that do so are found, each with just the stations that it passes over. Putting
   those into words is only tested.
@@ -151,30 +165,36 @@ The proofs cover site/src/rules, so they stop short of what a gesture asks for a
   have stayed put, then just the stretches that go another way are noted. A route on which some
   stops have moved is only tested, as are the wording, and that no other product gets the note.
 - **Dust that's left out is found,** for just the powders that a recipe brings to a mixer, bench,
-  sieve or grinder which doesn't raise them. Which ingredients are powders is only tested.
+  sieve or grinder, and that contain an allergen which none of its dust carries.
 - **No two of a plan's first twelve products get the same lane.** How a lane looks, and that a
   product keeps its lane, are only tested.
 - The list of stations where sharing was set aside has just the cleaned ones that would be a cause.
-- Stations never overlap, and a route never stops at one that isn't there.
+- Stations never overlap, and a route never stops at one that isn't there. A recipe only uses what's
+  in the pantry, and a station only raises its powders.
 
 ### Checked at run time
 
-- A saved plan is refused if its stations overlap, or a route stops at one that isn't there.
+- A saved plan is refused if it breaks the last of those rules, or has an allergen on both of an
+  ingredient's lists.
 - Before each save, the plan is compared with what's in the browser's storage. That has no lock,
   hence the limit on two tabs.
 
 ### Only tested
 
-- **The page never declares a product safe.** Its source and styles are searched for words such as
-  "safe", "free" and "suitable". The places where good news would go, such as an empty cell, a
-  cell's tag, an empty list, a route with no warning and the sheet, are read back word for word. A
-  verdict in other words, in some other place, would need a reader to notice it.
+- **The page never declares a product or an ingredient safe.** Its source and styles are searched
+  for words such as "safe", "free" and "suitable". Two strings that the owner asked for are let off:
+  "No allergens entered", and the one about an allergen with no column. The places where good news
+  would go, such as an empty cell, a cell's tag, an empty list, a route with no warning, Salt's
+  panel and the sheet, are read back word for word. A verdict in other words, in some other place,
+  would need a reader to notice it.
 - **A cause's place lights up.** Screenshots show which of the floor's squares are lit, for a
   stretch and for shared stations, in light and dark mode and on a phone. Others show that the dust,
   the marks and the red flag can be seen.
 - **Twelve products can be told apart.** Screenshots show twelve colors in the matrix, and a line of
   each color where they all share a route, in light and dark mode.
-- Every ingredient's allergen, against a list that's written apart from the code's.
+- Every starting ingredient's allergen, against a list that's written apart from the code's.
+- That a plan from before the pantry opens as it was. The test reads one that the earlier page saved.
+- That all 24 columns can be reached with the names in view, and that a tag stays on one line.
 - The rest of what's drawn and said. Page tests compare the matrix, the lists and the plan with
   answers that were worked out by hand.
 - That moving or editing a station, or bending a route, saves that change alone. Also drawing, Undo,
@@ -184,9 +204,10 @@ The proofs cover site/src/rules, so they stop short of what a gesture asks for a
   long names fit a phone.
 - That a route keeps off other stations whenever it can, by the shortest way if a turn counts as a
   square and a half. Also the figures of *Try every spot*.
-- That random floors and recipes give the same marks as a slow, plain model. It has its own
-  ingredients and station sizes, but takes each route's squares from the code. It also works out
-  the sheet's notes on blocked routes, other ways and dust that's left out.
+- That random floors, recipes and pantries give the same marks as a slow, plain model. It has its own
+  station sizes, but takes each route's squares from the code. It also works out the columns, the
+  affected labels, and the sheet's notes on suppliers, blocked routes, other ways and dust that's
+  left out.
 
 To check it all, run `stet prove --thorough` and `stet test --thorough --scripts`. The page tests
 need Chromium. Those that read screenshots start host/pictures.mjs, so they need `--scripts`.
@@ -195,7 +216,7 @@ need Chromium. Those that read screenshots start host/pictures.mjs, so they need
 
 | In site/src | Has |
 |-|-|
-| rules/ | The rules and their claims, with no vars or views. Start at contact.stet and matrix.stet. The notes on guesses are in guesses.stet. |
+| rules/ | The rules and their claims, with no vars or views. Start at contact.stet and matrix.stet. The pantry is in ingredients.stet, and the notes on guesses are in guesses.stet. |
 | state/ | The saved plan, the selection, and any drag or draft that's under way. |
 | floor/ | The drawing of the plan. |
 | panels/ | The matrix and the other panels. |
@@ -205,5 +226,5 @@ and shortcuts. It leaves out two parts that might have fitted:
 
 - extra/zoomable takes the drags, double clicks and arrow keys that edit the plan, and a zoomed plan
   could hide a lit cause.
-- extra/panes would have little to resize, since the plan has a fixed shape and the matrix has seven
-  narrow columns. The two also have to be interleaved on a phone.
+- extra/panes would have little to resize, since the plan has a fixed shape and the matrix scrolls
+  its own columns. The two also have to be interleaved on a phone.
