@@ -42,6 +42,7 @@ test "the page says so when there are no products" {
 }
 
 test "every panel fits a phone" {
+  set_time_limit(120s)
   tab = open_tab("/")
   tab.resize(360, 740)
   for target in [

@@ -128,6 +128,12 @@ pub proof fn no_detour_is_missed(
   prove review.changed_cells(row, matrix.rows(baseline)).has(row.cell(allergen))
   prove matrix.rows(baseline).first_where(other => other.id == id) == former
   prove every step in bakery.products[id].route { not has_moved(step, bakery, baseline) }
+
+  // Without these, the search for a stretch that was missed is slow.
+  prove row.stretches.size == former.stretches.size
+  prove if detours(bakery, row, baseline, matrix.rows(baseline)) returns noted {
+    noted.has(stretch) == changed_ways(row.stretches, former.stretches).has(stretch)
+  }
 }
 
 // The powders that the recipes bring to a station, with an allergen that none of its dust carries.

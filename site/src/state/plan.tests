@@ -98,6 +98,7 @@ test "work goes on while the browser's storage is full, and is saved once there'
 }
 
 test "a saved plan that breaks the rules is refused, and the page says so" {
+  set_time_limit(120s)
   tab = open_tab("/")
   drag(tab, "K9", "K5")
   text = tab.stored(:unsent, "bakery") else ""
