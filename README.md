@@ -19,6 +19,7 @@ It's written in Stet, whose pages are experimental. It has only been tried in Ch
   bends it, and dropping the line on a station adds a stop. With a keyboard, draw a new route and
   type each bend's square. A route that's left with fewer than two stops is marked as incomplete.
 - **Open the pantry** to add an ingredient by name, or select one there to edit or remove it.
+- **Open *Columns*,** above the matrix, to hide a column that has no marks, or to show it again.
 - Changes are measured from a **baseline**. A cell is tagged "changed" if its mark has cleared since
   then, and "new" if its mark is new. Take a new baseline when the labels have been dealt with. *Put
   the floor back* restores which stations there are, where they stand, and the routes. It leaves the
@@ -75,8 +76,9 @@ Wheat flour's.
   Only a change among those three affects a label or earns a tag, and the baseline remembers its own
   pantry. *Try every spot* doesn't count cells that have a supplier mark.
 - **There are 24 allergens.** The first seven always have a column. Each of the others has one just
-  while an ingredient or a label names it, or the baseline has a mark for it. An allergen with no
-  column isn't ruled out. The matrix may scroll sideways, with the products' names kept in view.
+  while an ingredient or a label names it, or the baseline has a mark for it. She may hide some, as
+  the next section says. An allergen with no column isn't ruled out. The matrix may scroll sideways,
+  with the products' names kept in view.
 
 These must always hold.
 
@@ -85,6 +87,32 @@ These must always hold.
 - No mark, flag or changed cell is ever without a column.
 - Every contact mark traces to a place that lights up, and the page never declares a product or an
   ingredient safe.
+
+## Hiding a column
+
+**A question for the owner.** The request was that she can hide any column, but no mark, flag or
+changed cell may ever be without one. Where the two clash, the older rule is kept. So none of the
+example's seven can be hidden until its marks have gone. Should that rule give way instead?
+
+- *Columns* lists, in order, the allergens that have a column by the rule above. She can hide any of
+  them, the first seven included, unless it has a mark, a flag or a changed cell. A label that only
+  names the allergen doesn't stop her.
+- **A hidden column comes back by itself** while it has a mark, a flag or a changed cell, during a
+  drag too. It isn't named as hidden then. Her choice is remembered, so it's hidden again once it
+  has none.
+- Her choice is also remembered while an allergen has no column by the rule above, and it isn't
+  named as hidden then either.
+- **A line under the matrix names the hidden columns,** and so does the sheet. *Show all* forgets
+  every choice, including those that are only remembered.
+- Hiding the selected cell's column closes that cell's panel, and showing it doesn't reopen it.
+- Her choice is saved, shared between tabs and undone like any other change, but doesn't call for a
+  new baseline. A new baseline and *Put the floor back* leave it alone, and *Start over* forgets it.
+  A plan that was saved before she could hide columns opens with none hidden.
+
+These must always hold.
+
+- Hiding or showing a column alters no recipe, label, total or list of labels that need another look.
+- She can always see which columns are hidden, and get each one back.
 
 ## When a mark rests on a guess
 
