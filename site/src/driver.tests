@@ -10,7 +10,7 @@ import ./rules/products { ProductId }
 // E is shared equipment, D is dust and S is a supplier. ! is missing from the label, and ? is only
 // on the label.
 pub fn signs(tab: BrowserTab, product: Str) -> Text {
-  columns.always_shown.map(allergen => sign(tab, "{product}, {allergen.name}")).join(" ")
+  columns.first_seven.map(allergen => sign(tab, "{product}, {allergen.name}")).join(" ")
 }
 
 // The same for one cell, such as "Croissant, almond".

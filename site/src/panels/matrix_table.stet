@@ -2,7 +2,7 @@
 import fields
 import extra/data_table { Column }
 import ../rules/allergens { Allergen }
-import ../rules/columns { always_shown }
+import ../rules/columns { first_seven }
 import ../rules/guesses { Warning }
 import ../rules/matrix { Cell, Row }
 import ../rules/products { ProductId }
@@ -27,7 +27,7 @@ fn table_columns() -> List<Column> {
 pub view MatrixTable() {
   live entries = plan.rows.map(row => Entry { id: Int(row.id), name: row.name })
   live table = data_table.table(@entries, entry => "{entry.id}", table_columns(), is_paged: false)
-  live is_crowded = plan.allergens.size > always_shown.size
+  live is_crowded = plan.allergens.size > first_seven.size
 
   <article class="panel matrix" class.crowded={@is_crowded} style.--columns="{plan.allergens.size}">
     <header>

@@ -45,7 +45,7 @@ test "each ingredient that can be picked marks its own allergen, and no other" {
   for ingredient in Staple.all {
     tab.type("Recipe", ingredient.label)
     tab.click(role(:option, ingredient.label))
-    expected = columns.always_shown.map(allergen => {
+    expected = columns.first_seven.map(allergen => {
       if ingredients.sources(allergen).has(ingredient.label) { "R!" } else { "." }
     })
 

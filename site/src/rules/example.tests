@@ -346,18 +346,20 @@ fn is_named(bakery: Bakery, allergen: Allergen) -> Bool {
 
 test "whatever the pantry holds, the marks, warnings, columns and affected labels match the model" (
   seed: u32,
+  unwanted: [Allergen; 16],
 ) {
   set_time_limit(120s)
   (bakery, baseline) = restocked(seed)
   (rows, earlier, sheet) =
     (matrix.rows(bakery), matrix.rows(baseline), report.sheet(bakery, baseline))
-  var affected = List<Text>(), once_marked = List<Allergen>()
+  var affected = List<Text>(), once_marked = List<Allergen>(), now_marked = List<Allergen>()
   for i, row in rows {
     marks = Allergen.all.map(allergen => plain_mark(bakery, row, allergen))
     former = Allergen.all.map(allergen => plain_mark(baseline, earlier[i], allergen))
     expect row.cells.map(cell => cell.mark) == marks
     if marks != former { affected.push(row.name) }
     once_marked.append(Allergen.all.filter(allergen => former[Int(allergen)] != :untraced))
+    now_marked.append(Allergen.all.filter(allergen => marks[Int(allergen)] != :untraced))
     expect said_of(sheet, row, "supplier of") == Allergen.all.flat_map(allergen => {
       plain_warnings(bakery, row, allergen)
         .map(name => "    The supplier of {name} says it may contain {allergen.word()}.")
@@ -365,9 +367,19 @@ test "whatever the pantry holds, the marks, warnings, columns and affected label
   }
 
   expect review.affected(rows, earlier).map(row => row.name) == affected
-  expect columns.shown(bakery, earlier) == Allergen.all.filter(allergen => {
+  listed = Allergen.all.filter(allergen => {
     Int(allergen) < 7 or is_named(bakery, allergen) or once_marked.has(allergen)
   })
+
+  expect columns.arrange(bakery, rows, earlier, []).shown == listed
+
+  // No product comes or goes here, so a mark in the baseline is still a mark or a changed cell.
+  hidden = listed.filter(
+    allergen => unwanted.has(allergen) and not (now_marked + once_marked).has(allergen)
+  )
+  arranged = columns.arrange(bakery, rows, earlier, unwanted)
+  expect arranged.listed == listed and arranged.hidden == hidden
+  expect arranged.shown == listed.filter(allergen => not hidden.has(allergen))
 
   for id, _ in bakery.stations {
     expect guesses.powders_left_out(bakery, id)
@@ -382,7 +394,7 @@ test "restocked plans have warnings with and without contact, and columns that o
   for seed in 0..10 {
     (bakery, baseline) = restocked(u32(seed))
     cells.append(matrix.rows(bakery).flat_map(row => row.cells))
-    kept += columns.shown(bakery, matrix.rows(baseline))[7..]
+    kept += columns.arrange(bakery, matrix.rows(bakery), matrix.rows(baseline), []).shown[7..]
       .count(allergen => not is_named(bakery, allergen))
   }
 

@@ -1,6 +1,7 @@
 // The review sheet, which is plain text to file with the labels.
+import ./allergens { Allergen }
 import ./bakery { Bakery }
-import ./columns
+import ./columns { Columns }
 import ./grid
 import ./guesses
 import ./matrix { Row }
@@ -9,17 +10,19 @@ import ./review
 import ./sentences
 import ./stations { Station }
 
-pub fn sheet(bakery: Bakery, baseline: Bakery) -> Text {
+// `unwanted` has the allergens whose columns she has chosen to hide.
+pub fn sheet(bakery: Bakery, baseline: Bakery, unwanted: [Allergen] = []) -> Text {
   (rows, earlier) = (matrix.rows(bakery), matrix.rows(baseline))
   affected = review.affected(rows, earlier).map(row => row.name)
-  tracked = columns.shown(bakery, earlier).map(allergen => "{allergen.word()}")
   var lines: List<Text> = [
     "ALLERGEN LABEL REVIEW",
     "This reports contact under the assumptions below. It doesn't rule any allergen out.",
-    "The matrix has columns for {sentences.listed(tracked)}. {sentences.no_column}",
-    "Labels affected since the baseline: {if affected.is_empty() { "none" } else { sentences.listed(affected) }}.",
   ]
 
+  lines.append(column_lines(columns.arrange(bakery, rows, earlier, unwanted)))
+  lines.push(
+    "Labels affected since the baseline: {if affected.is_empty() { "none" } else { sentences.listed(affected) }}."
+  )
   for row in rows {
     lines.append(product_lines(bakery, row, earlier))
     lines.append(sentences.detours(bakery, row, baseline, earlier))
@@ -32,6 +35,18 @@ pub fn sheet(bakery: Bakery, baseline: Bakery) -> Text {
     guesses.stations_with_dust_left_out(bakery).map(id => sentences.with_dust_left_out(bakery, id))
   if not left_out.is_empty() { lines.push("Dust left out: {sentences.listed(left_out)}.") }
   lines.join("\n") + "\n"
+}
+
+fn column_lines(arranged: Columns) -> List<Text> {
+  shown = if arranged.shown.is_empty() {
+    "All of the matrix's columns are hidden."
+  } else {
+    "The matrix has columns for {sentences.allergen_names(arranged.shown)}."
+  }
+
+  var lines: List<Text> = ["{shown} {sentences.no_column}"]
+  if sentences.hidden(arranged.hidden) is some(line) { lines.push(line) }
+  lines
 }
 
 fn product_lines(bakery: Bakery, row: Row, earlier: [Row]) -> List<Text> {

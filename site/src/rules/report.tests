@@ -33,6 +33,21 @@ test "the sheet has each finding, its causes, the ingredients in use and the ass
     """
 }
 
+test "the sheet leaves hidden columns out of its list, names them next, and is otherwise the same" {
+  (bakery, usual) = (small_bakery(), sheet(small_bakery(), small_bakery()))
+  expect sheet(bakery, bakery, unwanted: [:egg, :wheat, :fish, :almond]) == usual.replace(
+    "wheat, almond, hazelnut, sesame, milk, egg and soy. {sentences.no_column}\n",
+    "wheat, hazelnut, sesame, milk and soy. {sentences.no_column}\nHidden: almond and egg.\n",
+  )
+}
+
+test "the sheet says so when every column is hidden" {
+  expect sheet(Bakery(), Bakery(), unwanted: Allergen.all).lines()[2..4] == [
+    "All of the matrix's columns are hidden. An allergen with no column isn't ruled out.",
+    "Hidden: wheat, almond, hazelnut, sesame, milk, egg and soy.",
+  ]
+}
+
 test "each warning has its own line, unless the allergen is in the recipe" {
   var bakery = small_bakery()
   stock(edit bakery, Ingredient {

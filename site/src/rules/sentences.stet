@@ -80,6 +80,15 @@ pub fn listed(words: [Text]) -> Text {
   "{words[..words.size - 1].join(", ")} and {words[words.size - 1]}"
 }
 
+pub fn allergen_names(list: [Allergen]) -> Text {
+  listed(list.map(allergen => "{allergen.word()}"))
+}
+
+// Names the hidden columns, if there are any.
+pub fn hidden(list: [Allergen]) -> Text? {
+  if list.is_empty() { none } else { "Hidden: {allergen_names(list)}." }
+}
+
 pub fn step(bakery: Bakery, shown: Step) -> Text {
   match shown {
     :stop(id) => bakery.stations[id].name
@@ -199,7 +208,7 @@ pub fn lists(ingredient: Ingredient) -> Text {
 }
 
 fn entered(list: [Allergen]) -> Text {
-  if list.is_empty() { "none entered" } else { listed(list.map(allergen => "{allergen.word()}")) }
+  if list.is_empty() { "none entered" } else { allergen_names(list) }
 }
 
 // Names the recipes that use an ingredient, if there are any.
@@ -227,9 +236,7 @@ pub fn label(product: Product) -> Text {
   var parts = List<Text>()
   for wording in [Wording.contains, Wording.may_contain] {
     named = Allergen.all.filter(allergen => product.wording(allergen) == wording)
-    if not named.is_empty() {
-      parts.push("{wording.label} {listed(named.map(allergen => "{allergen.word()}"))}.")
-    }
+    if not named.is_empty() { parts.push("{wording.label} {allergen_names(named)}.") }
   }
 
   if parts.is_empty() { "It says nothing about allergens." } else { parts.join(" ") }

@@ -49,7 +49,7 @@ pub live product_lanes = lanes.assign(@saved.products.keys())
 pub live baseline = @current.baseline
 pub live baseline_rows = matrix.rows(@baseline)
 pub live affected = review.affected(@rows, @baseline_rows)
-pub live allergens = columns.shown(@shown, @baseline_rows)
+pub live allergens = columns.arrange(@shown, @rows, @baseline_rows, []).shown
 pub live has_changes = @shown != @baseline
 pub live has_floor_changed = outcome(:restore_floor(@baseline)) != @shown
 
