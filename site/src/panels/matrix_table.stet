@@ -11,6 +11,7 @@ import ../rules/sentences
 import ../state/drafting
 import ../state/plan
 import ../state/selection
+import ./column_choice { ColumnsMenu, HiddenColumns }
 import ./marks { Legend, Sign }
 
 // The table sorts these, and each cell looks up the rest of its row.
@@ -32,6 +33,7 @@ pub view MatrixTable() {
   <article class="panel matrix" class.crowded={@is_crowded} style.--columns="{plan.allergens.size}">
     <header>
       <h2>"Allergens"</h2>
+      <ColumnsMenu/>
       <Totals/>
     </header>
     <data_table.Table
@@ -50,6 +52,7 @@ pub view MatrixTable() {
         }
       }
     </data_table.Table>
+    <HiddenColumns/>
     if @is_crowded {
       <small class="muted">
         "There are {plan.allergens.size} columns. Scroll sideways for any that are out of view."

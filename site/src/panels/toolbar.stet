@@ -12,7 +12,9 @@ import ../state/plan
 import ../state/selection
 
 fn download_sheet() {
-  Files.download(File([report.sheet(plan.saved, plan.baseline)], "label-review.txt"))
+  Files.download(
+    File([report.sheet(plan.saved, plan.baseline, unwanted: plan.unwanted)], "label-review.txt")
+  )
 }
 
 // On a phone the pantry is below the matrix, and the focus brings it into view.

@@ -3,6 +3,7 @@ import json { Json }
 import storage
 import extra/undo
 import widgets/toasts
+import ../rules/allergens { Allergen }
 import ../rules/bakery { Bakery, Change }
 import ../rules/columns
 import ../rules/example
@@ -18,8 +19,9 @@ const caught_up = "Another tab had changed the plan, so that wasn't saved. Try i
 // How an attempt to save a change ended. If this tab was out of date, a notice has said so.
 pub type Attempt = done | refused | out_of_date
 
-// The baseline is the plan that changes are measured from.
-data Saved { bakery: Bakery, baseline: Bakery }
+// The baseline is the plan that changes are measured from. `unwanted` has the allergens whose
+// columns she has chosen to hide, which is no part of either plan.
+data Saved { bakery: Bakery, baseline: Bakery, unwanted: List<Allergen> = [] }
 Saved is Json { is_saved = true }
 
 // In any other area, a browser that's killed can lose a minute of saves.
@@ -49,9 +51,12 @@ pub live product_lanes = lanes.assign(@saved.products.keys())
 pub live baseline = @current.baseline
 pub live baseline_rows = matrix.rows(@baseline)
 pub live affected = review.affected(@rows, @baseline_rows)
-pub live allergens = columns.arrange(@shown, @rows, @baseline_rows, []).shown
 pub live has_changes = @shown != @baseline
 pub live has_floor_changed = outcome(:restore_floor(@baseline)) != @shown
+
+pub live unwanted = @current.unwanted
+pub live arranged = columns.arrange(@shown, @rows, @baseline_rows, @unwanted)
+pub live allergens = @arranged.shown
 
 pub live can_undo = @history.can_undo()
 pub live can_redo = @history.can_redo()
@@ -91,9 +96,23 @@ pub fn keep_trial() {
 
 pub fn drop_trial() { @trial = none }
 
-pub fn take_baseline() { save_step(Saved { bakery: @saved, baseline: @saved }) }
+pub fn take_baseline() { save_step(Saved { ..@current, baseline: @saved }) }
 pub fn start_over() -> Attempt { save_step(first_visit()) }
 pub fn put_floor_back() { make(:restore_floor(@baseline)) }
+
+pub fn hide_column(allergen: Allergen) {
+  if not @arranged.needed.has(allergen) { save_unwanted(@unwanted + [allergen]) }
+}
+
+pub fn show_column(allergen: Allergen) {
+  save_unwanted(@unwanted.filter(other => other != allergen))
+}
+
+pub fn show_all_columns() -> Attempt { save_unwanted([]) }
+
+fn save_unwanted(unwanted: [Allergen]) -> ignorable Attempt {
+  save_step(Saved { ..@current, unwanted })
+}
 
 pub fn step_back() {
   var value = copy @current

@@ -1,0 +1,133 @@
+// Hiding a column, from the menu to the matrix, the sheet and the saved plan.
+import test_tabs { BrowserTab, css, open_tab, role }
+import ./driver {
+  add_ingredient, affected, columns_after_soy, drag, missing, open_ingredient, sheet_lines,
+}
+
+with test_tabs
+
+// The page saved this before it could hide a column. It's the example, and a baseline to match,
+// with Walnut pieces, Mustard seeds and Dried apricots in the pantry.
+const before_hiding: Str = embed "before_hiding.json"
+
+fn with_ten_columns() -> BrowserTab {
+  tab = open_tab("/")
+  tab.store(:unsent, "bakery", before_hiding)
+  tab.reload()
+  tab
+}
+
+// Picks each of these in "Columns", and closes it.
+fn toggle(tab: BrowserTab, allergens: [Str]) {
+  tab.click("Columns")
+  for allergen in allergens { tab.click(role(:menuitemcheckbox, allergen)) }
+  tab.press("escape")
+}
+
+// The items of "Columns" that match a selector.
+fn offered(tab: BrowserTab, selector: Str = "") -> Text {
+  tab.click("Columns")
+  items = tab.texts(css("[role=menuitemcheckbox]{selector}")).join(" ")
+  tab.press("escape")
+  items
+}
+
+fn headings(tab: BrowserTab) -> Text { tab.texts(css(".matrix th"))[1..].join(" ") }
+fn hidden_line(tab: BrowserTab) -> Text { tab.texts(css(".hidden-columns p")).join("") }
+
+const seven = "Wheat Almond Hazelnut Sesame Milk Egg Soy"
+const eight = "{seven} Sulphites"
+const ten = "{seven} Walnut Mustard Sulphites"
+const both = "Hidden: walnut and mustard."
+
+test "a plan that was saved before columns could be hidden opens with none hidden" {
+  tab = with_ten_columns()
+  expect headings(tab) == ten and offered(tab, "[aria-checked=true]") == ten and missing(tab) == 3
+  expect not tab.screen().contains("Hidden") and not tab.is_visible("Show all")
+}
+
+test "hidden columns close up, are named in order on the page and the sheet, and affect no label" {
+  set_time_limit(120s)
+  tab = with_ten_columns()
+  review = tab.texts(css(".review"))
+  toggle(tab, ["Mustard", "Walnut"])
+  expect headings(tab) == eight and hidden_line(tab) == both
+  expect offered(tab) == ten and offered(tab, "[aria-checked=false]") == "Walnut Mustard"
+  expect tab.is_visible("There are 8 columns. Scroll sideways for any that are out of view.")
+  expect affected(tab) == [] and missing(tab) == 3 and tab.texts(css(".review")) == review
+  expect not tab.is_visible("Make this the baseline")
+  expect sheet_lines(tab)[2..4] == [
+    "The matrix has columns for wheat, almond, hazelnut, sesame, milk, egg, soy and sulphites. "
+      + "An allergen with no column isn't ruled out.",
+    both,
+  ]
+}
+
+test "her choice is undone, redone, shared between tabs and kept after a reload" {
+  set_time_limit(120s)
+  (tab, second) = (with_ten_columns(), open_tab("/"))
+  toggle(tab, ["Mustard", "Walnut"])
+  tab.click("Undo")
+  expect headings(tab) == "{seven} Walnut Sulphites" and hidden_line(tab) == "Hidden: mustard."
+  tab.click("Redo")
+  expect headings(tab) == eight and headings(second) == eight and hidden_line(second) == both
+  tab.reload()
+  expect headings(tab) == eight and hidden_line(tab) == both
+
+  tab.click("Show all")
+  expect headings(tab) == ten and hidden_line(tab) == "" and tab.is_focused("Columns")
+  expect not sheet_lines(tab).any(line => line.contains("Hidden"))
+  tab.click("Undo")
+  expect headings(tab) == eight and hidden_line(tab) == both
+}
+
+test "putting the floor back and a new baseline keep her choice, and starting over forgets it" {
+  set_time_limit(120s)
+  tab = with_ten_columns()
+  toggle(tab, ["Mustard", "Walnut"])
+  for button in ["Put the floor back", "Make this the baseline"] {
+    drag(tab, "K9", "K12")
+    expect affected(tab) == ["Croissant"] and missing(tab) == 2
+    tab.click(button)
+    expect affected(tab) == [] and headings(tab) == eight and hidden_line(tab) == both
+  }
+
+  for target in ["Start over", "Replace my plan"] { tab.click(target) }
+  add_ingredient(tab, "Walnut pieces", contains: ["Walnut"])
+  expect columns_after_soy(tab) == ["Walnut"] and hidden_line(tab) == ""
+}
+
+test "an allergen that loses its column isn't named as hidden, but her choice is remembered" {
+  set_time_limit(120s)
+  tab = with_ten_columns()
+  toggle(tab, ["Mustard", "Walnut"])
+  open_ingredient(tab, "Walnut pieces")
+  tab.click("Remove")
+  expect hidden_line(tab) == "Hidden: mustard." and offered(tab) == "{seven} Mustard Sulphites"
+
+  // Nor is it lost when she makes another choice meanwhile.
+  toggle(tab, ["Sulphites", "Sulphites"])
+  add_ingredient(tab, "Walnut oil", contains: ["Walnut"])
+  expect headings(tab) == eight and hidden_line(tab) == both
+}
+
+test "one of the first seven can be hidden once it has no marks, and comes back in its place" {
+  set_time_limit(120s)
+  tab = open_tab("/")
+  for target in [
+    "Hazelnut torte",
+    "Remove: Soy lecithin",
+    "Hazelnut torte, soy",
+    "Nothing",
+    "Make this the baseline",
+  ] {
+    tab.click(target)
+  }
+
+  expect missing(tab) == 2
+  toggle(tab, ["Soy"])
+  expect headings(tab) == "Wheat Almond Hazelnut Sesame Milk Egg"
+  expect hidden_line(tab) == "Hidden: soy." and missing(tab) == 2
+  toggle(tab, ["Soy"])
+  expect headings(tab) == seven and hidden_line(tab) == ""
+}
