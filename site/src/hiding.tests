@@ -131,3 +131,59 @@ test "one of the first seven can be hidden once it has no marks, and comes back 
   toggle(tab, ["Soy"])
   expect headings(tab) == seven and hidden_line(tab) == ""
 }
+
+test "on a phone, hiding the selected cell's column by keyboard closes its panel, and seven fit" {
+  set_time_limit(120s)
+  tab = with_ten_columns()
+  tab.resize(390, 800)
+  tab.click("Croissant, sulphites")
+  expect tab.overflows_horizontally(css(".matrix > :has(table)"))
+  tab.press_in("Columns", "enter")
+  for key in ["w", "a", "enter", "down", "enter"] { tab.press(key) }
+  expect hidden_line(tab) == both and tab.count(css("#trace")) == 1
+  for key in ["down", "space"] { tab.press(key) }
+  expect tab.count(css("#trace")) == 0 and not tab.overflows_horizontally(css("html"))
+  menu = tab.bounding_box(role(:menu))
+  expect menu.x >= 0.0 and menu.x + menu.width <= 390.0
+
+  tab.press("escape")
+  expect tab.is_focused("Columns") and headings(tab) == seven
+  expect hidden_line(tab) == "Hidden: walnut, mustard and sulphites."
+  expect not tab.overflows_horizontally(css("html, .panel, .matrix > :has(table)"))
+  expect not tab.screen().contains("Scroll sideways")
+  tab.press_in("Show all", "enter")
+  expect headings(tab) == ten and tab.count(css("#trace")) == 0
+}
+
+test "a cell's panel stays closed when its column comes back, however it was hidden" {
+  set_time_limit(120s)
+  (tab, second) = (with_ten_columns(), open_tab("/"))
+  toggle(tab, ["Walnut"])
+  tab.click("Undo")
+  tab.click("Croissant, walnut")
+  expect tab.count(css("#trace")) == 1
+  match each("the menu", "Redo", "another tab") {
+    "the menu" => toggle(tab, ["Walnut"])
+    "Redo" => tab.click("Redo")
+    else => toggle(second, ["Walnut"])
+  }
+
+  tab.click("Show all")
+  expect tab.count(css("#trace")) == 0
+  expect tab.attribute("Croissant, walnut", "aria-pressed") == "false"
+}
+
+test "a column is hidden and shown by touch" {
+  set_time_limit(120s)
+  tab = test_tabs.open_blank_tab()
+  tab.add_touch_screen()
+  tab.resize(390, 800)
+  tab.visit("/")
+  tab.store(:unsent, "bakery", before_hiding)
+  tab.tap("Columns")
+  for allergen in ["Mustard", "Sulphites", "Walnut", "Sulphites"] {
+    tab.tap(role(:menuitemcheckbox, allergen))
+  }
+
+  expect headings(tab) == eight and hidden_line(tab) == both
+}

@@ -89,3 +89,10 @@ pub fn toggle_cause(chosen: Cause) {
 }
 
 pub fn close_trace() { @chosen_mark = none }
+
+// A cell is let go when its column is hidden, so that showing the column doesn't reopen its panel.
+task forget_hidden_mark {
+  run while @chosen_mark is some((_, allergen)) and plan.arranged.hidden.has(allergen)
+
+  close_trace()
+}
