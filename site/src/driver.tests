@@ -1,6 +1,7 @@
 // What the page tests do to the page, and how they read it back.
 import json { Json }
 import test_tabs { BrowserTab, css, role }
+import ./rules/allergens { Allergen }
 import ./rules/bakery { Bakery }
 import ./rules/columns
 import ./rules/ingredients { Staple }
@@ -75,7 +76,7 @@ pub fn corner_of(tab: BrowserTab, station: Str) -> Text {
   "{Char(u8(65 + numbers[0] / 40))}{numbers[1] / 40 + 1}"
 }
 
-pub data Stored { bakery: Bakery, baseline: Bakery }
+pub data Stored { bakery: Bakery, baseline: Bakery, unwanted: List<Allergen> = [] }
 pub Stored is Json { is_saved = true }
 
 const tart = ProductId(3)

@@ -1,8 +1,15 @@
 // Hiding a column, from the menu to the matrix, the sheet and the saved plan.
+import json
 import test_tabs { BrowserTab, css, open_tab, role }
 import ./driver {
-  add_ingredient, affected, columns_after_soy, drag, missing, open_ingredient, sheet_lines,
+  Stored, add_ingredient, affected, columns_after_soy, drag, load, missing, open_ingredient,
+  sheet_lines,
 }
+import ./rules/bakery { Bakery }
+import ./rules/example { fennel_street }
+import ./rules/fixtures { at, stock }
+import ./rules/ingredients { Ingredient }
+import ./rules/stations { Station, StationId }
 
 with test_tabs
 
@@ -186,4 +193,84 @@ test "a column is hidden and shown by touch" {
   }
 
   expect headings(tab) == eight and hidden_line(tab) == both
+}
+
+test "a column with a mark or a changed cell can't be hidden, and the menu says why" {
+  set_time_limit(120s)
+  tab = open_tab("/")
+  for target in ["Hazelnut torte", "Remove: Soy lecithin"] { tab.click(target) }
+  expect driver.tags(tab, "Hazelnut torte, soy") == ["changed"]
+  expect offered(tab, "[aria-disabled=true]") == seven
+  stored = tab.stored(:unsent, "bakery")
+  tab.press_in("Columns", "enter")
+  expect tab.is_visible("A column stays in view while it has a mark or a changed cell.")
+  for _ in 0..7 {
+    for key in ["enter", "down"] { tab.press(key) }
+  }
+
+  tab.press("escape")
+  expect tab.count(role(:menu)) == 0 and tab.is_focused("Columns")
+  expect headings(tab) == seven and tab.stored(:unsent, "bakery") == stored
+}
+
+test "a hidden column comes back for a mark, and is hidden again once its change is dealt with" {
+  set_time_limit(120s)
+  tab = with_ten_columns()
+  toggle(tab, ["Mustard", "Walnut"])
+  driver.add_to_recipe(tab, "Croissant", "Walnut pieces")
+  expect headings(tab) == "{seven} Walnut Sulphites" and hidden_line(tab) == "Hidden: mustard."
+  expect driver.sign(tab, "Croissant, walnut") == "R!" and missing(tab) == 5
+  expect sheet_lines(tab)[3] == "Hidden: mustard."
+  expect offered(tab, "[aria-disabled=true]") == "{seven} Walnut"
+
+  for target in ["Make this the baseline", "Remove: Walnut pieces"] { tab.click(target) }
+  expect driver.tags(tab, "Croissant, walnut") == ["changed"]
+  tab.click("Make this the baseline")
+  expect headings(tab) == eight and hidden_line(tab) == both
+}
+
+test "a hidden column comes back during a drag that gives it a mark" {
+  set_time_limit(120s)
+  var bakery = fennel_street()
+  walnut =
+    stock(edit bakery, Ingredient { name: "Ground walnuts", contains: [:walnut], is_powder: true })
+  mill = Station { name: "Mill", kind: :grinder, corner: at(0, 14), powders: [walnut], reach: 1 }
+  bakery.apply(:put_station(StationId(20), mill))
+  tab = open_tab("/")
+  load(tab, bakery, bakery)
+  toggle(tab, ["Walnut"])
+  expect hidden_line(tab) == "Hidden: walnut."
+  driver.carry(tab, "A15", "M5")
+  expect driver.sign(tab, "Croissant, walnut") == "D!" and hidden_line(tab) == ""
+  driver.point(tab, "A15")
+  expect headings(tab) == seven and hidden_line(tab) == "Hidden: walnut."
+}
+
+test "Show all also forgets a choice that was only remembered" {
+  set_time_limit(120s)
+  tab = with_ten_columns()
+  toggle(tab, ["Mustard", "Walnut"])
+  open_ingredient(tab, "Walnut pieces")
+  for target in ["Remove", "Show all"] { tab.click(target) }
+  add_ingredient(tab, "Walnut oil", contains: ["Walnut"])
+  expect headings(tab) == ten and hidden_line(tab) == ""
+}
+
+fn plans(tab: BrowserTab) -> (Bakery, Bakery) {
+  stored = json.decode_saved<Stored>(tab.stored(:unsent, "bakery") else "")
+  (stored.bakery, stored.baseline)
+}
+
+test "hiding and showing alter neither plan, nor a total or a list, while a label is affected" {
+  set_time_limit(120s)
+  tab = with_ten_columns()
+  for target in ["Croissant, walnut", "May contain"] { tab.click(target) }
+  drag(tab, "K9", "K12")
+  findings = css(".totals, .review")
+  before = (plans(tab), tab.texts(findings))
+  toggle(tab, ["Walnut", "Mustard", "Sulphites", "Sulphites"])
+  expect hidden_line(tab) == both and (plans(tab), tab.texts(findings)) == before
+  expect sheet_lines(tab).has("Label: Contains wheat, milk and egg. May contain walnut.")
+  tab.click("Show all")
+  expect headings(tab) == ten and (plans(tab), tab.texts(findings)) == before
 }

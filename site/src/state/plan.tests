@@ -61,6 +61,21 @@ test "a tab that slept through another's save leaves an ingredient's lists as th
   expect driver.sign(tab, "Meringue, sesame") == "."
 }
 
+// Nor are these, since the example has no column that can be hidden.
+test "a tab that slept through another's save doesn't erase it by hiding or showing a column" {
+  set_time_limit(120s)
+  tab = open_tab("/")
+  driver.add_ingredient(tab, "Nut mix", contains: ["Walnut", "Pecan"])
+  for target in ["Columns", "Walnut"] { tab.click(target) }
+  button = each("Pecan", "Walnut", "Show all")
+  if button == "Show all" { tab.press("escape") }
+  miss_tahini_in_the_meringue(tab)
+  tab.click(button)
+  expect tab.is_visible(caught_up) and tab.is_visible("Hidden: walnut.")
+  tab.click(button)
+  expect not tab.is_visible("Hidden: walnut.") and driver.sign(tab, "Meringue, sesame") == "R!"
+}
+
 fn miss_tahini_in_the_meringue(tab: BrowserTab) {
   var stored = json.decode_saved<Saved>(tab.stored(:unsent, "bakery") else "")
   stored.bakery.apply(:set_recipe(ProductId(5), ingredients.ids([:eggs, :sugar, :tahini])))
