@@ -5,6 +5,7 @@ import ./driver {
   Stored, add_ingredient, affected, columns_after_soy, drag, load, missing, open_ingredient,
   sheet_lines,
 }
+import ./rules/allergens { Allergen }
 import ./rules/bakery { Bakery }
 import ./rules/example { fennel_street }
 import ./rules/fixtures { at, stock }
@@ -273,4 +274,46 @@ test "hiding and showing alter neither plan, nor a total or a list, while a labe
   expect sheet_lines(tab).has("Label: Contains wheat, milk and egg. May contain walnut.")
   tab.click("Show all")
   expect headings(tab) == ten and (plans(tab), tab.texts(findings)) == before
+}
+
+// There's one product, which has no marks, and all 24 allergens have a column.
+fn with_every_column(unwanted: [Allergen]) -> BrowserTab {
+  var bakery = fixtures.with_products([])
+  bakery.apply(:name_product(fixtures.loaf, "Loaf"))
+  stock(edit bakery, Ingredient { name: "Everything", contains: Allergen.all })
+  tab = open_tab("/")
+  tab.set_reduced_motion(true)
+  tab.store(:unsent, "bakery", json.encode(Stored { bakery, baseline: bakery, unwanted }))
+  tab
+}
+
+test "the longest names have room in their headings when only seven columns are shown" {
+  set_time_limit(120s)
+  tab = with_every_column(Allergen.all[..15] + [Allergen.peanut, Allergen.fish])
+  expect headings(tab) == "Macadamia Lupin Mustard Celery Sulphites Crustaceans Molluscs"
+  for (width, height) in [(360, 740), (667, 375), (1280, 800)] {
+    tab.resize(width, height)
+    expect (width, tab.bounding_box(css("th", text: "Crustaceans")).height >= 72.0) == (width, true)
+    expect not tab.overflows_horizontally(css("html, .panel, .matrix > :has(table), th"))
+  }
+}
+
+test "with all 24 hidden, each is named and can be got back on a small screen" {
+  set_time_limit(120s)
+  (width, height) = each((360, 740), (667, 375))
+  tab = with_every_column(Allergen.all)
+  tab.resize(width, height)
+  expect headings(tab) == "" and tab.texts(css(".product")) == ["Loaf No route"]
+  expect hidden_line(tab)
+    == "Hidden: wheat, almond, hazelnut, sesame, milk, egg, soy, rye, barley, oats, walnut, pecan, "
+      + "cashew, pistachio, Brazil nut, macadamia, peanut, lupin, mustard, celery, sulphites, fish, "
+      + "crustaceans and molluscs."
+  expect not tab.overflows_horizontally(css("html, .panel"))
+  tab.click("Columns")
+  menu = tab.bounding_box(role(:menu))
+  expect menu.y >= 0.0 and menu.y + menu.height <= F64(height)
+  tab.screenshot("all-hidden-{width}")
+  for allergen in reverse Allergen.all { tab.click(role(:menuitemcheckbox, allergen.label)) }
+  expect headings(tab) == Allergen.all.map(allergen => allergen.label).join(" ")
+  expect hidden_line(tab) == ""
 }

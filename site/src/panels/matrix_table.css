@@ -46,7 +46,9 @@ h2 { flex: 1 0 auto }
 .crowded > :global(div) { margin-inline-start: 0; padding-inline-start: 0; scroll-padding-inline-start: var(--names) }
 .crowded :global(table) { min-width: calc(var(--names) + var(--columns) * var(--column)) !important }
 .matrix.crowded :global(:is(th, td):first-child) { width: var(--names) }
-.crowded :global(th:not(:first-child)) { height: 72px; padding-bottom: 5px; writing-mode: vertical-rl; text-align: end; white-space: nowrap }
+
+/* The later allergens' names need this room, even among seven columns or fewer. */
+.long-names :global(th:not(:first-child)) { height: 72px; padding-bottom: 5px; writing-mode: vertical-rl; text-align: end; white-space: nowrap }
 
 @media (max-width: 500px), (max-width: 1000px) and (orientation: landscape) {
   .matrix.crowded { --names: 100px; --column: 36px }
