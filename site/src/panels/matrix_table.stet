@@ -31,7 +31,12 @@ pub view MatrixTable() {
   live is_crowded = plan.allergens.size > first_seven.size
   live has_long_names = plan.allergens.any(allergen => not first_seven.has(allergen))
 
-  <article class="panel matrix" class.crowded={@is_crowded} class.long-names={@has_long_names} style.--columns="{plan.allergens.size}">
+  <article
+    class="panel matrix"
+    class.crowded={@is_crowded}
+    class.long-names={@has_long_names}
+    style.--columns="{plan.allergens.size}"
+  >
     <header>
       <h2>"Allergens"</h2>
       <ColumnsMenu/>

@@ -50,14 +50,18 @@ pub fn arrange(bakery: Bakery, rows: [Row], earlier: [Row], unwanted: [Allergen]
 // Whether a column has a mark, a flag or a changed cell.
 fn has_findings(rows: [Row], earlier: [Row], allergen: Allergen) -> Bool {
   claim result == any row in rows {
-    row.cell(allergen).mark != :untraced
-      or row.cell(allergen).is_gap()
-      or row.cell(allergen).mark != review.mark_in(earlier, row.id, allergen)
+    any cell in row.cells {
+      cell.allergen == allergen
+        and (cell.mark != :untraced
+          or cell.is_gap()
+          or cell.mark != review.mark_in(earlier, row.id, allergen))
+    }
   }
 
-  rows.any(row => {
-    row.cell(allergen).mark != :untraced or review.mark_in(earlier, row.id, allergen) != :untraced
-  })
+  rows.any(row => row.cells.any(cell => {
+    cell.allergen == allergen
+      and (cell.mark != :untraced or review.mark_in(earlier, row.id, allergen) != :untraced)
+  }))
 }
 
 fn has_column(bakery: Bakery, earlier: [Row], allergen: Allergen) -> Bool {
@@ -99,6 +103,10 @@ pub proof fn nothing_is_hidden(
   claim arrange(bakery, matrix.rows(bakery), earlier, unwanted).shown.has(allergen)
 
   if cell.mark != :untraced { marks_come_from_the_pantry(bakery, id, allergen) }
+  prove has_column(bakery, earlier, allergen)
+  prove matrix.rows(bakery).has(matrix.row_for(bakery, id))
+  prove matrix.row_for(bakery, id).cells.has(cell) and cell.allergen == allergen
+  prove has_findings(matrix.rows(bakery), earlier, allergen)
 }
 
 proof fn marks_come_from_the_pantry(bakery: Bakery, id: ProductId, allergen: Allergen) {
