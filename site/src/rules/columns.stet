@@ -103,10 +103,7 @@ pub proof fn nothing_is_hidden(
   claim arrange(bakery, matrix.rows(bakery), earlier, unwanted).shown.has(allergen)
 
   if cell.mark != :untraced { marks_come_from_the_pantry(bakery, id, allergen) }
-  prove has_column(bakery, earlier, allergen)
   prove matrix.rows(bakery).has(matrix.row_for(bakery, id))
-  prove matrix.row_for(bakery, id).cells.has(cell) and cell.allergen == allergen
-  prove has_findings(matrix.rows(bakery), earlier, allergen)
 }
 
 proof fn marks_come_from_the_pantry(bakery: Bakery, id: ProductId, allergen: Allergen) {
