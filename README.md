@@ -19,12 +19,13 @@ It's written in Stet, whose pages are experimental. It has only been tried in Ch
   bends it, and dropping the line on a station adds a stop. With a keyboard, draw a new route and
   type each bend's square. A route that's left with fewer than two stops is marked as incomplete.
 - **Open the pantry** to add an ingredient by name, or select one there to edit or remove it.
-- **Open *Columns*,** above the matrix, to hide a column that has no marks, or to show it again.
+- **Open *Columns*,** above the matrix, to hide a column that has no mark or changed cell, or to show
+  it again.
 - Changes are measured from a **baseline**. A cell is tagged "changed" if its mark has cleared since
   then, and "new" if its mark is new. Take a new baseline when the labels have been dealt with. *Put
   the floor back* restores which stations there are, where they stand, and the routes. It leaves the
   pantry, recipes and labels alone, and the name, dust and cleaning of each station that's in both
-  plans. *Start over* resets everything, the pantry included.
+  plans. *Start over* resets everything, the pantry and hidden columns included.
 - *Review sheet* downloads the findings, the ingredients that a recipe or a station uses, and the
   assumptions. Ctrl+Z undoes, and Escape backs out.
 - Open tabs share one plan. A tab that has missed another's save catches up at its next change, and
@@ -158,8 +159,11 @@ The proofs cover site/src/rules, so they stop short of what a gesture asks for a
   What the seventeen starting ingredients contain is only tested.
 - **A supplier mark comes from the product's own recipe alone.** A cell lists just the ingredients
   that warn of its allergen, and none if the allergen is in the recipe.
-- **No mark, flag or changed cell is without a column,** and an allergen has one just when the rule
-  above gives it one. The columns' order, and that each is drawn, are only tested.
+- **No mark, flag or changed cell is without a column,** whatever she has chosen to hide. An allergen
+  has one just when the pantry's rule gives it one.
+- **Each column is either shown or on the list of hidden ones,** and never both. It's hidden just when
+  she chose that and it has no mark, flag or changed cell. The columns' order, that each is drawn,
+  and putting that list into words are only tested.
 - **A change does what it says, and nothing else.** Moving or editing a station keeps every route's
   steps, every label and every other station. Removing one also takes its own stops off the routes.
   Putting the floor back keeps the pantry, recipes and labels. Editing or removing an ingredient
@@ -222,6 +226,12 @@ The proofs cover site/src/rules, so they stop short of what a gesture asks for a
   each color where they all share a route, in light and dark mode.
 - Every starting ingredient's allergen, against a list that's written apart from the code's.
 - That a plan from before the pantry opens as it was. The test reads one that the earlier page saved.
+- **Hiding or showing a column alters nothing else.** Her choice is kept outside the plan and its
+  baseline, which are all that the marks come from. Tests compare both, the totals, the lists and
+  the sheet, before and after.
+- **She can get each hidden column back,** by mouse, touch or keyboard, and with all 24 hidden on a
+  phone. Also what keeps or forgets her choice, and that a plan which the earlier page saved opens
+  with none hidden.
 - That all 24 columns can be reached with the names in view, and that a tag stays on one line.
 - The rest of what's drawn and said. Page tests compare the matrix, the lists and the plan with
   answers that were worked out by hand.
@@ -233,9 +243,9 @@ The proofs cover site/src/rules, so they stop short of what a gesture asks for a
 - That a route keeps off other stations whenever it can, by the shortest way if a turn counts as a
   square and a half. Also the figures of *Try every spot*.
 - That random floors, recipes and pantries give the same marks as a slow, plain model. It has its own
-  station sizes, but takes each route's squares from the code. It also works out the columns, the
-  affected labels, and the sheet's notes on suppliers, blocked routes, other ways and dust that's
-  left out.
+  station sizes, but takes each route's squares from the code. It also works out the columns and
+  which are hidden, the affected labels, and the sheet's notes on suppliers, blocked routes, other
+  ways and dust that's left out.
 
 To check it all, run `stet prove --thorough` and `stet test --thorough --scripts`. The page tests
 need Chromium. Those that read screenshots start host/pictures.mjs, so they need `--scripts`.
@@ -244,7 +254,7 @@ need Chromium. Those that read screenshots start host/pictures.mjs, so they need
 
 | In site/src | Has |
 |-|-|
-| rules/ | The rules and their claims, with no vars or views. Start at contact.stet and matrix.stet. The pantry is in ingredients.stet, and the notes on guesses are in guesses.stet. |
+| rules/ | The rules and their claims, with no vars or views. Start at contact.stet and matrix.stet. The pantry is in ingredients.stet, hiding is in columns.stet, and the notes on guesses are in guesses.stet. |
 | state/ | The saved plan, the selection, and any drag or draft that's under way. |
 | floor/ | The drawing of the plan. |
 | panels/ | The matrix and the other panels. |
