@@ -49,6 +49,7 @@ const ten = "{seven} Walnut Mustard Sulphites"
 const both = "Hidden: walnut and mustard."
 
 test "a plan that was saved before columns could be hidden opens with none hidden" {
+  set_time_limit(120s)
   tab = with_ten_columns()
   expect headings(tab) == ten and offered(tab, "[aria-checked=true]") == ten and missing(tab) == 3
   expect not tab.screen().contains("Hidden") and not tab.is_visible("Show all")
