@@ -151,63 +151,79 @@ The owner also accepts these two limits.
 
 ### Proved
 
-These hold for any plan, of each call that returns. It isn't proved that nothing panics or hangs.
-The proofs cover site/src/rules, so they stop short of what a gesture asks for and what's drawn.
+These hold for any plan, whenever the page comes to an answer. They share four gaps.
+
+- It isn't proved that the page never stops with an error or hangs.
+- The findings are proved, but showing them is only tested. That covers the plan's drawing, the
+  matrix and its totals, the panels, all the wording and the whole review sheet.
+- That a click, a drag or typing asks for the right change is only tested. So are saving, Undo and
+  *Start over*, which replace the whole plan.
+- Which way a route goes between its steps, and each kind of station's size, are only tested.
+
+**Marks and labels**
 
 - **Whatever an ingredient contains, or its supplier warns of, is marked** on every product that's
   made with it. No change to a station or a route alters a recipe, the pantry or a supplier mark.
   What the seventeen starting ingredients contain is only tested.
 - **A supplier mark comes from the product's own recipe alone.** A cell lists just the ingredients
   that warn of its allergen, and none if the allergen is in the recipe.
+- **A contact mark clears only when its last cause is gone.** A cell lists every cause, and no false
+  one. Moving, editing or removing a station neither adds nor clears a cause that it has no part in,
+  unless a route then crosses other squares.
+- **Every cause has a place to light up:** a station where the product stops, or the dusty squares
+  of its route. A route runs unbroken through its stops, so it can't jump a zone.
+- **Dust covers exactly its station and the squares within reach,** and carries just the allergens
+  that the chosen powders contain.
+- **A mark is flagged just when the label says too little:** nothing at all, or only "May contain"
+  for an allergen in the recipe. A new baseline doesn't take a flag off the list.
+- **A label is affected just when one of its cells has changed** since the baseline, among "in the
+  recipe", "possible" and "untraced". So a supplier mark that comes or goes beside a contact mark
+  doesn't count, and nor does the reverse. A new product starts from untraced cells.
+
+**Columns**
+
 - **No mark, flag or changed cell is without a column,** whatever she has chosen to hide. An allergen
-  has one just when the pantry's rule gives it one.
-- **Each column is either shown or on the list of hidden ones,** and never both. It's hidden just when
-  she chose that and it has no mark, flag or changed cell. The columns' order, that each is drawn,
-  and putting that list into words are only tested.
-- **A change does what it says, and nothing else.** Moving or editing a station keeps every route's
-  steps, every label and every other station. Removing one also takes its own stops off the routes.
+  has a column just when the rule under "The pantry" gives it one.
+- **Each column is either shown or listed as hidden,** and never both. It's hidden just when she chose
+  that and it has no mark, flag or changed cell. The columns' order is only tested.
+
+**Changes**
+
+- **A change does what it says, and nothing else.** Moving or editing a station leaves the routes'
+  steps, the labels and the other stations alone. Removing one also takes its stops off the routes.
   Putting the floor back keeps the pantry, recipes and labels. Editing or removing an ingredient
-  alters nothing else. A change outside the pantry is refused only if there's no room, or if it needs
-  a station, a product, an ingredient or a powder that isn't there.
-- **A change to the pantry is refused just when** the name is another ingredient's, or it would
-  remove an ingredient that a recipe uses, or a station would be left raising something that's gone
-  or isn't a powder. That counts the stations that putting the floor back would bring back. How
-  names are compared, the refusal of a blank one, and the wording are only tested.
-- **An allergen that's put on one of an ingredient's lists leaves the other,** and no other does.
-- **Her assumptions stay hers.** While a station is on the floor, no change but an edit of that
-  station alters its dust, reach or cleaning. Undo and *Start over* replace the whole plan, so they
-  aren't covered.
-- **A contact mark clears only when its last cause is gone.** A cell lists exactly the causes that
-  hold. Unless the allergen is in the recipe, it's possible just when there's a cause or a warning.
-  Moving, editing or removing a station neither adds nor clears a cause that it has no part in,
-  unless a route then crosses other squares. Which way a route goes between steps is only tested.
-- **Dust covers exactly its station and the squares within reach of it,** and carries just the
-  allergens that the chosen powders contain. Each kind of station's size is only tested.
-- **Every cause has a place:** the station that the product stops at, or just those squares of a
-  stretch that the dust covers, of which there's at least one. A route runs unbroken from each step
-  to the next, and a stop is on its station, so it can't jump a zone.
-- **A mark is flagged whenever its label says nothing,** or only warns of what's in the recipe. A new
-  baseline doesn't take it off the list.
-- **A label counts as affected** just when one of its marks differs from the one that the baseline's
-  plan and pantry give that product. A product that's new since then counts as having had none.
+  leaves the other ingredients, the stations and the products alone, though marks may change.
+- **A station keeps its powders, reach and cleaning** through any change to something else, as long
+  as it stays on the floor. If she removes it, *Put the floor back* brings it back with the
+  baseline's, less any powder that has gone.
+- **A change to the floor or a product is refused only if** there's no room, or it needs a station, a
+  product, an ingredient or a powder that isn't there.
+- **A change to the pantry is refused just when** the name is taken, or a recipe or a station still
+  needs the ingredient, or a station needs it to stay a powder. A station that *Put the floor back*
+  would bring back counts. How names are compared, and refusing a blank one, are only tested.
+- **An allergen that's put on one of an ingredient's lists leaves the other list.** The rest stay.
+- **The plan always fits together.** Stations never overlap, a route only stops at stations on the
+  floor, a recipe only uses what's in the pantry, and dust only comes from the pantry's powders.
+
+**Warnings and notes**
+
 - **A route that passes over a station always gets a warning,** and no other is called blocked. Just
-  the stretches that do so are found, each with just the stations that it passes over. Putting
-  those into words is only tested.
-- **A guessed way is noted.** If a product's mark has changed while its steps and all of its stops
-  have stayed put, then just the stretches that go another way are noted. A route on which some
-  stops have moved is only tested, as are the wording, and that no other product gets the note.
+  those stretches are found, each with just the stations that it passes over. The warning may be
+  "Route incomplete" instead, and which routes are incomplete is only tested.
+- **Another way is noted.** If a label is affected while the product's steps are the same and none of
+  its stops has moved, then just the stretches that go another way are noted. When the note appears
+  in any other case is only tested.
 - **Dust that's left out is found,** for just the powders that a recipe brings to a mixer, bench,
-  sieve or grinder, and that contain an allergen which none of its dust carries.
-- **No two of a plan's first twelve products get the same lane.** How a lane looks, and that a
-  product keeps its lane, are only tested.
-- The list of stations where sharing was set aside has just the cleaned ones that would be a cause.
-- Stations never overlap, and a route never stops at one that isn't there. A recipe only uses what's
-  in the pantry, and a station only raises its powders.
+  sieve or grinder, and that contain an allergen which none of that station's dust carries.
+- **Where cleaning sets sharing aside,** the cell lists just the stations that would otherwise be a
+  cause.
+- **Each of the first twelve products has its own lane,** which sets its color and where its line
+  runs. That the lanes look different, and that a product keeps its lane, are only tested.
 
 ### Checked at run time
 
-- A saved plan is refused if it breaks the last of those rules, or has an allergen on both of an
-  ingredient's lists.
+- A saved plan is refused if it doesn't fit together in the way given above, or has an allergen on
+  both of an ingredient's lists.
 - Before each save, the plan is compared with what's in the browser's storage. That has no lock,
   hence the limit on two tabs.
 
