@@ -11,7 +11,9 @@ It's written in Stet, whose pages are experimental. It has only been tried in Ch
 
 ## Using it
 
-- **Drag a station,** or move it with the arrow keys. Start with the almond grinder.
+- **Drag a station,** or move it with the arrow keys. Start with the almond grinder. A press that
+  never travels four pixels is a click, which only selects. While she holds a station or a line, the
+  plan stays put on screen.
 - **Select a cell of the matrix** to light up its causes, or to record what the label says.
 - **Select a station** to set its dust, the dust's reach, and whether it's cleaned between products.
   *Try every spot* maps how the total of contact marks would change wherever it stood.

@@ -15,6 +15,7 @@ import ./panels/trace_panel { TracePanel }
 import ./state/commands
 import ./state/drafting
 import ./state/plan
+import ./state/pointer
 import ./state/selection
 
 view Page() {
@@ -33,7 +34,7 @@ view Page() {
         </p>
       }
       <div class="plan"><Floor/></div>
-      <div class="inspector"><Inspector/></div>
+      <div class="inspector" style.--room="{pointer.panel_room}px"><Inspector/></div>
     </section>
     <section aria-label="Labels">
       <MatrixTable/>

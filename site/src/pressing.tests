@@ -46,6 +46,7 @@ test "on a scrolled page, a click that slips a pixel selects the grinder and lea
   expect tab.bounding_box(css("html")).y < -50.0
   grinder = on_screen(tab, 11.0, 9.0)
   press_and_let_go(tab, grinder, grinder.plus(1.0, 0.0))
+  expect on_screen(tab, 11.0, 9.0) == grinder
   expect tab.value("Station name") == "Almond grinder"
   expect corner_of(tab, "Almond grinder") == "K9" and tab.is_disabled("Undo")
 }

@@ -16,17 +16,25 @@ const wall = 4
 const width = margin + grid.columns * unit + wall
 const height = margin + grid.rows * unit + wall
 
+// The wrapper keeps the drawing's place in the page while it's pinned to the window.
 pub view Floor() {
+  <div style.aspect-ratio="{width} / {height}"><Drawing/></div>
+}
+
+view Drawing() {
   <svg
     id="floor"
     class.over-route={pointer.is_over_route}
     class.drawing={drafting.is_drawing}
     class.dragging={pointer.is_dragging}
+    style.--left="{pointer.pinned?.x else 0.0}px"
+    style.--top="{pointer.pinned?.y else 0.0}px"
+    style.--width="{pointer.pinned?.width else 0.0}px"
     viewBox="-{margin} -{margin} {width} {height}"
     role="group"
     aria-label="Floor plan"
-    on.pointerdown={if event.button == 0 { pointer.press(square_under(event), event.id) }}
-    on.pointermove={pointer.move(square_under(event), event.id)}
+    on.pointerdown={if event.button == 0 { pointer.press(square_under(event), event) }}
+    on.pointermove={pointer.move(square_under(event), event)}
     on.pointerup={pointer.release(event.id)}
     on.pointerleave={pointer.leave()}
     on.pointercancel={pointer.cancel()}
