@@ -1,5 +1,10 @@
+import random
 import test_tabs { BrowserTab, css, open_tab, role }
-import ../driver { add_ingredient, affected, missing, signs }
+import unicode
+import ../driver { add_ingredient, affected, load, missing, signs }
+import ../rules/example
+import ../rules/ingredients { Ingredient, IngredientId }
+import ../rules/names { Name }
 
 with test_tabs
 
@@ -48,4 +53,35 @@ test "a click or the arrows take another choice than the exact name, and just th
 
   tab.click(css("h1"))
   expect chips(tab) == before + ["Almond milk"]
+}
+
+test "however the pantry is ordered, a name that's typed in full adds itself and nothing else" {
+  set_time_limit(120s)
+  var rng = random.new(each(1, 2))
+  var nested: List<Name> = ["Oat", "Goat", "Oat cream", "Oats", "Crème", "Crème fraîche", "Flour"]
+  rng.shuffle(edit nested)
+  var bakery = example.fennel_street()
+  for i, name in nested {
+    bakery.apply(:put_ingredient(IngredientId(100 + i), Ingredient { name }, copy bakery))
+  }
+
+  tab = open_tab("/")
+  load(tab, bakery, bakery)
+  tab.click("Sourdough loaf")
+  var expected = chips(tab)
+  var typed = nested + nested + ["Cream", "Salt"]
+  rng.shuffle(edit typed)
+  for name in typed {
+    spellings: List<Text> = [name, " {name.lower_ascii()} ", unicode.upper(name)]
+    enter(tab, "Recipe", spellings[rng.below(spellings.size)])
+    if not expected.has(name) { expected.push(name) }
+    expect chips(tab) == expected
+  }
+}
+
+test "with no exact name, Enter takes the first match that isn't in the recipe" {
+  tab = open_tab("/")
+  tab.click("Sourdough loaf")
+  for text in ["ground", "flour"] { enter(tab, "Recipe", text) }
+  expect chips(tab) == ["Wheat flour", "Salt", "Ground almonds", "Spelt flour"]
 }
