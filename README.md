@@ -91,6 +91,14 @@ These must always hold.
 - Every contact mark traces to a place that lights up, and the page never declares a product or an
   ingredient safe.
 
+## Typing a name into a list
+
+*Recipe*, *Contains* and *May contain* share these rules.
+
+- **An exact name comes first,** ignoring case and outer spaces, and Enter takes it unless she moves
+  to another choice. If the list has it, it's shown as "already listed" and adds nothing. With no
+  exact name, Enter takes the first match.
+
 ## Hiding a column
 
 **A question for the owner.** The request was that she can hide any column, but no mark, flag or

@@ -1,13 +1,12 @@
 // The selected ingredient, and what its supplier says about it.
 import icons { Icon }
-import widgets/combobox { Option }
-import ../rules/allergens { Allergen }
 import ../rules/ingredients { Ingredient, IngredientId, Listing }
 import ../rules/sentences
 import ../state/plan
 import ../state/selection
 import ../state/stocking
 import ./close_button { CloseButton }
+import ./list_field { ListField }
 import ./name_field { NameField }
 
 pub view IngredientPanel(id: IngredientId, ingredient: Ingredient) {
@@ -34,7 +33,7 @@ pub view IngredientPanel(id: IngredientId, ingredient: Ingredient) {
     <div class="parts">
       for listing in Listing.all {
         <h3>{listing.label}</h3>
-        <Allergens id={id} listing={listing} chosen={ingredient.list(listing)}/>
+        <ListField label="It {listing.label.lower_ascii()}" field={:allergens(id, listing)}/>
       }
     </div>
     <small class="muted">
@@ -51,26 +50,4 @@ pub view IngredientPanel(id: IngredientId, ingredient: Ingredient) {
       "It's a powder"
     </label>
   </article>
-}
-
-fn option(allergen: Allergen) -> Option { Option { value: allergen.name, label: allergen.label } }
-
-view Allergens(id: IngredientId, listing: Listing, chosen: [Allergen]) {
-  var search = ""
-  live matches = Allergen.all.filter(allergen => allergen.label.lower_ascii().contains(@search))
-
-  <div>
-    <combobox.MultiSelect
-      aria-label="It {listing.label.lower_ascii()}"
-      placeholder="Add…"
-      chosen={chosen.map(option)}
-      options={@matches.map(option)}
-      on.search={@search = value.trim().lower_ascii()}
-      on.change={stocking.set_list(
-        id,
-        listing,
-        value.filter_map(item => Allergen.from_name(item.value)),
-      )}
-    />
-  </div>
 }

@@ -1,9 +1,6 @@
 // The selected product's route, recipe and label.
 import icons { Icon }
-import unicode
 import extra/sortable { Sortable }
-import widgets/combobox { Option }
-import ../rules/ingredients { IngredientId }
 import ../rules/products { Product, ProductId, Step }
 import ../rules/sentences
 import ../state/catalog
@@ -11,6 +8,7 @@ import ../state/drafting
 import ../state/plan
 import ../state/selection
 import ./close_button { CloseButton }
+import ./list_field { ListField }
 import ./name_field { NameField }
 
 pub view ProductPanel(id: ProductId, product: Product) {
@@ -38,7 +36,7 @@ pub view ProductPanel(id: ProductId, product: Product) {
         <Steps id={id} route={product.route}/>
       }
       <h3>"Recipe"</h3>
-      <Recipe id={id} recipe={product.recipe}/>
+      <ListField label="Recipe" field={:recipe(id)}/>
       <h3>"Label"</h3>
       <p>
         <b class="wording">{sentences.label(product)}</b>
@@ -89,30 +87,5 @@ view Steps(id: ProductId, route: [Step]) {
     <small class="muted">
       "Drag its line on the plan to bend it, or onto a station to stop there."
     </small>
-  </div>
-}
-
-fn option(id: IngredientId) -> Option {
-  Option { value: "{Int(id)}", label: plan.shown.pantry[id].name }
-}
-
-fn picked(choice: Option) -> IngredientId {
-  IngredientId(choice.value.to_int() else panic("an option's value is an id"))
-}
-
-view Recipe(id: ProductId, recipe: [IngredientId]) {
-  var search = ""
-  live matches =
-    plan.shown.pantry.filter((_, item) => unicode.name_key(item.name).contains(@search)).keys()
-
-  <div>
-    <combobox.MultiSelect
-      aria-label="Recipe"
-      placeholder="Add…"
-      chosen={recipe.map(item => option(item))}
-      options={@matches.map(item => option(item))}
-      on.search={@search = unicode.name_key(value)}
-      on.change={plan.make(:set_recipe(id, value.map(picked)))}
-    />
   </div>
 }
