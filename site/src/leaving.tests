@@ -1,6 +1,11 @@
 // What becomes of text that's typed in a list's field, when she doesn't pick a choice.
+import random
 import test_tabs { BrowserTab, css, open_tab }
-import ./driver { affected, missing, notice, open_ingredient, sheet_lines, signs }
+import ./driver {
+  affected, corner_of, drag, load, missing, notice, open_ingredient, sheet_lines, signs, tap_square,
+}
+import ./rules/example
+import ./rules/products { ProductId }
 
 with test_tabs
 
@@ -64,4 +69,102 @@ test "part of a name is refused by Tab, and completed by Enter" {
   tab.type("Recipe", "Tah")
   tab.press("enter")
   expect signs(tab, "Sourdough loaf") == "R . . R! . . ." and tab.count(css(".toast")) == 0
+}
+
+// `fresh` is a name that the list lacks, and `noted` is how the sheet shows that it was added.
+table Field | label: Str       | listed: Str | fresh: Str | noted: Str {
+  recipe    | "Recipe"         | "Salt"      | "Tahini"   | "Tahini. Contains: sesame."
+  contains  | "It contains"    | "Milk"      | "Lupin"    | "Butter. Contains: milk and lupin."
+  warning   | "It may contain" | ""          | "Peanut"   | "May contain: peanut."
+}
+
+type Exit = tab | back_tab | title | close | tap_close | cell | tap_cell | sheet | tap_plan | drag
+
+// Each way out also has to do its own job, though recording a name rearranges the page.
+fn leave_by(tab: BrowserTab, exit: Exit) {
+  close = css(".inspector [aria-label^=Close]")
+  match exit {
+    :tab => tab.press("tab")
+    :back_tab => tab.press("shift+tab")
+    :title => tab.click(css("h1"))
+    :close => tab.click(close)
+    :tap_close => tab.tap(close)
+    :cell => tab.click("Croissant, soy")
+    :tap_cell => tab.tap("Croissant, soy")
+    :sheet => tab.click("Review sheet")
+    :tap_plan => tap_square(tab, "B11")
+    :drag => drag(tab, "B11", "B10")
+  }
+
+  match exit {
+    :close | :tap_close => expect tab.count(css(".multi-select")) == 0
+    :cell | :tap_cell => expect tab.is_visible("Croissant and soy")
+    :tap_plan => expect tab.value("Station name") == "Egg whisk"
+    :drag => expect corner_of(tab, "Egg whisk") == "B10"
+    else => {}
+  }
+}
+
+fn start_afresh(tab: BrowserTab, field: Field) {
+  tab.store(:unsent, "bakery", none)
+  tab.reload()
+  if field == :recipe { tab.click("Sourdough loaf") } else { open_ingredient(tab, "Butter") }
+}
+
+test "however she leaves a list's field, an exact name is saved and other text is cleared" {
+  set_time_limit(300s)
+  field = each(Field.all)
+  var rng = random.new(Int(field))
+  tab = open_tab("/")
+  tab.resize(1366, 768)
+  others: List<Text> = [field.fresh[..3], "{field.fresh}s", " ", field.listed]
+  for exit in Exit.all {
+    for text in [" {field.fresh.upper_ascii()} ", others[rng.below(others.size)]] {
+      start_afresh(tab, field)
+      tab.type(field.label, text)
+      leave_by(tab, exit)
+      is_exact = text.trim() == field.fresh.upper_ascii()
+      is_refused = not (is_exact or text.is_blank() or text == field.listed)
+      notices = if is_refused { "“{text}” wasn't added. Pick a name from the list. ×" } else { "" }
+      expect (exit, tab.texts(css(".toast")).join("")) == (exit, notices)
+      if tab.count(css("input[aria-label='{field.label}']")) > 0 {
+        expect (exit, tab.value(field.label)) == (exit, "")
+      }
+
+      if exit != :sheet { tab.click("Review sheet") }
+      sheet = tab.downloads().last() else panic("the button downloads a sheet")
+      expect (exit, text, sheet.text().contains(field.noted)) == (exit, text, is_exact)
+      expect (exit, text, affected(tab).is_empty()) == (exit, text, not is_exact)
+    }
+  }
+}
+
+test "going from one list's field to the other records the first, and lets her type on" {
+  // In a shorter window, the choices open upward and cover the other field.
+  tab = open_tab("/")
+  tab.resize(1280, 1200)
+  open_ingredient(tab, "Butter")
+  tab.type(may_contain, "Peanut")
+  tab.click("It contains")
+  expect tab.is_focused("It contains") and missing(tab) == 6
+  for key in ["s", "o", "y", "tab"] { tab.press(key) }
+  expect tab.is_focused(may_contain) and tab.count(css(".toast")) == 0
+  expect tab.texts(css(".chip")) == ["Milk ×", "Soy ×", "Peanut ×"]
+}
+
+test "removing a chip isn't leaving the field, and Enter still takes the first match" {
+  tab = type_for_sourdough("Tah")
+  tab.click("Remove: Salt")
+  expect tab.value("Recipe") == "Tah" and tab.count(css(".toast")) == 0
+  tab.press("enter")
+  expect tab.texts(css(".chip")) == ["Wheat flour ×", "Tahini ×"]
+}
+
+test "text that's typed for a product goes with it, if another tab removes that product" {
+  tab = type_for_sourdough("Tahini")
+  bakery = example.fennel_street()
+  load(tab, bakery.after(:remove_product(ProductId(0))), bakery)
+  load(tab, bakery, bakery)
+  tab.click("Egg whisk")
+  expect affected(tab) == [] and tab.is_disabled("Undo")
 }
