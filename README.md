@@ -98,6 +98,11 @@ These must always hold.
 - **An exact name comes first,** ignoring case and outer spaces, and Enter takes it unless she moves
   to another choice. If the list has it, it's shown as "already listed" and adds nothing. With no
   exact name, Enter takes the first match.
+- **Leaving the field records an exact name,** as picking it would, and so does closing its panel by
+  the button or pressing on the plan. Other text is cleared, with a notice that it wasn't added.
+  Enter with no match does that too. A blank field, or a name that the list has, gets no notice.
+- Escape clears the text and records nothing. Clicking a choice records only that choice. Removing a
+  chip doesn't count as leaving the field.
 
 ## Hiding a column
 

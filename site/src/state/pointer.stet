@@ -5,6 +5,7 @@ import ../rules/products { ProductId }
 import ../rules/routes { Grip }
 import ../rules/stations { Station, StationId }
 import ./drafting
+import ./picking
 import ./plan
 import ./selection
 
@@ -53,6 +54,8 @@ pub fn press(square: Square, event: PointerEvent) {
     @panel_room = (F64(Window.size().1) - panel.y).clamp(0.0, panel.height)
   }
 
+  // If this were saved any later, it would void the drag.
+  picking.finish()
   if drafting.is_drawing { return drafting.add(routes.step_at(plan.saved, square)) }
   held = find_hold(square) else return selection.choose(none)
   match held {
