@@ -1,6 +1,10 @@
 // The slider for a dust's reach, under a finger.
+import random
 import test_tabs { BrowserTab, css, open_blank_tab }
-import ../driver { affected, missing, sheet_lines, signs }
+import ../driver { affected, load, missing, sheet_lines, signs }
+import ../rules/example
+import ../rules/grid
+import ../rules/products { ProductId }
 import ../rules/stations
 
 with test_tabs
@@ -72,4 +76,53 @@ test "a slide to 3.5 m is saved when the finger lifts" {
     tab.reload()
     tab.tap("Almond grinder")
   }
+}
+
+type Ending = lift | cancel | scroll | escape | other_tab | back_to_start
+
+test "however one touch after another ends, the panel, the slider and the sheet agree" {
+  set_time_limit(300s)
+  var rng = random.new(each(1, 2))
+  var endings = Ending.all[..] + Ending.all
+  rng.shuffle(edit endings)
+  tab = open_grinder_on_a_phone()
+  var saved = 4
+  for i, ending in endings {
+    (from, to) = (rng.below(5), 6 + rng.below(5))
+    if ending == :scroll {
+      tab.finger_down(slider, place_of(tab, to), 10.0)
+      tab.finger_move(slider, place_of(tab, to), -110.0)
+    } else {
+      slide(tab, from, to)
+    }
+
+    match ending {
+      :lift => saved = to
+      :escape => tab.press("escape")
+      :other_tab => {
+        renamed = example.fennel_street().after(:name_product(ProductId(0), "Loaf {i}"))
+        load(tab, renamed, renamed)
+        saved = 4
+      }
+      :back_to_start => tab.finger_move(slider, place_of(tab, saved), 10.0)
+      :cancel | :scroll => {}
+    }
+
+    if ending == :cancel { tab.cancel_touch() } else { tab.finger_up() }
+    if ending == :escape { tab.tap("Almond grinder") }
+    meters = grid.in_meters(saved)
+    expect (ending, readings(tab)) == (ending, [meters, "{saved}", "{meters}."])
+  }
+}
+
+// The browser reports no change for a slider that ends where it began.
+test "a slide that ends where it began is saved, if Undo changed the reach on the way" {
+  tab = open_grinder_on_a_phone()
+  slide(tab, 4, 7)
+  tab.finger_up()
+  slide(tab, 7, 9)
+  tab.press("ctrl+z")
+  tab.finger_move(slider, place_of(tab, 7), 10.0)
+  tab.finger_up()
+  expect readings(tab) == ["3.5 m", "7", "3.5 m."]
 }
