@@ -16,6 +16,7 @@ It's written in Stet, whose pages are experimental. It has only been tried in Ch
   plan stays put on screen.
 - **Select a cell of the matrix** to light up its causes, or to record what the label says.
 - **Select a station** to set its dust, the dust's reach, and whether it's cleaned between products.
+  If a touch on the reach's slider is cancelled, or turns into scrolling, the reach goes back.
   *Try every spot* maps how the total of contact marks would change wherever it stood.
 - **Select a product** to edit its recipe, or to click out a new route. Dragging a route's line
   bends it, and dropping the line on a station adds a stop. With a keyboard, draw a new route and

@@ -90,23 +90,36 @@ view DustSettings(id: StationId, station: Station) {
         </button>
       }
     </div>
-    if not station.powders.is_empty() {
-      <div class="reach">
-        <output>"Reach: " <b>{grid.in_meters(station.reach)}</b></output>
-        <input
-          type="range"
-          aria-label="Dust reach"
-          aria-valuetext={grid.in_meters(station.reach)}
-          min="0"
-          max={stations.max_reach}
-          value={station.reach}
-          on.input={arranging.try_reach(id, value)}
-          on.change={plan.keep_trial()}
-        />
-      </div>
-    }
+    if not station.powders.is_empty() { <ReachSlider id={id} reach={station.reach}/> }
     if sentences.dust_left_out(plan.shown, id) is some(note) {
       <small class="warning left-out">{note}</small>
     }
+  </div>
+}
+
+view ReachSlider(id: StationId, reach: Reach) {
+  // After a touch is cancelled, the browser keeps the slider where the finger left it, and may yet
+  // report that as a change. So a new slider takes its place.
+  var interruptions = 0
+
+  // There's no `on.change` for a slide that ends where it began, even if Undo came in between.
+  <div class="reach">
+    <output>"Reach: " <b>{grid.in_meters(reach)}</b></output>
+    <input
+      key={@interruptions}
+      type="range"
+      aria-label="Dust reach"
+      aria-valuetext={grid.in_meters(reach)}
+      min="0"
+      max={stations.max_reach}
+      value={reach}
+      on.input={arranging.try_reach(id, value)}
+      on.change={plan.keep_trial()}
+      on.pointerup={plan.keep_trial()}
+      on.pointercancel={
+        plan.drop_trial()
+        @interruptions += 1
+      }
+    />
   </div>
 }
