@@ -79,12 +79,17 @@ pub fn corner_of(tab: BrowserTab, station: Str) -> Text {
 pub data Stored { bakery: Bakery, baseline: Bakery, unwanted: List<Allergen> = [] }
 pub Stored is Json { is_saved = true }
 
+pub fn read_stored(tab: BrowserTab) -> Stored {
+  json.decode_saved<Stored>(
+    tab.stored(:unsent, "bakery") else panic("the test has saved something")
+  )
+}
+
 const tart = ProductId(3)
 
 // Another tab salts the tart, which changes no mark, and this tab doesn't hear of it.
 pub fn miss_a_save(tab: BrowserTab) {
-  text = tab.stored(:unsent, "bakery") else panic("the test has saved something")
-  var stored = json.decode_saved<Stored>(text)
+  var stored = read_stored(tab)
   salted = stored.bakery.products[tart].recipe + [Staple.salt.id()]
   stored.bakery.apply(:set_recipe(tart, salted))
   stored.baseline.apply(:set_recipe(tart, salted))

@@ -1,9 +1,12 @@
 // A class name doesn't show that anything can be seen, so these tests read Chromium's own pixels.
 // They only run with --scripts, and leave their pictures in tmp/screenshots.
 import test_tabs { BoundingBox, BrowserTab, css, open_tab }
-import ./driver { load }
+import ./driver { drag, load, read_stored }
+import ./rules/allergens { Allergen }
+import ./rules/example
 import ./rules/fixtures { with_products }
 import ./rules/grid { Square }
+import ./rules/ingredients { Staple }
 
 data Color { r: Int, g: Int, b: Int }
 
@@ -164,5 +167,70 @@ test "twelve products on one route are seen to differ, and no line hides another
     }
 
     expect (i, i == 3 or left >= 2) == (i, true)
+  }
+}
+
+// These have the page's print styles, with backgrounds. test/printing.mjs leaves those out.
+
+test "from light or dark mode, every sign, flag, tag and swatch stands out from white paper" {
+  set_time_limit(120s)
+  screen = each(Screen.light, Screen.dark)
+  tab = open_on(screen)
+  drag(tab, "K9", "K12")
+  tab.click("Close the station")
+  tab.resize(718, 1800)
+  tab.set_printing(true)
+  picture = "paper-{screen.name}"
+  white = Color { r: 255, g: 255, b: 255 }
+  expect colors_in(tab, picture, [BoundingBox { x: 0.0, y: 0.0, width: 6.0, height: 900.0 }])
+    == [white]
+
+  flags = tab.bounding_boxes(css(".gap")).map(box => BoundingBox {
+    x: box.x + box.width - 8.0,
+    y: box.y - 3.0,
+    width: 10.0,
+    height: 10.0,
+  })
+
+  expect colors_in(tab, picture, flags).map(color => color.r - max(color.g, color.b) >= 3 * visible)
+    == [true, true, true]
+
+  // The key has one sign for the recipe, and three for possible contact.
+  for (part, count) in [
+    (".mark-in_recipe", 15 + 1),
+    (".mark-possible", 8 + 3),
+    (".tag", 1),
+    (".product .swatch", 6),
+    ("dt .swatch", 4),
+  ] {
+    colors = colors_in(tab, picture, tab.bounding_boxes(css(part)))
+    expect (part, colors.count(color => difference(color, white) >= visible)) == (part, count)
+  }
+}
+
+test "however many columns there are, every mark is on the paper and large enough to read" {
+  set_time_limit(300s)
+
+  // What A4 has inside its margins when it's upright, and US Letter when it's on its side.
+  (width, height) = each((718, 1047), (980, 740))
+  tab = open_tab("/")
+  drag(tab, "K9", "K12")
+  tab.resize(width, height)
+  tab.set_printing(true)
+  baseline = example.fennel_street()
+  moved = read_stored(tab).bakery
+
+  // A warning on the cocoa gives the torte's almond all three icons, and each new column a mark.
+  for columns in [7, 8, 12, 16, 20, 24] {
+    cocoa = moved.pantry[Staple.cocoa.id()].with_list(:may_contain, Allergen.all[..columns])
+    load(tab, moved.after(:put_ingredient(Staple.cocoa.id(), cocoa, baseline)), baseline)
+    expect tab.count(css("td .sign")) == 6 * columns
+    is_cut_off =
+      tab.bounding_boxes(css("td .sign, .tag")).any(box => box.x + box.width > F64(width))
+    expect (columns, is_cut_off or tab.overflows_horizontally(css("html"))) == (columns, false)
+    icon = tab.bounding_boxes(css("td .sign svg")).map(box => box.width).min()
+    expect (columns, (icon else 0.0) >= 12.0) == (columns, true)
+    tag = tab.bounding_box(css(".tag", text: "changed"))
+    expect (columns, max(tag.width, tag.height) >= 32.0) == (columns, true)
   }
 }
