@@ -31,6 +31,8 @@ It's written in Stet, whose pages are experimental. It has only been tried in Ch
   plans. *Start over* resets everything, the pantry and hidden columns included.
 - *Review sheet* downloads the findings, the ingredients that a recipe or a station uses, and the
   assumptions. Ctrl+Z undoes, and Escape backs out.
+- **A printout** has every sign, flag, tag and swatch, with or without background graphics, from
+  light or dark mode. A wide matrix is fitted to the paper.
 - Open tabs share one plan. A tab that has missed another's save catches up at its next change, and
   asks for that change again.
 - Each change is saved at once. A reload forgets Undo's history.

@@ -68,3 +68,6 @@ html, body { background: var(--paper) }
 .panel h2 { font: 700 19px/1.2 var(--font-heading) }
 .panel > header { display: flex; flex-wrap: wrap; align-items: center; gap: 6px 8px }
 .panel h3 { color: var(--muted-foreground); font: 600 11px var(--font-sans); letter-spacing: 0.05em; text-transform: uppercase }
+
+/* Signs, flags, tags and swatches are drawn with backgrounds, which a browser prints only if told to. */
+@media print { :root { print-color-adjust: exact; --paper: white } }

@@ -31,3 +31,9 @@ section { display: grid; grid-template-columns: minmax(0, 1fr); gap: 10px }
   .plan { position: sticky; top: 0; z-index: 5; padding-bottom: 4px; background: var(--paper) }
   section :global(:is(button, input, [tabindex])) { scroll-margin-top: min(70vw, 520px) }
 }
+
+/* Paper can't scroll, so a matrix with many columns gets its whole width. */
+@media print {
+  main:has(:global(.crowded)) { grid-template-columns: minmax(0, 1fr) }
+  section:first-of-type, .plan { position: static }
+}

@@ -31,6 +31,12 @@
   text-align: center;
 }
 
+/* On paper, icons that don't fit side by side go one above another, and a flag keeps to its column. */
+@media print {
+  .sign { flex-wrap: wrap; height: auto; min-height: 24px }
+  .gap::after { right: -2px }
+}
+
 .legend {
   display: grid;
   grid-template-columns: repeat(auto-fill, minmax(max(138px, 30%), 1fr));
@@ -42,4 +48,4 @@
 }
 
 .legend li { display: flex; align-items: center; gap: 7px; margin: 0 }
-.legend .sign { width: 22px; height: 19px }
+.legend .sign { width: 22px; height: 19px; min-height: 0 }

@@ -53,3 +53,13 @@ h2 { flex: 1 0 auto }
 @media (max-width: 500px), (max-width: 1000px) and (orientation: landscape) {
   .matrix.crowded { --names: 100px; --column: 36px }
 }
+
+/* On paper they share the width instead. Where that's narrow, a tag stands on end under its sign. */
+@media print {
+  .matrix.crowded { --column: 0px }
+  .matrix.crowded :global(td) { vertical-align: top }
+  .crowded .mark { flex-direction: column; gap: 2px; padding: 6px 1px 2px }
+  .crowded .tag { position: static; font-size: 9px }
+  @container (width < 40px) { .crowded .tag { padding: 2px 0; writing-mode: vertical-rl } }
+  .scroll-hint { display: none }
+}

@@ -60,7 +60,7 @@ pub view MatrixTable() {
     </data_table.Table>
     <HiddenColumns/>
     if @is_crowded {
-      <small class="muted">
+      <small class="muted scroll-hint">
         "There are {plan.allergens.size} columns. Scroll sideways for any that are out of view."
       </small>
     }
