@@ -37,6 +37,13 @@ It's written in Stet, whose pages are experimental. It has only been tried in Ch
   asks for that change again.
 - Each change is saved at once. A reload forgets Undo's history.
 
+These must always hold.
+
+- Clicking to select never moves a station or bends a route.
+- Once she has left a field or a gesture has ended, the page shows what's saved, and the sheet agrees.
+  *New ingredient* and *Or type a square* keep their text, since each waits for its own button.
+- Every mark on screen is also on paper.
+
 ## What counts as contact
 
 These are the rules.
@@ -109,10 +116,6 @@ These must always hold.
 
 ## Hiding a column
 
-**A question for the owner.** The request was that she can hide any column, but no mark, flag or
-changed cell may ever be without one. Where the two clash, the older rule is kept. So none of the
-example's seven can be hidden until its marks have gone. Should that rule give way instead?
-
 - *Columns* lists, in order, the allergens that have a column by the rule above. She can hide any of
   them, the first seven included, unless it has a mark, a flag or a changed cell. A label that only
   names the allergen doesn't stop her.
@@ -160,10 +163,17 @@ had twelve, or by an earlier version of the page.
 Dust has **eight colors**. The four starting powders keep theirs, and her own take turns with the other
 four, so a fifth repeats one. The pantry itself has no limit.
 
-The owner also accepts these two limits.
+The owner also accepts these limits.
 
 - If two tabs save within a few milliseconds, one change can be lost, with no notice.
 - A reload forgets a route that isn't finished, and a name that's still being typed.
+- Where routes share a square, a press takes the selected product's, or else the earliest product's.
+- Backspace in an empty list field removes its last entry.
+- Arrow keys move the focused station, even with Alt or while she draws. A pinch on a station drags it.
+- Two products may share a name.
+- One station twice in a row counts as two stops.
+- After a new baseline, no list mentions a label that declares an untraced allergen.
+- High-contrast colors aren't supported.
 
 ## The rules that it keeps
 
@@ -258,6 +268,13 @@ These hold for any plan, whenever the page comes to an answer. They share four g
   the marks and the red flag can be seen.
 - **Twelve products can be told apart.** Screenshots show twelve colors in the matrix, and a line of
   each color where they all share a route, in light and dark mode.
+- **A click only selects, and the plan stays put while she holds something.** Tests aim at points of
+  the screen, by mouse and by emulated touch, in four windows with different panels and scrolls.
+- **The page shows what's saved.** Tests leave each list's field in ten ways, and end touches on the
+  reach's slider in six, and then read the page and the sheet. Also which choice Enter takes.
+- **Every mark is on paper.** A script prints the example with and without background graphics, and
+  expects the same PDF. Screenshots show the marks on white, and up to 24 columns are measured to fit
+  A4 upright and US Letter on its side.
 - Every starting ingredient's allergen, against a list that's written apart from the code's.
 - That a plan from before the pantry opens as it was. The test reads one that the earlier page saved.
 - **Hiding or showing a column alters nothing else.** Her choice is kept outside the plan and its
@@ -282,14 +299,15 @@ These hold for any plan, whenever the page comes to an answer. They share four g
   ways and dust that's left out.
 
 To check it all, run `stet prove --thorough` and `stet test --thorough --scripts`. The page tests
-need Chromium. Those that read screenshots start host/pictures.mjs, so they need `--scripts`.
+need Chromium. Those that read screenshots start host/pictures.mjs, so they need `--scripts`, as
+does test/printing.mjs. That looks for `chromium` on the PATH, unless CHROME_PATH is set.
 
 ## The code
 
 | In site/src | Has |
 |-|-|
 | rules/ | The rules and their claims, with no vars or views. Start at contact.stet and matrix.stet. The pantry is in ingredients.stet, hiding is in columns.stet, and the notes on guesses are in guesses.stet. |
-| state/ | The saved plan, the selection, and any drag or draft that's under way. |
+| state/ | The saved plan, the selection, and any drag, draft or typed name that's under way. |
 | floor/ | The drawing of the plan. |
 | panels/ | The matrix and the other panels. |
 
