@@ -2,7 +2,8 @@
 import random
 import test_tabs { BrowserTab, css, open_tab }
 import ./driver {
-  affected, corner_of, drag, load, missing, notice, open_ingredient, sheet_lines, signs, tap_square,
+  affected, corner_of, drag, load, missing, notice, open_ingredient, sheet_lines, sign, signs,
+  tap_square,
 }
 import ./rules/example
 import ./rules/products { ProductId }
@@ -41,6 +42,29 @@ test "a click on the title records Tahini in the sourdough" {
   tab.click(css("h1"))
   expect signs(tab, "Sourdough loaf") == "R . . R! . . ."
   expect affected(tab) == ["Sourdough loaf"] and missing(tab) == 4
+}
+
+test "a click on another product records the name for the one that she was typing in" {
+  tab = type_for_sourdough("Tahini")
+  tab.click("Meringue")
+  expect sign(tab, "Sourdough loaf, sesame") == "R!"
+  expect affected(tab) == ["Sourdough loaf"] and missing(tab) == 4
+  expect tab.value("Product name") == "Meringue" and tab.value("Recipe") == ""
+  expect tab.texts(css(".chip")) == ["Eggs ×", "Sugar ×", "Vanilla ×"]
+}
+
+test "closing the panel moves a typed allergen from one list to the other, in one step" {
+  set_time_limit(120s)
+  tab = type_for_butter("milk")
+  tab.click("Close the ingredient")
+  products: List<Text> = ["Croissant", "Frangipane tart", "Hazelnut torte", "Meringue"]
+  expect sheet_lines(tab).has("- Butter. Contains: none entered. May contain: milk.")
+  expect products.map(product => sign(tab, "{product}, milk")) == ["S", "S", "S", ".?"]
+  expect affected(tab) == products and missing(tab) == 3
+  tab.click("Undo")
+  expect sheet_lines(tab).has("- Butter. Contains: milk. May contain: none entered.")
+  expect products.map(product => sign(tab, "{product}, milk")) == ["R", "R", "R", "E"]
+  expect affected(tab) == [] and tab.is_disabled("Undo")
 }
 
 test "Tab or Enter clears text that names nothing, and says so" {

@@ -69,6 +69,19 @@ test "a warning on Butter outlasts the grinder's dust, and lights nothing" {
     and tags(tab, cell) == ["changed"]
 }
 
+test "a cell with both dust and a supplier's warning lists both, and lights the dust" {
+  set_time_limit(120s)
+  tab = open_tab("/")
+  warn(tab, "Butter", "Almond")
+  tab.click("Croissant, almond")
+  expect tab.texts(css("#trace :is(.finding, .cause, .supplier)")) == [
+    "Contact is possible, and is lit on the plan. A supplier also warns of it, so no move can clear the mark.",
+    "Crosses the dust from Almond grinder at G7–P7, between Pastry bench and Deck oven",
+    "The supplier of Butter says it may contain almond.",
+  ]
+  expect tab.attribute(css(".lit-stretch"), "d") == "M260 260L620 260"
+}
+
 fn expect_soy_warning(tab: BrowserTab) {
   expect column(tab, "soy") == "S! S! S! ES! R ." and missing(tab) == 6
   expect affected(tab) == ["Sourdough loaf", "Sesame bagel", "Croissant"]

@@ -1,5 +1,5 @@
 import test_tabs { BoundingBox, css, open_tab }
-import ../driver { click_squares, load, sign, signs }
+import ../driver { affected, click_squares, drag, load, missing, sign, signs, tags }
 import ../rules/example { fennel_street }
 import ../rules/fixtures { at, move, stock }
 import ../rules/ingredients { Ingredient }
@@ -17,6 +17,23 @@ test "the matrix matches the example bakery, as worked out by hand" {
   expect signs(tab, "Frangipane tart") == "R R E . R R E!"
   expect signs(tab, "Hazelnut torte") == "E ED R . R R R"
   expect signs(tab, "Meringue") == "E! D . . E R ."
+}
+
+test "sorted rows keep their own tags during a change, and their order isn't saved" {
+  set_time_limit(120s)
+  tab = open_tab("/")
+  by_name: List<Text> = [
+    "Croissant", "Frangipane tart", "Hazelnut torte", "Meringue", "Sesame bagel", "Sourdough loaf",
+  ]
+  tab.click("Product")
+  expect tab.texts(css(".product")) == by_name and tab.is_disabled("Undo")
+  drag(tab, "K9", "K5")
+  expect tab.texts(css(".product")) == by_name
+  expect by_name.map(product => tags(tab, "{product}, almond").join(""))
+    == ["", "", "", "changed", "new", "new"]
+  expect affected(tab) == ["Sourdough loaf", "Sesame bagel", "Meringue"] and missing(tab) == 5
+  tab.reload()
+  expect tab.texts(css(".product"))[0] == "Sourdough loaf"
 }
 
 test "a route that has lost its stations is pointed out, though its bends are left" {
@@ -126,8 +143,8 @@ test "all 24 columns can be reached with the product's name in view, and the pag
   tab.set_reduced_motion(true)
   tab.resize(width, height)
   load(tab, bakery, fennel_street())
-  expect tab.count(css(".matrix th")) == 1 + 24 and driver.missing(tab) == 48
-  expect driver.affected(tab) == ["Sourdough loaf", "Sesame bagel"]
+  expect tab.count(css(".matrix th")) == 1 + 24 and missing(tab) == 48
+  expect affected(tab) == ["Sourdough loaf", "Sesame bagel"]
 
   tab.scroll_by("Sesame bagel, wheat", 2000.0, 0.0)
   (name, cell) = (tab.bounding_box("Sesame bagel"), tab.bounding_box("Sesame bagel, molluscs"))

@@ -1,5 +1,5 @@
 import test_tabs { css, open_tab }
-import ../driver { corner_of, drag, signs }
+import ../driver { corner_of, drag, missing, sign, signs, tags }
 
 with test_tabs
 
@@ -19,6 +19,16 @@ test "moving the almond grinder lists the labels that it affects" {
 
   // The torte is out of the dust, but still shares a bench and a rack with the tart.
   expect signs(tab, "Hazelnut torte") == "E E R . R R R"
+}
+
+test "an allergen that leaves the recipe is a new mark, if it can still arrive by contact" {
+  tab = open_tab("/")
+  cell = "Meringue, egg"
+  for target in ["Meringue", "Remove: Eggs", cell] { tab.click(target) }
+  expect sign(tab, cell) == "E" and tags(tab, cell) == ["new"] and missing(tab) == 3
+  expect tab.texts(css(".cause")) == ["Shares Pastry rack with Croissant"]
+  expect tab.texts(css(".affected li"))
+    == ["Meringue Egg has left the recipe, but contact is possible, and the label says “contains”."]
 }
 
 test "a new baseline settles the changes, and keeps the gaps" {

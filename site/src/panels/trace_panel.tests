@@ -41,3 +41,18 @@ test "an ingredient is named, and an empty cell isn't called safe" {
   expect tab.texts(css(".finding"))
     == ["No contact is traced under your assumptions. That doesn't rule it out."]
 }
+
+test "the finding says whether contact comes on top of the recipe, and how many causes it has" {
+  tab = open_tab("/")
+  tab.click("Sourdough loaf, wheat")
+  expect tab.texts(css(".finding")) == [
+    "It's in the recipe, as wheat flour. No move can change that. It could also arrive by contact:",
+  ]
+  causes = tab.texts(css(".cause"))
+  expect causes.size == 11 and causes[0] == "Stops at Flour sieve, which raises the dust"
+  tab.click("Croissant, almond")
+  expect tab.texts(css(".finding")) == ["Contact is possible. Its one cause is lit on the plan."]
+  tab.click("Frangipane tart, soy")
+  expect tab.texts(css(".finding"))
+    == ["Contact is possible. The mark stays until the last of its 2 causes is gone."]
+}
