@@ -8,8 +8,8 @@ import ./names { Name }
 import ./products { ProductId, Step }
 import ./stations { Kind, Reach, Station, StationId }
 
-table Place | title: Name | kind: Kind | x: X | y: Y | powders: List<Staple> | reach: Reach
-    | is_cleaned: Bool {
+pub table ExampleStation | title: Name | kind: Kind | x: X | y: Y | powders: List<Staple>
+    | reach: Reach | is_cleaned: Bool {
   sieve        | "Flour sieve"    | :sieve   | 1  | 1  | [:flour]            | 2 | true
   spiral       | "Spiral mixer"   | :mixer   | 5  | 1  | [:flour]            | 2 | false
   bread_bench  | "Bread bench"    | :bench   | 9  | 1  | [:flour]            | 1 | false
@@ -26,84 +26,91 @@ table Place | title: Name | kind: Kind | x: X | y: Y | powders: List<Staple> | r
   cake_rack    | "Cake rack"      | :rack    | 20 | 13 | []                  | 2 | false
 }
 
-// The labels declare each recipe correctly. `warnings` is what they say that it may contain.
-data Line { name: Name, recipe: List<Staple>, warnings: List<Allergen>, route: List<Step> }
+// The labels declare each recipe correctly. `may_contain` is the rest of what they say.
+data ExampleProduct {
+  name: Name,
+  recipe: List<Staple>,
+  may_contain: List<Allergen>,
+  route: List<Step>,
+}
 
-const lines: List<Line> = [
-  Line {
+const example_products: List<ExampleProduct> = [
+  ExampleProduct {
     name: "Sourdough loaf",
     recipe: [:flour, :salt],
-    warnings: [:sesame],
+    may_contain: [:sesame],
     route: stops([:sieve, :spiral, :bread_bench, :deck_oven, :bread_rack, :packing]),
   },
-  Line {
+  ExampleProduct {
     name: "Sesame bagel",
     recipe: [:flour, :sesame_seeds, :yeast, :salt],
-    warnings: [],
+    may_contain: [],
     route: stops([:sieve, :spiral, :bread_bench, :deck_oven, :bread_rack, :packing]),
   },
-  Line {
+  ExampleProduct {
     name: "Croissant",
     recipe: [:flour, :butter, :eggs, :yeast],
-    warnings: [],
+    may_contain: [],
     route: stops([:sieve, :pastry_bench, :deck_oven, :pastry_rack, :packing]),
   },
-  Line {
+  ExampleProduct {
     name: "Frangipane tart",
     recipe: [:flour, :ground_almonds, :butter, :eggs, :pears],
-    warnings: [:hazelnut],
+    may_contain: [:hazelnut],
     route: stops([:sieve, :pastry_bench, :grinder, :cake_bench, :cake_oven, :cake_rack, :packing]),
   },
-  Line {
+  ExampleProduct {
     name: "Hazelnut torte",
     recipe: [:ground_hazelnuts, :butter, :eggs, :cocoa, :soy_lecithin],
-    warnings: [:wheat, :almond],
+    may_contain: [:wheat, :almond],
     route: stops([:cake_mixer, :cake_bench, :cake_oven, :cake_rack, :packing]),
   },
-  Line {
+  ExampleProduct {
     name: "Meringue",
     recipe: [:eggs, :sugar, :vanilla],
-    warnings: [:almond, :milk],
+    may_contain: [:almond, :milk],
     route: stops([:whisk, :cake_oven, :pastry_rack, :packing]),
   },
 ]
 
-fn Place.id(self) -> StationId { StationId(Int(self)) }
+pub fn ExampleStation.id(self) -> StationId { StationId(Int(self)) }
 
-fn stops(places: [Place]) -> List<Step> { places.map(place => Step.stop(place.id())) }
+fn stops(route: [ExampleStation]) -> List<Step> { route.map(stop => Step.stop(stop.id())) }
 
 pub fn fennel_street() -> Bakery {
   var bakery = Bakery()
-  for place in Place.all {
-    add_place(edit bakery, place) catch _ { panic("the example's stations overlap") }
+  for entry in ExampleStation.all {
+    add_station(edit bakery, entry) catch _ { panic("the example's stations overlap") }
   }
 
-  for index, line in lines {
-    add_line(edit bakery, ProductId(index), line) catch _ { panic("every place is on the floor") }
+  for index, product in example_products {
+    add_product(edit bakery, ProductId(index), product) catch _ {
+      panic("every stop is on the floor")
+    }
   }
 
   bakery
 }
 
-fn add_place(edit bakery: Bakery, place: Place) {
+fn add_station(edit bakery: Bakery, entry: ExampleStation) {
   station = Station {
-    name: place.title,
-    kind: place.kind,
-    corner: Square { x: place.x, y: place.y },
-    powders: ingredients.ids(place.powders),
-    reach: place.reach,
-    is_cleaned: place.is_cleaned,
+    name: entry.title,
+    kind: entry.kind,
+    corner: Square { x: entry.x, y: entry.y },
+    powders: ingredients.ids(entry.powders),
+    reach: entry.reach,
+    is_cleaned: entry.is_cleaned,
   }
 
-  bakery.apply(:put_station(place.id(), station))
+  bakery.apply(:put_station(entry.id(), station))
 }
 
-fn add_line(edit bakery: Bakery, id: ProductId, line: Line) {
-  bakery.apply(:name_product(id, line.name))
-  bakery.apply(:set_recipe(id, ingredients.ids(line.recipe)))
-  bakery.apply(:set_route(id, line.route))
-  for allergen in line.warnings { bakery.apply(:reword(id, allergen, :may_contain)) }
-  for allergen in line.recipe.flat_map(staple => staple.contains) {
+fn add_product(edit bakery: Bakery, id: ProductId, product: ExampleProduct) {
+  bakery.apply(:name_product(id, product.name))
+  bakery.apply(:set_recipe(id, ingredients.ids(product.recipe)))
+  bakery.apply(:set_route(id, product.route))
+  for allergen in product.may_contain { bakery.apply(:reword(id, allergen, :may_contain)) }
+  for allergen in product.recipe.flat_map(staple => staple.contains) {
     bakery.apply(:reword(id, allergen, :contains))
   }
 }

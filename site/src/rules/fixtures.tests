@@ -1,4 +1,5 @@
-// Small bakeries for the tests, whose answers can be worked out by hand.
+// Small bakeries, whose answers can be worked out by hand, and other helpers that need no page.
+import random
 import ./bakery { Bakery }
 import ./example
 import ./grid { Square, X, Y }
@@ -13,6 +14,8 @@ pub const loaf = ProductId(1)
 pub const tart = ProductId(2)
 
 pub fn at(x: X, y: Y) -> Square { Square { x, y } }
+
+pub fn one_of<T: Copy>(edit rng: random.Rng, choices: [T]) -> T { choices[rng.below(choices.size)] }
 
 // The loaf goes straight along the top row, from the mixer to the oven. The grinder is far below.
 pub fn small_bakery() -> Bakery {
