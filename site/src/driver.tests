@@ -4,8 +4,8 @@ import test_tabs { BrowserTab, css, role }
 import ./rules/allergens { Allergen }
 import ./rules/bakery { Bakery }
 import ./rules/columns
+import ./rules/example { frangipane_tart }
 import ./rules/ingredients { Staple }
-import ./rules/products { ProductId }
 
 // Reads a product's signs, for wheat, almond, hazelnut, sesame, milk, egg and soy. R is the recipe,
 // E is shared equipment, D is dust and S is a supplier. ! is missing from the label, and ? is only
@@ -85,14 +85,12 @@ pub fn read_stored(tab: BrowserTab) -> Stored {
   )
 }
 
-const tart = ProductId(3)
-
 // Another tab salts the tart, which changes no mark, and this tab doesn't hear of it.
 pub fn miss_a_save(tab: BrowserTab) {
   var stored = read_stored(tab)
-  salted = stored.bakery.products[tart].recipe + [Staple.salt.id()]
-  stored.bakery.apply(:set_recipe(tart, salted))
-  stored.baseline.apply(:set_recipe(tart, salted))
+  salted = stored.bakery.products[frangipane_tart].recipe + [Staple.salt.id()]
+  stored.bakery.apply(:set_recipe(frangipane_tart, salted))
+  stored.baseline.apply(:set_recipe(frangipane_tart, salted))
   tab.store(:unsent, "bakery", json.encode(stored), is_heard: false)
 }
 

@@ -6,7 +6,6 @@ import ./driver {
   tap_square,
 }
 import ./rules/example
-import ./rules/products { ProductId }
 
 with test_tabs
 
@@ -187,7 +186,7 @@ test "removing a chip isn't leaving the field, and Enter still takes the first m
 test "text that's typed for a product goes with it, if another tab removes that product" {
   tab = type_for_sourdough("Tahini")
   bakery = example.fennel_street()
-  load(tab, bakery.after(:remove_product(ProductId(0))), bakery)
+  load(tab, bakery.after(:remove_product(example.sourdough_loaf)), bakery)
   load(tab, bakery, bakery)
   tab.click("Egg whisk")
   expect affected(tab) == [] and tab.is_disabled("Undo")

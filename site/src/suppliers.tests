@@ -7,8 +7,7 @@ import ./driver {
 import ./rules/example { fennel_street }
 import ./rules/fixtures { stock }
 import ./rules/ingredients { Ingredient }
-import ./rules/products { ProductId }
-import ./rules/stations { Station, StationId }
+import ./rules/stations { Station }
 
 with test_tabs
 
@@ -171,9 +170,9 @@ test "starting over takes her own powder out of every panel that's showing it" {
     is_powder: true,
   })
 
-  bakery.apply(:set_recipe(ProductId(0), [mix]))
-  bakery.apply(:put_station(StationId(0), Station {
-    ..bakery.stations[StationId(0)],
+  bakery.apply(:set_recipe(example.sourdough_loaf, [mix]))
+  bakery.apply(:put_station(example.flour_sieve, Station {
+    ..bakery.stations[example.flour_sieve],
     powders: [mix],
   }))
 

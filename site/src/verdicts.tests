@@ -3,11 +3,9 @@
 import test_tabs { BrowserTab, css, open_tab }
 import ./driver { click_squares, drag, load, signs }
 import ./rules/bakery { Bakery }
-import ./rules/example { fennel_street }
+import ./rules/example { fennel_street, meringue, spiral_mixer }
 import ./rules/ingredients { ids }
 import ./rules/matrix { Mark }
-import ./rules/products { ProductId }
-import ./rules/stations { StationId }
 
 with test_tabs
 
@@ -51,7 +49,6 @@ test "a cell whose mark has gone only says that no contact is traced" {
 
 // The example, with this mark for sesame in the meringue. The bagel is made in the spiral mixer.
 fn with_sesame(mark: Mark) -> Bakery {
-  (meringue, spiral_mixer) = (ProductId(5), StationId(1))
   match mark {
     :in_recipe => fennel_street().after(:set_recipe(meringue, ids([:tahini])))
     :possible => fennel_street().after(:set_route(meringue, [:stop(spiral_mixer)]))

@@ -1,10 +1,9 @@
 import test_tabs { BoundingBox, css, open_tab }
 import ../driver { affected, click_squares, drag, load, missing, sign, signs, tags }
-import ../rules/example { fennel_street }
+import ../rules/example { ExampleStation, fennel_street }
 import ../rules/fixtures { at, move, stock }
 import ../rules/ingredients { Ingredient }
 import ../rules/products { Step }
-import ../rules/stations { StationId }
 
 with test_tabs
 
@@ -49,9 +48,9 @@ test "the matrix and the sheet warn of just the routes with under two stops, wha
   tab = open_tab("/")
   for stops in 0..=3 {
     for bends in 0..=2 {
-      route = List.filled_by(stops, i => Step.stop(StationId(i)))
+      route = List.filled_by(stops, i => Step.stop(ExampleStation.all[i].id()))
         + List.filled_by(bends, i => Step.bend(at(i, 15)))
-      bakery = fennel_street().after(:set_route(ProductId(0), route))
+      bakery = fennel_street().after(:set_route(example.sourdough_loaf, route))
       load(tab, bakery, bakery)
       is_partial = stops < 2 and not route.is_empty()
       warning = if route.is_empty() {
@@ -74,11 +73,11 @@ test "the matrix and the sheet warn of just the routes with under two stops, wha
 
 test "a route out of a walled-in station always has one warning, and its panel has each stretch" {
   set_time_limit(120s)
-  (whisk, mixer, bench, oven) = (StationId(9), StationId(10), StationId(11), StationId(12))
+  (whisk, mixer, oven) = (example.egg_whisk, example.cake_mixer, example.cake_oven)
   var walled = fennel_street()
   move(edit walled, mixer, at(2, 14))
   move(edit walled, whisk, at(0, 14))
-  move(edit walled, bench, at(0, 12))
+  move(edit walled, example.cake_bench, at(0, 12))
   cases: List<(List<Step>, Text, Int)> = [
     ([:stop(whisk)], "Route incomplete", 0),
     ([:stop(whisk), :bend(at(6, 14))], "Route incomplete", 1),
@@ -93,7 +92,7 @@ test "a route out of a walled-in station always has one warning, and its panel h
   tab = open_tab("/")
   tab.click("Meringue")
   for (route, warning, stretches) in cases {
-    bakery = walled.after(:set_route(ProductId(5), route))
+    bakery = walled.after(:set_route(example.meringue, route))
     load(tab, bakery, bakery)
     expect (route, tab.texts(css(".product .warning")).join("")) == (route, warning)
     expect (route, tab.count(css(".inspector .blocked"))) == (route, stretches)
@@ -104,7 +103,7 @@ test "a tag stays on one line and within its own column, on any screen" {
   set_time_limit(120s)
   tab = open_tab("/")
   tab.set_reduced_motion(true)
-  load(tab, fennel_street().after(:set_route(ProductId(5), [])), fennel_street())
+  load(tab, fennel_street().after(:set_route(example.meringue, [])), fennel_street())
   for (width, height) in [(360, 740), (390, 800), (667, 375), (1024, 768), (1920, 950)] {
     tab.resize(width, height)
     cell = tab.bounding_box("Meringue, almond")
@@ -118,7 +117,7 @@ test "a column that only a label names goes with its wording, and takes its open
   tab = open_tab("/")
   load(
     tab,
-    fennel_street().after(:reword(ProductId(2), :brazil_nut, :may_contain)),
+    fennel_street().after(:reword(example.croissant, :brazil_nut, :may_contain)),
     fennel_street(),
   )
   expect tab.texts(css("th")).last() == "Brazil nut" and sign(tab, "Croissant, Brazil nut") == ".?"
@@ -138,7 +137,12 @@ test "all 24 columns can be reached with the product's name in view, and the pag
   (width, height) = each((1440, 900), (390, 800))
   var bakery = fennel_street()
   everything = stock(edit bakery, Ingredient { name: "Everything", contains: Allergen.all })
-  bakery.apply(:set_recipe(ProductId(0), bakery.products[ProductId(0)].recipe + [everything]))
+  bakery.apply(
+    :set_recipe(
+      example.sourdough_loaf,
+      bakery.products[example.sourdough_loaf].recipe + [everything],
+    )
+  )
   tab = open_tab("/")
   tab.set_reduced_motion(true)
   tab.resize(width, height)

@@ -4,7 +4,6 @@ import test_tabs { BrowserTab, css, open_blank_tab }
 import ../driver { affected, load, missing, sheet_lines, signs }
 import ../rules/example
 import ../rules/grid
-import ../rules/products { ProductId }
 import ../rules/stations
 
 with test_tabs
@@ -100,7 +99,7 @@ test "however one touch after another ends, the panel, the slider and the sheet 
       :lift => saved = to
       :escape => tab.press("escape")
       :other_tab => {
-        renamed = example.fennel_street().after(:name_product(ProductId(0), "Loaf {i}"))
+        renamed = example.fennel_street().after(:name_product(example.sourdough_loaf, "Loaf {i}"))
         load(tab, renamed, renamed)
         saved = 4
       }

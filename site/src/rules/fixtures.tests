@@ -7,6 +7,7 @@ import ./ingredients { Ingredient, IngredientId, Staple, ids }
 import ./products { ProductId, Step }
 import ./stations { Station, StationId }
 
+// These are the small bakery's. The example's own are named in ./example.tests.
 pub const mixer = StationId(1)
 pub const oven = StationId(2)
 pub const grinder = StationId(3)
@@ -54,7 +55,7 @@ pub fn move(edit bakery: Bakery, id: StationId, corner: Square) {
 // The example's floor, and a product with each of these ids on the sourdough's route.
 pub fn with_products(ids: [Int]) -> Bakery {
   var bakery = example.fennel_street()
-  route = copy bakery.products[ProductId(0)].route
+  route = copy bakery.products[example.sourdough_loaf].route
   for id in bakery.products.keys() { bakery.apply(:remove_product(id)) }
   for id in ids {
     bakery.apply(:name_product(ProductId(id), "Bread {id}"))

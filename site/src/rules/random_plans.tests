@@ -73,7 +73,7 @@ pub fn crowded(seed: u32) -> Bakery {
     }
   }
 
-  for id in [ProductId(1), ProductId(5)] {
+  for id in [example.sesame_bagel, example.meringue] {
     var route = bakery.products[id].route
     route.insert(rng.below(route.size + 1), :bend(Square.nearest(rng.below(12), rng.below(11))))
     bakery.apply(:set_route(id, route))
@@ -103,7 +103,7 @@ pub fn rearranged(seed: u32) -> (Bakery, Bakery) {
   for _ in 0..6 { put_anywhere(edit bakery, edit rng) }
   redrawn = ProductId(rng.below(6))
   bakery.apply(
-    :set_route(redrawn, bakery.products[redrawn].route + [Step.stop(ExampleStation.sieve.id())])
+    :set_route(redrawn, bakery.products[redrawn].route + [Step.stop(example.flour_sieve)])
   )
   assumed = Move.assume(:packing, :hazelnut, 0, true)
   bakery.apply(change_for(bakery, assumed) else panic("no station was removed"))

@@ -3,15 +3,11 @@ import json
 import test_tabs { BrowserTab, open_tab }
 import ../driver { Stored, drag }
 import ../rules/bakery { Bakery }
-import ../rules/example { fennel_street }
+import ../rules/example { ExampleStation, croissant, fennel_street, pastry_bench }
 import ../rules/fixtures { at }
 import ../rules/ingredients { ids }
-import ../rules/products { ProductId, Step }
 
 with test_tabs
-
-const pastry_bench = StationId(5)
-const croissant = ProductId(2)
 
 fn expect_saved(tab: BrowserTab, bakery: Bakery) {
   stored = json.decode_saved<Stored>(tab.stored(:unsent, "bakery") else "")
@@ -68,9 +64,9 @@ test "a new sieve or grinder raises its usual dust, and takes no other station's
   }
 
   var expected = fennel_street()
-  expected.apply(:remove_station(StationId(13)))
-  expected.apply(:put_station(StationId(14), sieve))
-  expected.apply(:put_station(StationId(15), grinder))
+  expected.apply(:remove_station(example.cake_rack))
+  expected.apply(:put_station(StationId(ExampleStation.all.size), sieve))
+  expected.apply(:put_station(StationId(ExampleStation.all.size + 1), grinder))
   expect_saved(tab, expected)
 }
 

@@ -1,7 +1,6 @@
 import test_tabs { BrowserTab, css, open_tab, role }
 import ../driver { corner_of, drag, signs }
 import ../rules/fixtures
-import ../rules/stations { StationId }
 
 with test_tabs
 
@@ -78,7 +77,7 @@ test "a tab that slept through another's save doesn't erase it by hiding or show
 
 fn miss_tahini_in_the_meringue(tab: BrowserTab) {
   var stored = json.decode_saved<Saved>(tab.stored(:unsent, "bakery") else "")
-  stored.bakery.apply(:set_recipe(ProductId(5), ingredients.ids([:eggs, :sugar, :tahini])))
+  stored.bakery.apply(:set_recipe(example.meringue, ingredients.ids([:eggs, :sugar, :tahini])))
   tab.store(:unsent, "bakery", json.encode(stored), is_heard: false)
 }
 
@@ -140,8 +139,10 @@ const before_the_pantry: Str = embed "before_the_pantry.json"
 
 test "a plan from before the pantry has the same ingredients, dust and baseline" {
   var expected = first_visit()
-  expected.bakery.apply(:set_recipe(ProductId(0), ingredients.ids([:flour, :salt, :spelt])))
-  fixtures.move(edit expected.bakery, StationId(6), fixtures.at(10, 11))
+  expected.bakery.apply(:set_recipe(example.sourdough_loaf, ingredients.ids([
+    :flour, :salt, :spelt,
+  ])))
+  fixtures.move(edit expected.bakery, example.almond_grinder, fixtures.at(10, 11))
   expect json.decode_saved<Saved>(before_the_pantry) == expected
 }
 
