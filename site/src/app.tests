@@ -1,5 +1,5 @@
 import test_tabs { BoundingBox, css, open_tab }
-import ./driver { drag, signs }
+import ./driver { drag, signs, store_text, stored_text }
 
 with test_tabs
 
@@ -104,8 +104,8 @@ test "every panel fits a phone, whatever the stations, products and ingredients 
   long = each("by the door ", "W").repeat(40).first_bytes(70)
   tab = open_tab("/")
   drag(tab, "K9", "K5")
-  text = tab.stored(:unsent, "bakery") else ""
-  tab.store(:unsent, "bakery", text.replace(`"name":"`, `"name":"` + long))
+  text = stored_text(tab) else ""
+  store_text(tab, text.replace(`"name":"`, `"name":"` + long))
   tab.resize(360, 740)
   for target in [
     "Close the station",

@@ -2,10 +2,10 @@
 import json { Json }
 import test_tabs { BrowserTab, css, role }
 import ./rules/allergens { Allergen }
-import ./rules/bakery { Bakery }
+import ./rules/bakery { Bakery, Change }
 import ./rules/columns
-import ./rules/example { frangipane_tart }
 import ./rules/ingredients { Staple }
+import ./rules/products { ProductId }
 
 // Reads a product's signs, for wheat, almond, hazelnut, sesame, milk, egg and soy. R is the recipe,
 // E is shared equipment, D is dust and S is a supplier. ! is missing from the label, and ? is only
@@ -76,29 +76,46 @@ pub fn corner_of(tab: BrowserTab, station: Str) -> Text {
   "{Char(u8(65 + numbers[0] / 40))}{numbers[1] / 40 + 1}"
 }
 
+// The saved plan as it stands in the browser's storage, if anything has been saved.
+pub fn stored_text(tab: BrowserTab) -> Text? { tab.stored(:unsent, "bakery") }
+
+// The page takes this for another tab's save.
+pub fn store_text(tab: BrowserTab, text: Str?, is_heard: Bool = true) {
+  tab.store(:unsent, "bakery", text, is_heard: is_heard)
+}
+
 pub data Stored { bakery: Bakery, baseline: Bakery, unwanted: List<Allergen> = [] }
 pub Stored is Json { is_saved = true }
 
 pub fn read_stored(tab: BrowserTab) -> Stored {
-  json.decode_saved<Stored>(
-    tab.stored(:unsent, "bakery") else panic("the test has saved something")
-  )
+  json.decode_saved<Stored>(stored_text(tab) else panic("the test has saved something"))
 }
 
-// Another tab salts the tart, which changes no mark, and this tab doesn't hear of it.
-pub fn miss_a_save(tab: BrowserTab) {
+// Another tab saves this plan, and this tab hears of it.
+pub fn load(tab: BrowserTab, plan: Bakery, baseline: Bakery, unwanted: [Allergen] = []) {
+  store_text(tab, json.encode(Stored { bakery: plan, baseline, unwanted }))
+}
+
+// Another tab adds an ingredient to a recipe, and this tab doesn't hear of it.
+pub fn miss_a_save(tab: BrowserTab, product: ProductId, added: Staple, in_baseline: Bool = false) {
   var stored = read_stored(tab)
-  salted = stored.bakery.products[frangipane_tart].recipe + [Staple.salt.id()]
-  stored.bakery.apply(:set_recipe(frangipane_tart, salted))
-  stored.baseline.apply(:set_recipe(frangipane_tart, salted))
-  tab.store(:unsent, "bakery", json.encode(stored), is_heard: false)
+  change = Change.set_recipe(product, stored.bakery.products[product].recipe + [added.id()])
+  stored.bakery.apply(change)
+  if in_baseline { stored.baseline.apply(change) }
+  store_text(tab, json.encode(stored), is_heard: false)
 }
 
-// Downloads the review sheet, and returns its lines.
-pub fn sheet_lines(tab: BrowserTab) -> List<Text> {
+pub fn last_sheet(tab: BrowserTab) -> Text {
+  tab.downloads().last()?.text() else panic("the test has downloaded a sheet")
+}
+
+pub fn download_sheet(tab: BrowserTab) -> Text {
   tab.click("Review sheet")
-  sheet = tab.downloads().last() else panic("the button downloads a sheet")
-  sheet.text().lines().map(line => "{line}")
+  last_sheet(tab)
+}
+
+pub fn sheet_lines(tab: BrowserTab) -> List<Text> {
+  download_sheet(tab).lines().map(line => "{line}")
 }
 
 // Puts the cake mixer at C15, the egg whisk at A15 and the cake bench at A13, and doesn't let go.
@@ -106,11 +123,6 @@ pub fn wall_in_the_whisk(tab: BrowserTab) {
   drag(tab, "D14", "C15")
   drag(tab, "B11", "A15")
   carry(tab, "I14", "A13")
-}
-
-// Another tab saves this plan, and this tab hears of it.
-pub fn load(tab: BrowserTab, plan: Bakery, baseline: Bakery) {
-  tab.store(:unsent, "bakery", json.encode(Stored { bakery: plan, baseline }))
 }
 
 // Adds to a field of chips, such as "Recipe" or "It may contain".

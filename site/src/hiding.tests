@@ -1,9 +1,8 @@
 // Hiding a column, from the menu to the matrix, the sheet and the saved plan.
-import json
 import test_tabs { BrowserTab, css, open_tab, role }
 import ./driver {
-  Stored, add_ingredient, affected, columns_after_soy, drag, load, missing, open_ingredient,
-  sheet_lines,
+  add_ingredient, affected, columns_after_soy, drag, load, missing, open_ingredient, read_stored,
+  sheet_lines, store_text, stored_text,
 }
 import ./rules/allergens { Allergen }
 import ./rules/bakery { Bakery }
@@ -20,7 +19,7 @@ const before_hiding: Str = embed "before_hiding.json"
 
 fn with_ten_columns() -> BrowserTab {
   tab = open_tab("/")
-  tab.store(:unsent, "bakery", before_hiding)
+  store_text(tab, before_hiding)
   tab.reload()
   tab
 }
@@ -188,7 +187,7 @@ test "a column is hidden and shown by touch" {
   tab.add_touch_screen()
   tab.resize(390, 800)
   tab.visit("/")
-  tab.store(:unsent, "bakery", before_hiding)
+  store_text(tab, before_hiding)
   tab.tap("Columns")
   for allergen in ["Mustard", "Sulphites", "Walnut", "Sulphites"] {
     tab.tap(role(:menuitemcheckbox, allergen))
@@ -203,7 +202,7 @@ test "a column with a mark or a changed cell can't be hidden, and the menu says 
   for target in ["Hazelnut torte", "Remove: Soy lecithin"] { tab.click(target) }
   expect driver.tags(tab, "Hazelnut torte, soy") == ["changed"]
   expect offered(tab, "[aria-disabled=true]") == seven
-  stored = tab.stored(:unsent, "bakery")
+  stored = stored_text(tab)
   tab.press_in("Columns", "enter")
   expect tab.is_visible("A column stays in view while it has a mark or a changed cell.")
   for _ in 0..7 {
@@ -212,7 +211,7 @@ test "a column with a mark or a changed cell can't be hidden, and the menu says 
 
   tab.press("escape")
   expect tab.count(role(:menu)) == 0 and tab.is_focused("Columns")
-  expect headings(tab) == seven and tab.stored(:unsent, "bakery") == stored
+  expect headings(tab) == seven and stored_text(tab) == stored
 }
 
 test "a hidden column comes back for a mark, and is hidden again once its change is dealt with" {
@@ -259,7 +258,7 @@ test "Show all also forgets a choice that was only remembered" {
 }
 
 fn plans(tab: BrowserTab) -> (Bakery, Bakery) {
-  stored = json.decode_saved<Stored>(tab.stored(:unsent, "bakery") else "")
+  stored = read_stored(tab)
   (stored.bakery, stored.baseline)
 }
 
@@ -284,7 +283,7 @@ fn with_every_column(unwanted: [Allergen]) -> BrowserTab {
   stock(edit bakery, Ingredient { name: "Everything", contains: Allergen.all })
   tab = open_tab("/")
   tab.set_reduced_motion(true)
-  tab.store(:unsent, "bakery", json.encode(Stored { bakery, baseline: bakery, unwanted }))
+  load(tab, bakery, bakery, unwanted: unwanted)
   tab
 }
 

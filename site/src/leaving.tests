@@ -2,8 +2,8 @@
 import random
 import test_tabs { BrowserTab, css, open_tab }
 import ./driver {
-  affected, corner_of, drag, load, missing, notice, open_ingredient, sheet_lines, sign, signs,
-  tap_square,
+  affected, corner_of, download_sheet, drag, last_sheet, load, missing, notice, open_ingredient,
+  sheet_lines, sign, signs, store_text, tap_square,
 }
 import ./rules/example
 
@@ -129,7 +129,7 @@ fn leave_by(tab: BrowserTab, exit: Exit) {
 }
 
 fn start_afresh(tab: BrowserTab, field: Field) {
-  tab.store(:unsent, "bakery", none)
+  store_text(tab, none)
   tab.reload()
   if field == :recipe { tab.click("Sourdough loaf") } else { open_ingredient(tab, "Butter") }
 }
@@ -154,9 +154,8 @@ test "however she leaves a list's field, an exact name is saved and other text i
         expect (exit, tab.value(field.label)) == (exit, "")
       }
 
-      if exit != :sheet { tab.click("Review sheet") }
-      sheet = tab.downloads().last() else panic("the button downloads a sheet")
-      expect (exit, text, sheet.text().contains(field.noted)) == (exit, text, is_exact)
+      sheet = if exit == :sheet { last_sheet(tab) } else { download_sheet(tab) }
+      expect (exit, text, sheet.contains(field.noted)) == (exit, text, is_exact)
       expect (exit, text, affected(tab).is_empty()) == (exit, text, not is_exact)
     }
   }

@@ -1,8 +1,8 @@
 // A supplier's warning, from the pantry to the matrix, the cell's panel and the sheet.
 import test_tabs { BrowserTab, becomes_true, css, open_tab }
 import ./driver {
-  add_ingredient, add_to_recipe, affected, corner_of, drag, missing, open_ingredient, pick,
-  sheet_lines, sign, tags,
+  add_ingredient, add_to_recipe, affected, corner_of, download_sheet, drag, missing,
+  open_ingredient, pick, sheet_lines, sign, tags,
 }
 import ./rules/example { fennel_street }
 import ./rules/fixtures { stock }
@@ -93,7 +93,7 @@ test "a warning on Wheat flour affects three labels, and is undone and kept like
   tab = open_tab("/")
   warn(tab, "Wheat flour", "Soy")
   expect_soy_warning(tab)
-  parts = sheet_lines(tab).join("\n").split_text("\n\n").list().map(part => "{part}")
+  parts = download_sheet(tab).split_text("\n\n").list().map(part => "{part}")
   warned =
     parts.filter(part => part.contains("The supplier of Wheat flour says it may contain soy."))
   expect warned.map(part => "{part.lines()[0]}")

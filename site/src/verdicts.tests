@@ -1,7 +1,7 @@
 // The page never declares a product safe. ../verdict_words.tests only finds the words that it
 // knows, so these read back, word for word, the places where good news would go.
 import test_tabs { BrowserTab, css, open_tab }
-import ./driver { click_squares, drag, load, signs }
+import ./driver { click_squares, download_sheet, drag, load, signs }
 import ./rules/bakery { Bakery }
 import ./rules/example { fennel_street, meringue, spiral_mixer }
 import ./rules/ingredients { ids }
@@ -87,12 +87,9 @@ test "a route that meets nothing, and a product with no marks, get no comment" {
   expect tab.texts(css("tbody tr")).last() == "Product 1 · · · · · · ·"
   expect tab.texts(css(".wording")) == ["It says nothing about allergens."]
 
-  tab.click("Review sheet")
-  expect tab.downloads()[0]
-    .text()
-    .contains(
-      "\nProduct 1\nLabel: It says nothing about allergens.\nRoute: Cake oven → Packing table\n\nINGREDIENTS"
-    )
+  expect download_sheet(tab).contains(
+    "\nProduct 1\nLabel: It says nothing about allergens.\nRoute: Cake oven → Packing table\n\nINGREDIENTS"
+  )
 }
 
 test "when a route is no longer blocked, its warning goes and nothing takes its place" {

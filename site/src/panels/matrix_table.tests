@@ -1,5 +1,5 @@
 import test_tabs { BoundingBox, css, open_tab }
-import ../driver { affected, click_squares, drag, load, missing, sign, signs, tags }
+import ../driver { affected, click_squares, download_sheet, drag, load, missing, sign, signs, tags }
 import ../rules/example { ExampleStation, fennel_street }
 import ../rules/fixtures { at, move, stock }
 import ../rules/ingredients { Ingredient }
@@ -63,8 +63,7 @@ test "the matrix and the sheet warn of just the routes with under two stops, wha
 
       expect (stops, bends, tab.texts(css(".product .warning")).join("")) == (stops, bends, warning)
 
-      tab.click("Review sheet")
-      sheet = tab.downloads().last()?.text() else ""
+      sheet = download_sheet(tab)
       expect sheet.contains("Route: none, so no contact can be traced") == route.is_empty()
       expect sheet.contains("(incomplete, with fewer than two stops)") == is_partial
     }

@@ -6,9 +6,7 @@ with test_tabs
 test "the review sheet is of the plan on the screen" {
   tab = open_tab("/")
   drag(tab, "K9", "K12")
-  tab.click("Review sheet")
-  expect tab.downloads()[0]
-    .text()
+  expect driver.download_sheet(tab)
     .contains("- Almond contact is no longer traced, and the label says nothing.")
 }
 

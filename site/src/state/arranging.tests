@@ -1,7 +1,6 @@
 // The proofs say what a change does. These tests check that each gesture asks for the right one.
-import json
 import test_tabs { BrowserTab, open_tab }
-import ../driver { Stored, drag }
+import ../driver { Stored, drag, read_stored }
 import ../rules/bakery { Bakery }
 import ../rules/example { ExampleStation, croissant, fennel_street, pastry_bench }
 import ../rules/fixtures { at }
@@ -10,8 +9,7 @@ import ../rules/ingredients { ids }
 with test_tabs
 
 fn expect_saved(tab: BrowserTab, bakery: Bakery) {
-  stored = json.decode_saved<Stored>(tab.stored(:unsent, "bakery") else "")
-  expect stored == Stored { bakery, baseline: fennel_street() }
+  expect read_stored(tab) == Stored { bakery, baseline: fennel_street() }
 }
 
 fn expect_bench(tab: BrowserTab, bench: Station) {

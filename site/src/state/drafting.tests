@@ -1,5 +1,6 @@
 import test_tabs { BrowserTab, css, open_tab }
-import ../driver { click_squares, signs }
+import ../driver { click_squares, miss_a_save, signs, stored_text }
+import ../rules/example
 
 with test_tabs
 
@@ -56,7 +57,7 @@ test "a route that couldn't be saved is still there to finish" {
   tab = start_drawing("Meringue")
   tab.press_in("Bread rack", "up")
   click_squares(tab, ["B11", "B16", "Q16", "Q15"])
-  driver.miss_a_save(tab)
+  miss_a_save(tab, example.frangipane_tart, :salt, in_baseline: true)
   tab.click("Finish route")
   expect tab.texts(css(".so-far")) == ["Egg whisk → B16 → Q16 → Cake oven"]
   tab.click("Finish route")
@@ -89,7 +90,7 @@ test "in any order, each gesture changes just its own part of a draft, and never
   // The plan has a change to undo, and another to redo.
   tab = open_tab("/")
   for target in ["Add", "Mixer", "Add", "Oven", "Undo", "Meringue"] { tab.click(target) }
-  stored = tab.stored(:unsent, "bakery")
+  stored = stored_text(tab)
   var is_open = false, steps = 0, has_mark = false
   for gesture in Gesture.all.flat_map(first => Gesture.all.flat_map(second => [first, second])) {
     if not is_open {
@@ -117,7 +118,7 @@ test "in any order, each gesture changes just its own part of a draft, and never
       }
     }
 
-    expect (gesture, tab.stored(:unsent, "bakery")) == (gesture, stored)
+    expect (gesture, stored_text(tab)) == (gesture, stored)
     expect (tab.is_visible("Finish route"), tab.is_visible("Close the mark")) == (is_open, has_mark)
     if is_open { expect tab.count(css(".stop")) == steps }
   }

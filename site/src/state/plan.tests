@@ -1,5 +1,5 @@
 import test_tabs { BrowserTab, css, open_tab, role }
-import ../driver { corner_of, drag, signs }
+import ../driver { corner_of, drag, miss_a_save, signs, store_text, stored_text }
 import ../rules/fixtures
 
 with test_tabs
@@ -41,7 +41,7 @@ test "a tab that slept through another's save doesn't remove an ingredient that'
   tab = open_tab("/")
   drag(tab, "K9", "K5")
   driver.open_ingredient(tab, "Tahini")
-  miss_tahini_in_the_meringue(tab)
+  miss_a_save(tab, example.meringue, :tahini)
   tab.click("Remove")
   expect driver.notice(tab) == caught_up
   tab.click("Remove")
@@ -53,7 +53,7 @@ test "a tab that slept through another's save leaves an ingredient's lists as th
   tab = open_tab("/")
   drag(tab, "K9", "K5")
   driver.open_ingredient(tab, "Tahini")
-  miss_tahini_in_the_meringue(tab)
+  miss_a_save(tab, example.meringue, :tahini)
   tab.click("Remove: Sesame")
   expect driver.notice(tab) == caught_up and driver.sign(tab, "Meringue, sesame") == "R!"
   tab.click("Remove: Sesame")
@@ -68,24 +68,18 @@ test "a tab that slept through another's save doesn't erase it by hiding or show
   for target in ["Columns", "Walnut"] { tab.click(target) }
   button = each("Pecan", "Walnut", "Show all")
   if button == "Show all" { tab.press("escape") }
-  miss_tahini_in_the_meringue(tab)
+  miss_a_save(tab, example.meringue, :tahini)
   tab.click(button)
   expect tab.is_visible(caught_up) and tab.is_visible("Hidden: walnut.")
   tab.click(button)
   expect not tab.is_visible("Hidden: walnut.") and driver.sign(tab, "Meringue, sesame") == "R!"
 }
 
-fn miss_tahini_in_the_meringue(tab: BrowserTab) {
-  var stored = json.decode_saved<Saved>(tab.stored(:unsent, "bakery") else "")
-  stored.bakery.apply(:set_recipe(example.meringue, ingredients.ids([:eggs, :sugar, :tahini])))
-  tab.store(:unsent, "bakery", json.encode(stored), is_heard: false)
-}
-
 test "a tab that slept through another's save doesn't take an ingredient back out" {
   set_time_limit(120s)
   tab = open_tab("/")
   drag(tab, "K9", "K5")
-  miss_tahini_in_the_meringue(tab)
+  miss_a_save(tab, example.meringue, :tahini)
   match each("drag", "arrow key", "Undo", "Make this the baseline", "Put the floor back") {
     "drag" => drag(tab, "K5", "L5")
     "arrow key" => tab.press_in("Almond grinder", "right")
@@ -115,14 +109,14 @@ test "a saved plan that breaks the rules is refused, and the page says so" {
   set_time_limit(120s)
   tab = open_tab("/")
   drag(tab, "K9", "K5")
-  text = tab.stored(:unsent, "bakery") else ""
+  text = stored_text(tab) else ""
   (part, damaged) = each(
     (`"x":10,"y":4`, `"x":10,"y":1`),
     (`"recipe":[0,`, `"recipe":[99,`),
     (`"is_powder":true`, `"is_powder":false`),
     (`"may_contain":[]`, `"may_contain":["wheat"]`),
   )
-  tab.store(:unsent, "bakery", text.replace(part, damaged))
+  store_text(tab, text.replace(part, damaged))
   tab.reload()
   expect tab.has_text(role(:alert), "couldn't be read") and corner_of(tab, "Almond grinder") == "K9"
 }
@@ -148,7 +142,7 @@ test "a plan from before the pantry has the same ingredients, dust and baseline"
 
 test "a plan from before the pantry opens with the same marks, and Wheat flour's dust" {
   tab = open_tab("/")
-  tab.store(:unsent, "bakery", before_the_pantry)
+  store_text(tab, before_the_pantry)
   tab.reload()
   expect tab.texts(css(".totals .badge")) == ["1 label affected", "2 marks missing from labels"]
   expect tab.texts(css(".affected b")) == ["Croissant"]
@@ -207,18 +201,20 @@ test "a change that isn't saved leaves the page as it was, says only that, and w
   drag(tab, "K9", "K5")
   for clicks in ways_to_save {
     for target in clicks[..clicks.size - 1] { tab.click(target) }
-    driver.miss_a_save(tab)
-    (before, stored) = (panels(tab), tab.stored(:unsent, "bakery"))
+
+    // This save changes nothing that the panels show.
+    miss_a_save(tab, example.frangipane_tart, :salt, in_baseline: true)
+    (before, stored) = (panels(tab), stored_text(tab))
     button = clicks[clicks.size - 1]
     tab.click(button)
-    expect (button, panels(tab)) == (button, before) and tab.stored(:unsent, "bakery") == stored
+    expect (button, panels(tab)) == (button, before) and stored_text(tab) == stored
     expect tab.is_visible(caught_up) and tab.count("Dismiss") == 1
     tab.click("Dismiss")
 
     // A menu or a dialog has to be opened again.
     if not tab.is_visible(button) { tab.click(clicks[clicks.size - 2]) }
     tab.click(button)
-    expect tab.stored(:unsent, "bakery") != stored and not tab.is_visible(caught_up)
+    expect stored_text(tab) != stored and not tab.is_visible(caught_up)
     if button == "Remove" { tab.click("Dismiss") }
   }
 }
