@@ -1,11 +1,31 @@
 // What the page tests do to the page, and how they read it back.
 import json { Json }
-import test_tabs { BrowserTab, css, role }
+import test_tabs { BrowserTab, css, open_blank_tab, role }
 import ./rules/allergens { Allergen }
 import ./rules/bakery { Bakery, Change }
 import ./rules/columns
 import ./rules/ingredients { Staple }
 import ./rules/products { ProductId }
+
+pub table Screen | width: Int | height: Int | pixel_ratio: F64 | is_dark: Bool | is_touched: Bool {
+  light          | 1280       | 800         | 1.0              | false         | false
+  dark           | 1280       | 800         | 1.0              | true          | false
+  laptop         | 1366       | 768         | 1.0              | false         | false
+  desktop        | 1920       | 950         | 1.0              | false         | false
+  tablet         | 1280       | 800         | 1.0              | false         | true
+  phone          | 390        | 800         | 1.0              | false         | true
+  sharp_phone    | 390        | 800         | 3.0              | false         | false
+  sideways_phone | 844        | 390         | 1.0              | false         | true
+}
+
+pub fn open_on(screen: Screen) -> BrowserTab {
+  tab = open_blank_tab()
+  if screen.is_touched { tab.add_touch_screen() }
+  tab.set_dark_mode(screen.is_dark)
+  tab.resize(screen.width, screen.height, pixel_ratio: screen.pixel_ratio)
+  tab.visit("/")
+  tab
+}
 
 // Reads a product's signs, for wheat, almond, hazelnut, sesame, milk, egg and soy. R is the recipe,
 // E is shared equipment, D is dust and S is a supplier. ! is missing from the label, and ? is only

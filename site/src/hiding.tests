@@ -1,8 +1,8 @@
 // Hiding a column, from the menu to the matrix, the sheet and the saved plan.
 import test_tabs { BrowserTab, css, open_tab, role }
 import ./driver {
-  add_ingredient, affected, columns_after_soy, drag, load, missing, open_ingredient, read_stored,
-  sheet_lines, store_text, stored_text,
+  add_ingredient, affected, columns_after_soy, drag, load, missing, open_ingredient, open_on,
+  read_stored, sheet_lines, store_text, stored_text,
 }
 import ./rules/allergens { Allergen }
 import ./rules/bakery { Bakery }
@@ -183,10 +183,7 @@ test "a cell's panel stays closed when its column comes back, however it was hid
 
 test "a column is hidden and shown by touch" {
   set_time_limit(120s)
-  tab = test_tabs.open_blank_tab()
-  tab.add_touch_screen()
-  tab.resize(390, 800)
-  tab.visit("/")
+  tab = open_on(:phone)
   store_text(tab, before_hiding)
   tab.tap("Columns")
   for allergen in ["Mustard", "Sulphites", "Walnut", "Sulphites"] {

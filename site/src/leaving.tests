@@ -3,9 +3,10 @@ import random
 import test_tabs { BrowserTab, css, open_tab }
 import ./driver {
   affected, corner_of, download_sheet, drag, last_sheet, load, missing, notice, open_ingredient,
-  sheet_lines, sign, signs, store_text, tap_square,
+  open_on, sheet_lines, sign, signs, store_text, tap_square,
 }
 import ./rules/example
+import ./rules/fixtures { one_of }
 
 with test_tabs
 
@@ -138,11 +139,10 @@ test "however she leaves a list's field, an exact name is saved and other text i
   set_time_limit(300s)
   field = each(Field.all)
   var rng = random.new(Int(field))
-  tab = open_tab("/")
-  tab.resize(1366, 768)
+  tab = open_on(:laptop)
   others: List<Text> = [field.fresh[..3], "{field.fresh}s", " ", field.listed]
   for exit in Exit.all {
-    for text in [" {field.fresh.upper_ascii()} ", others[rng.below(others.size)]] {
+    for text in [" {field.fresh.upper_ascii()} ", one_of(edit rng, others)] {
       start_afresh(tab, field)
       tab.type(field.label, text)
       leave_by(tab, exit)

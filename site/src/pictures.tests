@@ -1,7 +1,7 @@
 // A class name doesn't show that anything can be seen, so these tests read Chromium's own pixels.
 // They only run with --scripts, and leave their pictures in tmp/screenshots.
 import test_tabs { BoundingBox, BrowserTab, css, open_tab }
-import ./driver { drag, load, read_stored }
+import ./driver { Screen, drag, load, open_on, read_stored }
 import ./rules/allergens { Allergen }
 import ./rules/example
 import ./rules/fixtures { with_products }
@@ -20,15 +20,6 @@ with Pictures = process("../../host/pictures.mjs")
 
 // The least difference in a color's channel, out of 255, that counts as plain to see.
 const visible = 20
-
-type Screen = light | dark | phone
-
-fn open_on(screen: Screen) -> BrowserTab {
-  tab = open_tab("/")
-  tab.set_dark_mode(screen == :dark)
-  if screen == :phone { tab.resize(390, 800, pixel_ratio: 3.0) }
-  tab
-}
 
 fn difference(a: Color, b: Color) -> Int {
   max((a.r - b.r).abs(), max((a.g - b.g).abs(), (a.b - b.b).abs()))
@@ -64,7 +55,7 @@ fn lit_squares(tab: BrowserTab, picture: Str) -> Text {
 
 test "a stretch of route is seen to light up, until its mark is closed" {
   set_time_limit(120s)
-  screen = each(Screen.all)
+  screen = each(Screen.light, Screen.dark, Screen.sharp_phone)
   tab = open_on(screen)
   tab.click("Croissant, almond")
   expect lit_squares(tab, "stretch-{screen.name}") == "G7 H7 I7 J7 K7 L7 M7 N7 O7 P7"
@@ -74,7 +65,7 @@ test "a stretch of route is seen to light up, until its mark is closed" {
 
 test "shared stations are seen to light up, and then just the one that's singled out" {
   set_time_limit(120s)
-  screen = each(Screen.all)
+  screen = each(Screen.light, Screen.dark, Screen.sharp_phone)
   tab = open_on(screen)
   tab.click("Frangipane tart, soy")
   expect lit_squares(tab, "stations-{screen.name}")

@@ -1,9 +1,10 @@
 // Presses on the plan, aimed at points of the screen, since a hand doesn't follow a plan that
 // moves.
 import random
-import test_tabs { BrowserTab, css, open_tab }
-import ./driver { affected, corner_of, missing }
+import test_tabs { BrowserTab, css }
+import ./driver { Screen, affected, corner_of, missing, open_on }
 import ./rules/example
+import ./rules/fixtures { one_of }
 import ./rules/grid { Square }
 import ./rules/matrix
 
@@ -33,8 +34,7 @@ fn press_and_let_go(tab: BrowserTab, from: Point, to: Point) {
 }
 
 fn open_laptop(scrolled_by: F64) -> BrowserTab {
-  tab = open_tab("/")
-  tab.resize(1366, 768)
+  tab = open_on(:laptop)
   tab.scroll_by(css("#floor"), 0.0, scrolled_by)
   tab
 }
@@ -74,18 +74,7 @@ test "on a scrolled page, the grinder lands where K12 was when she pressed" {
   expect affected(tab) == ["Croissant"] and missing(tab) == 2
 }
 
-table Screen | width: Int | height: Int | is_touched: Bool {
-  laptop     | 1366       | 768         | false
-  desktop    | 1920       | 950         | false
-  phone      | 390        | 800         | true
-  sideways   | 844        | 390         | true
-}
-
-fn open_on(screen: Screen) -> BrowserTab {
-  tab = open_tab("/")
-  tab.resize(screen.width, screen.height)
-  tab
-}
+const screens: List<Screen> = [:laptop, :desktop, :phone, :sideways_phone]
 
 fn press(tab: BrowserTab, screen: Screen, point: Point) {
   if screen.is_touched {
@@ -107,14 +96,12 @@ fn let_go(tab: BrowserTab, screen: Screen) {
   if screen.is_touched { tab.finger_up() } else { tab.pointer_up() }
 }
 
-fn any_of<T: Copy>(edit rng: random.Rng, items: [T]) -> T { items[rng.below(items.size)] }
-
 // The panels differ in height, and a press on the plan swaps one for another.
 fn open_a_panel_and_scroll(tab: BrowserTab, edit rng: random.Rng) {
   openers: List<Text> = ["Pantry", "Frangipane tart", "Cake bench", "Hazelnut torte, almond"]
   for _ in 0..2 { tab.press("escape") }
   if openers.get(rng.below(openers.size + 1)) is some(opener) { tab.press_in(opener, "enter") }
-  tab.scroll_by(css("html"), 0.0, any_of(edit rng, [-to_the_bottom, 40.0, to_the_bottom]))
+  tab.scroll_by(css("html"), 0.0, one_of(edit rng, [-to_the_bottom, 40.0, to_the_bottom]))
 }
 
 fn is_in_view(screen: Screen, point: Point) -> Bool { 5.0 < point.y < F64(screen.height) - 5.0 }
@@ -130,7 +117,7 @@ fn holds() -> List<Square> {
 
 test "wherever she has scrolled to, a press that travels under four pixels only selects" {
   set_time_limit(300s)
-  screen = each(Screen.all)
+  screen = each(screens)
   var rng = random.new(screen.width)
   tab = open_on(screen)
   var clicks = 0
@@ -138,13 +125,13 @@ test "wherever she has scrolled to, a press that travels under four pixels only 
     open_a_panel_and_scroll(tab, edit rng)
 
     // Each press is just inside a square's corner, and slips out over it.
-    square = any_of(edit rng, holds())
+    square = one_of(edit rng, holds())
     corner = on_screen(tab, F64(square.x), F64(square.y))
     start = Point { x: corner.x.ceil() + 1.0, y: corner.y.ceil() + 1.0 }
     if not is_in_view(screen, start) { continue }
     before = tab.bounding_box(css("#floor"))
     press(tab, screen, start)
-    (x, y) = any_of(edit rng, [(-3.0, 0.0), (0.0, -3.0), (-3.0, -2.0), (-2.0, -3.0)])
+    (x, y) = one_of(edit rng, [(-3.0, 0.0), (0.0, -3.0), (-3.0, -2.0), (-2.0, -3.0)])
     slide(tab, screen, start.plus(x, y))
     expect (square, tab.bounding_box(css("#floor"))) == (square, before)
     let_go(tab, screen)
@@ -155,7 +142,7 @@ test "wherever she has scrolled to, a press that travels under four pixels only 
 
 test "whatever a drag does to the panels, the plan stays put and the station lands where she aimed" {
   set_time_limit(300s)
-  screen = each(Screen.all)
+  screen = each(screens)
   var rng = random.new(screen.width)
   tab = open_on(screen)
 
@@ -165,7 +152,7 @@ test "whatever a drag does to the panels, the plan stays put and the station lan
   while drags < 4 {
     open_a_panel_and_scroll(tab, edit rng)
     from = Square.from_name(corner_of(tab, "Almond grinder")) else panic("it's on the floor")
-    way = [from] + List.filled_by(2, _ => any_of(edit rng, corners))
+    way = [from] + List.filled_by(2, _ => one_of(edit rng, corners))
     points = way.map(square => on_screen(tab, F64(square.x) + 0.5, F64(square.y) + 1.5))
     if not points.all(point => is_in_view(screen, point)) { continue }
     before = tab.bounding_box(css("#floor"))

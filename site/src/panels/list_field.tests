@@ -3,6 +3,7 @@ import test_tabs { BrowserTab, css, open_tab, role }
 import unicode
 import ../driver { add_ingredient, affected, load, missing, signs }
 import ../rules/example
+import ../rules/fixtures { one_of }
 import ../rules/ingredients { Ingredient, IngredientId }
 import ../rules/names { Name }
 
@@ -73,7 +74,7 @@ test "however the pantry is ordered, a name that's typed in full adds itself and
   rng.shuffle(edit typed)
   for name in typed {
     spellings: List<Text> = [name, " {name.lower_ascii()} ", unicode.upper(name)]
-    enter(tab, "Recipe", spellings[rng.below(spellings.size)])
+    enter(tab, "Recipe", one_of(edit rng, spellings))
     if not expected.has(name) { expected.push(name) }
     expect chips(tab) == expected
   }

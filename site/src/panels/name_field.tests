@@ -1,17 +1,10 @@
-import test_tabs { BrowserTab, open_blank_tab }
-import ../driver { click_squares, tap_square }
+import test_tabs
+import ../driver { click_squares, open_on, tap_square }
 
 with test_tabs
 
-fn open_touch_screen() -> BrowserTab {
-  tab = open_blank_tab()
-  tab.add_touch_screen()
-  tab.visit("/")
-  tab
-}
-
 test "a typed name is kept when a finger selects another station" {
-  tab = open_touch_screen()
+  tab = open_on(:tablet)
   tab.tap("Egg whisk")
   tab.type("Station name", "Big whisk")
   tab.tap("Cake rack")
@@ -23,7 +16,7 @@ type Exit = square(Text) | button(Text)
 test "whatever is pressed next, by mouse or by finger, a typed name goes to its own subject" {
   set_time_limit(300s)
   is_finger = each(false, true)
-  tab = open_touch_screen()
+  tab = open_on(:tablet)
   for (subject, first_name) in [("Station", "Egg whisk"), ("Product", "Meringue")] {
     // The squares are bare floor, the croissant's route and the cake rack.
     exits: List<Exit> = [

@@ -1,7 +1,7 @@
 // The slider for a dust's reach, under a finger.
 import random
-import test_tabs { BrowserTab, css, open_blank_tab }
-import ../driver { affected, load, missing, sheet_lines, signs }
+import test_tabs { BrowserTab, css }
+import ../driver { affected, load, missing, open_on, sheet_lines, signs }
 import ../rules/example
 import ../rules/grid
 import ../rules/stations
@@ -11,10 +11,7 @@ with test_tabs
 const slider = "Dust reach"
 
 fn open_grinder_on_a_phone() -> BrowserTab {
-  tab = open_blank_tab()
-  tab.add_touch_screen()
-  tab.resize(390, 800)
-  tab.visit("/")
+  tab = open_on(:phone)
   tab.tap("Almond grinder")
   tab
 }

@@ -2,6 +2,7 @@ import random
 import test_tabs { BrowserTab, css, open_tab, role }
 import ../driver { carry, corner_of, drag, point, signs }
 import ../rules/example
+import ../rules/fixtures { one_of }
 
 with test_tabs
 
@@ -106,14 +107,14 @@ test "gestures that cut into each other never panic, and leave the page showing 
   for _ in 0..150 {
     match rng.below(8) {
       0..=4 => {
-        point(tab, grid.all_squares[rng.below(grid.all_squares.size)].name())
+        point(tab, one_of(edit rng, grid.all_squares).name())
         if rng.below(3) == 0 { continue }
         if is_down { tab.pointer_up() } else { tab.pointer_down() }
         is_down = not is_down
       }
-      5 => tab.press(keys[rng.below(keys.size)])
+      5 => tab.press(one_of(edit rng, keys))
       else => {
-        button = role(:button, buttons[rng.below(buttons.size)])
+        button = role(:button, one_of(edit rng, buttons))
         if tab.count(button) == 1 and tab.is_enabled(button) { tab.press_in(button, "enter") }
       }
     }
