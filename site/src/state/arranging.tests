@@ -1,6 +1,6 @@
 // The proofs say what a change does. These tests check that each gesture asks for the right one.
 import test_tabs { BrowserTab, open_tab }
-import ../driver { Stored, drag, read_stored }
+import ../driver { Stored, corner_of, drag, read_stored }
 import ../rules/bakery { Bakery }
 import ../rules/example { ExampleStation, croissant, fennel_street, pastry_bench }
 import ../rules/fixtures { at }
@@ -48,6 +48,14 @@ test "each way of moving or editing a station changes that one thing in the save
   tab.click("Cleaned between products")
   bench.is_cleaned = false
   expect_bench(tab, bench)
+}
+
+test "the arrow keys move a station, hop over another, and stop at a wall" {
+  tab = open_tab("/")
+  for _ in 0..3 { tab.press_in("Flour sieve", "right") }
+  expect corner_of(tab, "Flour sieve") == "H2"
+  for _ in 0..3 { tab.press("up") }
+  expect corner_of(tab, "Flour sieve") == "H1"
 }
 
 test "a new sieve or grinder raises its usual dust, and takes no other station's place" {
