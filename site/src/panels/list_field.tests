@@ -85,6 +85,16 @@ test "however the pantry is ordered, a name that's typed in full adds itself and
   }
 }
 
+test "a name that the list has is offered as already listed, and a click on it changes nothing" {
+  tab = open_tab("/")
+  tab.click("Sourdough loaf")
+  tab.type("Recipe", "wheat flour")
+  expect tab.texts(role(:option)) == ["Wheat flour (already listed)"]
+  tab.click(role(:option))
+  expect chips(tab) == ["Wheat flour", "Salt"] and tab.value("Recipe") == ""
+  expect tab.is_disabled("Undo") and tab.count(css(".toast")) == 0
+}
+
 test "with no exact name, Enter takes the first match that isn't in the recipe" {
   tab = open_tab("/")
   tab.click("Sourdough loaf")

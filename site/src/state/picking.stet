@@ -1,7 +1,6 @@
-// The fields where she builds a list by typing names: a recipe, and an ingredient's allergens.
+// The lists that she builds by picking names: a recipe, and an ingredient's allergens. This file
+// says what each field offers, and saves what she picks. ./typing has the text that she has typed.
 import unicode
-import widgets/combobox { Option }
-import widgets/toasts
 import ../rules/allergens { Allergen }
 import ../rules/ingredients { IngredientId, Listing }
 import ../rules/products { ProductId }
@@ -10,144 +9,67 @@ import ./stocking
 
 pub type Field = recipe(ProductId) | allergens(IngredientId, Listing)
 
-// The value of a choice that adds nothing.
-const already_listed = "listed"
+// Something that a list can have. `number` is an ingredient's id, or an allergen's position.
+pub data Entry { number: Int, name: Text }
 
-// Text that isn't recorded yet. Only one field has any, since leaving a field clears it.
-data Typing { field: Field, text: Text, has_focus: Bool = true }
-
-var typing: Typing? = none
-var clearings = Map<Field, Int>()
-var is_button_down = false
-
-pub fn text_in(field: Field) -> Text {
-  if @typing is some(typing) and typing.field == field { typing.text } else { "" }
+fn ingredient_entry(id: IngredientId) -> Entry {
+  Entry { number: Int(id), name: plan.saved.pantry[id].name }
 }
 
-pub fn times_cleared(field: Field) -> Int { @clearings.get(field) else 0 }
-
-fn ingredient_option(id: IngredientId) -> Option {
-  Option { value: "{Int(id)}", label: plan.saved.pantry[id].name }
+fn allergen_entry(allergen: Allergen) -> Entry {
+  Entry { number: Int(allergen), name: allergen.label }
 }
 
-fn allergen_option(allergen: Allergen) -> Option {
-  Option { value: allergen.name, label: allergen.label }
-}
-
-fn every_option(field: Field) -> List<Option> {
+fn every_entry(field: Field) -> List<Entry> {
   match field {
-    :recipe(_) => plan.saved.pantry.keys().map(id => ingredient_option(id))
-    :allergens(_, _) => Allergen.all.map(allergen_option)
+    :recipe(_) => plan.saved.pantry.keys().map(id => ingredient_entry(id))
+    :allergens(_, _) => Allergen.all.map(allergen_entry)
   }
 }
 
-pub fn chosen(field: Field) -> List<Option> {
+pub fn listed(field: Field) -> List<Entry> {
   match field {
-    :recipe(id) => plan.saved.products[id].recipe.map(item => ingredient_option(item))
-    :allergens(id, listing) => plan.saved.pantry[id].list(listing).map(allergen_option)
+    :recipe(id) => plan.saved.products[id].recipe.map(item => ingredient_entry(item))
+    :allergens(id, listing) => plan.saved.pantry[id].list(listing).map(allergen_entry)
   }
 }
 
-// The choice that has just this name. It's offered even if the list has it, or else Enter would
-// take some longer name in its place.
-fn exact(field: Field, text: Str) -> Option? {
+// Undo or another tab may have taken away the field's product or ingredient.
+pub fn is_in_plan(field: Field) -> Bool {
+  match field {
+    :recipe(id) => plan.saved.products.has(id)
+    :allergens(id, _) => plan.saved.pantry.has(id)
+  }
+}
+
+// The entry that has just this name, ignoring case and outer spaces.
+pub fn exact(field: Field, text: Str) -> Entry? {
   key = unicode.name_key(text)
-  named = try every_option(field).first_where(option => unicode.name_key(option.label) == key)
-  if not chosen(field).has(named) { return named }
-  Option { value: already_listed, label: "{named.label} (already listed)" }
+  every_entry(field).first_where(entry => unicode.name_key(entry.name) == key)
 }
 
-// Enter takes the first of these, unless she moves to another.
-pub fn offered(field: Field, text: Str) -> List<Option> {
-  (key, listed) = (unicode.name_key(text), chosen(field))
-  longer = every_option(field).filter(option => {
-    name = unicode.name_key(option.label)
-    name != key and name.contains(key) and not listed.has(option)
+// Enter takes the first of these, unless she moves to another. So an exact name is offered even if
+// the list has it, or else Enter would take some longer name in its place.
+pub fn offered(field: Field, text: Str) -> List<Entry> {
+  (key, present) = (unicode.name_key(text), listed(field))
+  longer = every_entry(field).filter(entry => {
+    name = unicode.name_key(entry.name)
+    name != key and name.contains(key) and not present.has(entry)
   })
 
   if exact(field, text) is some(first) { [first] + longer } else { longer }
 }
 
-pub fn record(field: Field, options: [Option]) {
-  values = options.map(option => option.value).filter(value => value != already_listed)
+pub fn add(field: Field, added: Entry) {
+  record(field, listed(field).map(entry => entry.number) + [added.number])
+}
+
+// Saves the list with these entries, each of them once.
+pub fn record(field: Field, numbers: [Int]) {
+  once = Set.of(numbers).keys()
   match field {
-    :recipe(id) => plan.make(:set_recipe(id, values.map(value => ingredient_id(value))))
+    :recipe(id) => plan.make(:set_recipe(id, once.map(number => IngredientId(number))))
     :allergens(id, listing) =>
-      stocking.set_list(id, listing, values.filter_map(value => Allergen.from_name(value)))
-  }
-}
-
-fn ingredient_id(value: Str) -> IngredientId {
-  IngredientId(value.to_int() else panic("an option's value is an id"))
-}
-
-pub fn type_in(field: Field, text: Str) {
-  if @typing?.field != field { finish() }
-  @typing = if text.is_empty() { none } else { Typing { field, text } }
-}
-
-pub fn set_focus(field: Field, has_focus: Bool) {
-  if edit @typing is some(typing) and typing.field == field { typing.has_focus = has_focus }
-}
-
-// Handles Escape, and an Enter that picked nothing. Returns true if that cleared the field.
-pub fn press(key: KeyEvent) -> Bool {
-  typed = copy (@typing else return false)
-  match key.key {
-    "Escape" => clear(typed.field)
-    "Enter" => take_or_refuse(typed, offered(typed.field, typed.text).first())
-    else => return false
-  }
-
-  key.stop_propagation()
-  true
-}
-
-pub fn leave(field: Field) {
-  if @typing?.field == field { finish() }
-}
-
-// Records what's typed, if it's an exact name, and otherwise says that it wasn't added.
-pub fn finish() {
-  left = copy (@typing else return)
-  is_in_plan = match left.field {
-    :recipe(id) => plan.saved.products.has(id)
-    :allergens(id, _) => plan.saved.pantry.has(id)
-  }
-
-  take_or_refuse(left, if is_in_plan { exact(left.field, left.text) } else { none })
-}
-
-fn take_or_refuse(typed: Typing, choice: Option?) {
-  clear(typed.field)
-  name = unicode.trim(typed.text)
-  if name.is_empty() { return }
-  if choice is some(option) {
-    record(typed.field, chosen(typed.field) + [option])
-  } else {
-    toasts.show("“{name}” wasn't added. Pick a name from the list.")
-  }
-}
-
-fn clear(field: Field) {
-  @typing = none
-  @clearings.get_or_insert(field, 0) += 1
-}
-
-// A click takes the focus as its button goes down. A new mark rearranges the page, and would move
-// the click's target, so this waits for the button to come up.
-task finish_once_left {
-  run while @typing?.has_focus == false and not @is_button_down
-
-  finish()
-}
-
-// A tap's "mousedown" comes after its "pointerup", and a disabled button gets no "mouseup".
-task follow_button {
-  loop {
-    await Window.wait_for(["mousedown"])
-    @is_button_down = true
-    await Window.wait_for(["mouseup", "pointerup", "pointercancel", "contextmenu"])
-    @is_button_down = false
+      stocking.set_list(id, listing, once.map(number => Allergen.all[number]))
   }
 }

@@ -5,9 +5,9 @@ import ../rules/products { ProductId }
 import ../rules/routes { Grip }
 import ../rules/stations { Station, StationId }
 import ./drafting
-import ./picking
 import ./plan
 import ./selection
+import ./typing
 
 // A press that never gets this many pixels from where it began is a click.
 const least_travel = 4.0
@@ -55,7 +55,7 @@ pub fn press(square: Square, event: PointerEvent) {
   }
 
   // If this were saved any later, it would void the drag.
-  picking.finish()
+  typing.settle()
   if drafting.is_drawing { return drafting.add(routes.step_at(plan.saved, square)) }
   held = find_hold(square) else return selection.choose(none)
   match held {
