@@ -14,10 +14,10 @@ h1 { margin: 0; font-size: 25px }
 hgroup p { margin: 0; color: var(--muted-foreground) }
 section { display: grid; grid-template-columns: minmax(0, 1fr); gap: 10px }
 
-/* The plan stays in view as the panels scroll, since that's where a mark's causes light up. */
+/* The plan stays in view as the panels scroll, since that's where a mark's causes light up.
+   floor/staying_put.css goes by the same windows. */
 @media (min-width: 1001px), (min-width: 641px) and (orientation: landscape) {
   section:first-of-type { position: sticky; top: 8px }
-  @media screen { .inspector { min-height: var(--room) } }
 }
 
 @media (max-width: 640px), (max-width: 1000px) and (orientation: portrait) {

@@ -2,6 +2,7 @@ import widgets/dialog
 import widgets/toasts
 import widgets/tooltips
 import ./floor/floor { Floor }
+import ./floor/staying_put { PanelRoom }
 import ./panels/assumptions_panel { AssumptionsPanel }
 import ./panels/draft_panel { DraftPanel }
 import ./panels/ingredient_panel { IngredientPanel }
@@ -15,7 +16,6 @@ import ./panels/trace_panel { TracePanel }
 import ./state/commands
 import ./state/drafting
 import ./state/plan
-import ./state/pointer
 import ./state/selection
 
 view Page() {
@@ -34,7 +34,7 @@ view Page() {
         </p>
       }
       <div class="plan"><Floor/></div>
-      <div class="inspector" style.--room="{pointer.panel_room}px"><Inspector/></div>
+      <div class="inspector"><PanelRoom><Inspector/></PanelRoom></div>
     </section>
     <section aria-label="Labels">
       <MatrixTable/>

@@ -1,14 +1,17 @@
 // The plan of the floor, layer by layer.
 import ../rules/grid { Square }
+import ../rules/routes
 import ../state/drafting
 import ../state/plan
 import ../state/pointer
 import ../state/selection
+import ../state/typing
 import ./equipment { Equipment, Footprint }
 import ./ground { DustZone, Ground }
 import ./lines { LitStretches, Routes, StepMarkers }
 import ./shapes { unit }
 import ./spot_map { SpotMap }
+import ./staying_put { PinnedWhileHeld }
 
 // The margin holds the ruler, along the top and the left.
 const margin = 28
@@ -16,9 +19,8 @@ const wall = 4
 const width = margin + grid.columns * unit + wall
 const height = margin + grid.rows * unit + wall
 
-// The wrapper keeps the drawing's place in the page while it's pinned to the window.
 pub view Floor() {
-  <div style.aspect-ratio="{width} / {height}"><Drawing/></div>
+  <PinnedWhileHeld width={width} height={height}><Drawing/></PinnedWhileHeld>
 }
 
 view Drawing() {
@@ -27,13 +29,10 @@ view Drawing() {
     class.over-route={pointer.is_over_route}
     class.drawing={drafting.is_drawing}
     class.dragging={pointer.is_dragging}
-    style.--left="{pointer.pinned?.x else 0.0}px"
-    style.--top="{pointer.pinned?.y else 0.0}px"
-    style.--width="{pointer.pinned?.width else 0.0}px"
     viewBox="-{margin} -{margin} {width} {height}"
     role="group"
     aria-label="Floor plan"
-    on.pointerdown={if event.button == 0 { pointer.press(square_under(event), event) }}
+    on.pointerdown={press(event)}
     on.pointermove={pointer.move(square_under(event), event)}
     on.pointerup={pointer.release(event.id)}
     on.pointerleave={pointer.leave()}
@@ -61,6 +60,21 @@ view Ghosts() {
     if plan.shown.stations.get(id)?.area() != station.area() {
       <Footprint class="former" area={station.area()}/>
     }
+  }
+}
+
+// Only the main button counts, and a second finger is ignored.
+fn press(event: PointerEvent) {
+  if event.button != 0 or pointer.is_dragging { return }
+  staying_put.measure(event)
+
+  // If a typed name were saved any later, it would void the drag.
+  typing.settle()
+  square = square_under(event)
+  if drafting.is_drawing {
+    drafting.add(routes.step_at(plan.saved, square))
+  } else {
+    pointer.take_hold(square, event)
   }
 }
 

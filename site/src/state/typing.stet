@@ -6,8 +6,8 @@
 // - `settle_once_left`, when a key or a click has taken the focus. That's the usual way.
 // - `type_in`, if she types in another field while that task is still waiting.
 // - `close_field`, since a field that goes with its panel never reports that it lost the focus.
-// - `press` in ./pointer.stet, since a drag on the plan can't wait for that task, and a finger
-//   that drags doesn't take the focus at all.
+// - `press` in ../floor/floor.stet, since a drag on the plan can't wait for that task, and a
+//   finger that drags doesn't take the focus at all.
 import unicode
 import widgets/toasts
 import ./mouse
