@@ -69,5 +69,9 @@ html, body { background: var(--paper) }
 .panel > header { display: flex; flex-wrap: wrap; align-items: center; gap: 6px 8px }
 .panel h3 { color: var(--muted-foreground); font: 600 11px var(--font-sans); letter-spacing: 0.05em; text-transform: uppercase }
 
+/* A panel's parts each have a heading beside them. */
+.parts { display: grid; grid-template-columns: max-content minmax(0, 1fr); align-items: start; gap: 7px 14px }
+.parts h3 { padding-top: 8px }
+
 /* Signs, flags, tags and swatches are drawn with backgrounds, which a browser prints only if told to. */
 @media print { :root { print-color-adjust: exact; --paper: white } }

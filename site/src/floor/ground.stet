@@ -45,8 +45,7 @@ pub view Ground() {
 pub view DustZone(id: StationId, source: Station) {
   live squares = source.zone()
   live tiles = shapes.tiles(@squares)
-  live is_blamed =
-    selection.lit_causes.any(cause => cause is not :shared(_, _) and cause.origin() == id)
+  live is_blamed = selection.lit_causes.any(cause => cause.is_dust() and cause.origin() == id)
   live is_faded = not selection.lit_causes.is_empty() and not @is_blamed
 
   for powder in source.powders key powder {

@@ -11,10 +11,10 @@ pub view Sign(cell: Cell) {
     match cell.mark {
       :in_recipe => <Icon name={icons.chef_hat}/>
       :possible => {
-        if cell.causes.any(cause => cause is :shared(_, _)) {
+        if cell.causes.any(cause => cause.is_sharing()) {
           <Icon class="by-equipment" name={icons.link_2}/>
         }
-        if cell.causes.any(cause => cause is not :shared(_, _)) {
+        if cell.causes.any(cause => cause.is_dust()) {
           <Icon class="by-dust" name={icons.wind}/>
         }
         if not cell.warnings.is_empty() { <Icon class="by-supplier" name={icons.truck}/> }

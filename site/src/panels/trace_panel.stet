@@ -57,7 +57,7 @@ view CauseButton(cause: Cause, text: Str) {
     aria-pressed={selection.cause == cause}
     on.click={selection.toggle_cause(cause)}
   >
-    <Icon name={if cause is :shared(_, _) { icons.link_2 } else { icons.wind }}/>
+    <Icon name={if cause.is_sharing() { icons.link_2 } else { icons.wind }}/>
     {text}
   </button>
 }

@@ -18,6 +18,10 @@ pub fn Cause.origin(self) -> StationId {
   }
 }
 
+// A cause is either shared equipment or dust, which may be at a stop or along a stretch.
+pub fn Cause.is_sharing(self) -> Bool { self is :shared(_, _) }
+pub fn Cause.is_dust(self) -> Bool { not @is_sharing() }
+
 // This is the definition of contact, which `causes` is proved to follow.
 pub spec fn is_cause(
   bakery: Bakery,

@@ -4,6 +4,12 @@ import ./bakery { Bakery }
 import ./matrix { Cell, Mark, Row }
 import ./products { ProductId }
 
+// Returns none for a product that's new since the baseline.
+pub fn cell_in(baseline: [Row], id: ProductId, allergen: Allergen) -> read Cell? {
+  row = try baseline.first_where(row => row.id == id)
+  row.cells.first_where(cell => cell.allergen == allergen)
+}
+
 // A product that's new since the baseline had no marks then.
 pub fn mark_in(baseline: [Row], id: ProductId, allergen: Allergen) -> Mark {
   // No mark is taken from another cell. `looks_up_the_baseline` adds that none is missed.
@@ -11,8 +17,7 @@ pub fn mark_in(baseline: [Row], id: ProductId, allergen: Allergen) -> Mark {
     row.id == id and any cell in row.cells { cell.allergen == allergen and cell.mark == result }
   }
 
-  row = baseline.first_where(row => row.id == id) else return :untraced
-  row.cells.first_where(cell => cell.allergen == allergen)?.mark else :untraced
+  cell_in(baseline, id, allergen)?.mark else :untraced
 }
 
 // The mark that's looked up is the one that the baseline's own plan gives that product.

@@ -7,6 +7,7 @@ import ./guesses
 import ./ingredients { Ingredient, IngredientId }
 import ./matrix { Cell, Row }
 import ./products { Product, Step }
+import ./review
 import ./routes
 import ./stations { StationId }
 import ./tracing
@@ -69,8 +70,8 @@ fn movement(allergen: Allergen, was: Basis, now: Basis) -> Text {
 
 // Why a label needs another look. `earlier` is the baseline's matrix.
 pub fn reason(earlier: [Row], row: Row, cell: Cell) -> Text {
-  former = earlier.find_where(other => other.id == row.id)
-  was = if former is some(index) { basis(earlier[index].cell(cell.allergen)) } else { :untraced }
+  former = review.cell_in(earlier, row.id, cell.allergen)
+  was = if former is some(found) { basis(found) } else { :untraced }
   "{cell.allergen.label} {movement(cell.allergen, was, basis(cell))}, and {label_says(cell.wording)}."
 }
 

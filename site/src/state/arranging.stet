@@ -1,5 +1,6 @@
 // Changes to the stations that are made with a key or a button.
 import widgets/toasts
+import ../rules/fresh_ids
 import ../rules/grid { Heading, Square }
 import ../rules/ingredients { IngredientId, Staple }
 import ../rules/names { Name }
@@ -19,7 +20,7 @@ pub fn nudge(id: StationId, heading: Heading) {
 
 // A new station goes as near to the middle of the floor as there's room.
 pub fn add(kind: Kind) {
-  id = unused_id()
+  id = fresh_ids.for_station(plan.saved, plan.baseline)
   station = Station {
     name: unused_name(kind),
     kind,
@@ -43,12 +44,6 @@ table usual_powders(kind: Kind) -> List<Staple> {
   :sieve   => [:flour]
   :grinder => [:ground_almonds]
   else     => []
-}
-
-// An id from the baseline isn't reused, or the new station would be taken for the old one.
-fn unused_id() -> StationId {
-  used = plan.saved.stations.keys() + plan.baseline.stations.keys()
-  StationId((used.map(id => Int(id)).max() else 0) + 1)
 }
 
 fn unused_name(kind: Kind) -> Name {

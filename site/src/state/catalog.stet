@@ -1,15 +1,13 @@
 // Changes to the products.
 import widgets/toasts
-import ../rules/lanes
+import ../rules/fresh_ids
 import ../rules/names
 import ../rules/products { ProductId }
 import ./plan
 import ./selection
 
 pub fn add() {
-  // An id from the baseline isn't reused, or the new product would be compared with the old one.
-  used = plan.saved.products.keys() + plan.baseline.products.keys()
-  id = lanes.id_for_spare_lane((used.map(other => Int(other)).max() else 0) + 1, plan.product_lanes)
+  id = fresh_ids.for_product(plan.saved, plan.baseline, plan.product_lanes)
   name = names.numbered("Product", plan.saved.products.map((_, product) => product.name))
   if plan.make(:name_product(id, name)) == :done { selection.choose(:product(id)) }
 }

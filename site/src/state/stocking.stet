@@ -2,23 +2,17 @@
 import unicode
 import widgets/toasts
 import ../rules/allergens { Allergen }
-import ../rules/ingredients { Ingredient, IngredientId, Listing, Staple }
+import ../rules/fresh_ids
+import ../rules/ingredients { Ingredient, IngredientId, Listing }
 import ../rules/names { Name }
 import ../rules/sentences
 import ./plan { Attempt }
 import ./selection
 
 pub fn add(typed: Str) {
-  id = unused_id()
+  id = fresh_ids.for_ingredient(plan.saved, plan.baseline)
   name = checked_name(id, typed) else return
   if put(id, Ingredient { name }) == :done { selection.choose(:ingredient(id)) }
-}
-
-// An id from the baseline isn't reused, or a station that's put back would raise the new
-// ingredient. Nor is a staple's, which a new sieve or grinder would.
-fn unused_id() -> IngredientId {
-  used = plan.saved.pantry.keys() + plan.baseline.pantry.keys() + ingredients.ids(Staple.all)
-  IngredientId((used.map(id => Int(id)).max() else 0) + 1)
 }
 
 pub fn rename(id: IngredientId, typed: Str) {
