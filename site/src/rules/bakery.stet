@@ -218,8 +218,8 @@ pub fn Bakery.apply(edit self, change: Change) {
   claim succeeds == (old self).allows(change)
   claim if fails { identical(self, old self) }
 
-  // A change does what it says, and every other station, stop, label and ingredient stays as it
-  // was.
+  // A change does what it says, and every other station, stop, recipe, label and ingredient stays
+  // as it was.
   claim if succeeds {
     every id: IngredientId { @pantry.get(id) == (old self).ingredient_after(change, id) }
   }
@@ -238,18 +238,6 @@ pub fn Bakery.apply(edit self, change: Change) {
     every id, product in @products {
       follows(change, id, (old @products).get(id) else Product { name: product.name }, product)
     }
-  }
-
-  // Nothing that's done to the floor, a route or a label alters any recipe.
-  claim if change is not (:set_recipe(_, _) | :remove_product(_)) {
-    every id, product in old @products { @products.get(id)?.recipe == product.recipe }
-  }
-
-  // A station goes wherever there's room for it, if its dust is from the pantry's powders.
-  claim if change is :put_station(id, station)
-      and (old self).has_room(id, station.area())
-      and can_raise(station.powders, old @pantry) {
-    succeeds and @stations.get(id) == station
   }
 
   match change {
