@@ -7,8 +7,8 @@ const verdict_words: List<Text> = [
   "no allergens", "contains no", "not contain", "doesn t contain", "to eat", "can eat",
 ]
 
-// The owner asked for these very words, which give no verdict. Only a whole string is let off.
-const required: List<Text> = [
+// These strings have such words, but give no verdict. Only a whole string is let off.
+const excused: List<Text> = [
   `"An allergen with no column isn't ruled out."`,
   `"No allergens entered"`,
 ]
@@ -20,7 +20,7 @@ const style_sheet: Str = embed "style.css"
 // Matches whole words, so "nut-free" is found and "freezer" isn't.
 fn gives_verdict(text: Str) -> Bool {
   var rest: Text = text
-  for string in required { rest = rest.replace(string, "") }
+  for string in excused { rest = rest.replace(string, "") }
   letters = rest.lower_ascii().bytes.map(byte => if byte is 'a'..='z' { byte } else { u8(' ') })
   words = " {letters.utf8_lossy().words().list().join(" ")} "
   verdict_words.any(word => words.contains(" {word} "))

@@ -19,7 +19,7 @@ import ./state/plan
 import ./state/selection
 
 view Page() {
-  <main on.keydown={commands.press(event)}>
+  <main on.keydown={commands.run_shortcut(event)}>
     <header>
       <hgroup>
         <h1>"Fennel Street Bakery"</h1>

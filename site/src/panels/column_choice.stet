@@ -15,7 +15,7 @@ pub view ColumnsMenu() {
 }
 
 view ColumnItem(allergen: Allergen) {
-  live is_shown = plan.allergens.has(allergen)
+  live is_shown = plan.shown_columns.has(allergen)
   live is_needed = plan.arranged.needed.has(allergen)
 
   <menus.CheckboxItem

@@ -29,7 +29,7 @@ pub view IngredientPanel(id: IngredientId, ingredient: Ingredient) {
       </button>
       <CloseButton aria-label="Close the ingredient" on.click={selection.choose(:pantry)}/>
     </header>
-    <p class="muted users">{sentences.uses(plan.shown, id, plan.baseline)}</p>
+    <p class="muted users">{sentences.ingredient_usage(plan.shown, id, plan.baseline)}</p>
     <div class="parts">
       for listing in Listing.all {
         <h3>{listing.label}</h3>

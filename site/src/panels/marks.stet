@@ -17,7 +17,7 @@ pub view Sign(cell: Cell) {
         if cell.causes.any(cause => cause.is_dust()) {
           <Icon class="by-dust" name={icons.wind}/>
         }
-        if not cell.warnings.is_empty() { <Icon class="by-supplier" name={icons.truck}/> }
+        if not cell.supplier_warnings.is_empty() { <Icon class="by-supplier" name={icons.truck}/> }
       }
       :untraced => "·"
     }

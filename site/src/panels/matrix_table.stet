@@ -3,7 +3,7 @@ import fields
 import extra/data_table { Column }
 import ../rules/allergens { Allergen }
 import ../rules/columns { first_seven }
-import ../rules/guesses { Warning }
+import ../rules/guesses { RouteFault }
 import ../rules/matrix { Cell, Row }
 import ../rules/products { ProductId }
 import ../rules/review
@@ -19,7 +19,7 @@ pub data Entry { id: Int, name: Text }
 pub Entry is fields.Fields
 
 fn table_columns() -> List<Column> {
-  allergens = plan.allergens.map(
+  allergens = plan.shown_columns.map(
     allergen => data_table.column(allergen.name, allergen.label, has_data: false)
   )
   [data_table.column("name", "Product")] + allergens
@@ -28,14 +28,14 @@ fn table_columns() -> List<Column> {
 pub view MatrixTable() {
   live entries = plan.rows.map(row => Entry { id: Int(row.id), name: row.name })
   live table = data_table.table(@entries, entry => "{entry.id}", table_columns(), is_paged: false)
-  live is_crowded = plan.allergens.size > first_seven.size
-  live has_long_names = plan.allergens.any(allergen => not first_seven.has(allergen))
+  live is_crowded = plan.shown_columns.size > first_seven.size
+  live has_long_names = plan.shown_columns.any(allergen => not first_seven.has(allergen))
 
   <article
     class="panel matrix"
     class.crowded={@is_crowded}
     class.long-names={@has_long_names}
-    style.--columns="{plan.allergens.size}"
+    style.--columns="{plan.shown_columns.size}"
   >
     <header>
       <h2>"Allergens"</h2>
@@ -54,14 +54,14 @@ pub view MatrixTable() {
         if Allergen.from_name(field) is some(allergen) {
           <MarkCell row={row} cell={row.cell(allergen)}/>
         } else {
-          <ProductCell row={row} warning={guesses.warning(plan.shown, row)}/>
+          <ProductCell row={row} fault={guesses.route_fault(plan.shown, row)}/>
         }
       }
     </data_table.Table>
     <HiddenColumns/>
     if @is_crowded {
       <small class="muted scroll-hint">
-        "There are {plan.allergens.size} columns. Scroll sideways for any that are out of view."
+        "There are {plan.shown_columns.size} columns. Scroll sideways for any that are out of view."
       </small>
     }
     <Legend/>
@@ -80,7 +80,7 @@ view Totals() {
   </p>
 }
 
-view ProductCell(row: Row, warning: Warning?) {
+view ProductCell(row: Row, fault: RouteFault?) {
   <button
     class="plain product lane-{plan.lane(row.id)}"
     disabled={drafting.is_drawing}
@@ -90,7 +90,7 @@ view ProductCell(row: Row, warning: Warning?) {
     <i class="swatch"></i>
     <span>
       {row.name}
-      if warning is some(shown) { <small class="warning">{shown.label}</small> }
+      if fault is some(shown) { <small class="warning">{shown.label}</small> }
     </span>
   </button>
 }

@@ -43,7 +43,7 @@ test "a new baseline settles the changes, and keeps the gaps" {
   expect corner_of(tab, "Almond grinder") == "K5"
 }
 
-test "a warning on the label closes a gap for contact, but not for an ingredient" {
+test "“May contain” on the label closes a gap for contact, but not for an ingredient" {
   tab = open_tab("/")
   tab.click("Almond contact is possible, and the label says nothing.")
   tab.click("May contain")

@@ -29,7 +29,7 @@ pub view StationPanel(id: StationId, station: Station) {
       <CloseButton aria-label="Close the station" on.click={selection.choose(none)}/>
     </header>
     if scouting.is_on { <ScoutReport id={id} station={station}/> }
-    <p class="muted users">{sentences.users(plan.shown, id)}</p>
+    <p class="muted users">{sentences.station_usage(plan.shown, id)}</p>
     <div class="columns">
       <DustSettings id={id} station={station}/>
       <div class="stack">
@@ -55,7 +55,7 @@ view ScoutReport(id: StationId, station: Station) {
   live fewer = scouting.found.count(spot => spot.change < 0)
   live more = scouting.found.count(spot => spot.change > 0)
   live has_supplier_marks =
-    plan.rows.any(row => row.cells.any(cell => not cell.warnings.is_empty()))
+    plan.rows.any(row => row.cells.any(cell => not cell.supplier_warnings.is_empty()))
 
   <div class="scout">
     <p role="status">

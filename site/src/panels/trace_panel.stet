@@ -25,7 +25,7 @@ pub view TracePanel(row: Row, cell: Cell) {
         }
       </ul>
     }
-    for i, warning in sentences.warnings(plan.shown, cell) key i {
+    for i, warning in sentences.supplier_warnings(plan.shown, cell) key i {
       <p class="supplier"><Icon name={icons.truck}/>{warning}</p>
     }
     if sentences.set_aside(plan.shown, row, cell) is some(note) {

@@ -140,7 +140,7 @@ test "restocked plans have warnings with and without contact, and columns that o
       .count(allergen => not is_named(bakery, allergen))
   }
 
-  warned = cells.filter(cell => not cell.warnings.is_empty())
+  warned = cells.filter(cell => not cell.supplier_warnings.is_empty())
   expect warned.any(cell => cell.causes.is_empty())
     and warned.any(cell => not cell.causes.is_empty())
   expect kept > 0

@@ -119,5 +119,7 @@ proof fn marks_come_from_the_pantry(bakery: Bakery, id: ProductId, allergen: All
 
   prove cell.allergen == allergen
   prove if not cell.causes.is_empty() { cell.causes.has(cell.causes[0]) }
-  prove if not cell.warnings.is_empty() { cell.warnings.has(cell.warnings[0]) }
+  prove if not cell.supplier_warnings.is_empty() {
+    cell.supplier_warnings.has(cell.supplier_warnings[0])
+  }
 }

@@ -5,7 +5,7 @@ fn arranged(bakery: Bakery, baseline: Bakery, unwanted: [Allergen] = []) -> Colu
   arrange(bakery, matrix.rows(bakery), matrix.rows(baseline), unwanted)
 }
 
-test "the allergens come in the owner's order" {
+test "the allergens come in the order of the matrix's columns" {
   expect Allergen.all.map(allergen => "{allergen.word()}").join(", ")
     == "wheat, almond, hazelnut, sesame, milk, egg, soy, rye, barley, oats, walnut, pecan, cashew, "
       + "pistachio, Brazil nut, macadamia, peanut, lupin, mustard, celery, sulphites, fish, "

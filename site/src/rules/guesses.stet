@@ -8,10 +8,10 @@ import ./review
 import ./routes { Stretch }
 import ./stations { StationId }
 
-pub table Warning | label: Str {
-  no_route        | "No route"
-  incomplete      | "Route incomplete"
-  blocked         | "Route blocked"
+pub table RouteFault | label: Str {
+  no_route           | "No route"
+  incomplete         | "Route incomplete"
+  blocked            | "Route blocked"
 }
 
 // Whether a stretch crosses a station that isn't the stop at either of its ends.
@@ -54,7 +54,7 @@ pub fn blocked_stretches(bakery: Bakery, row: Row) -> List<Int> {
 }
 
 // What a product's row of the matrix says about its route.
-pub fn warning(bakery: Bakery, row: Row) -> Warning? {
+pub fn route_fault(bakery: Bakery, row: Row) -> RouteFault? {
   spec steps = bakery.products[row.id].route
   spec is_blocked = any stretch: Int {
     any id: StationId { passes_over(bakery, row, stretch, id) }

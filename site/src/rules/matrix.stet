@@ -10,12 +10,12 @@ import ./routes { Stretch }
 // "safe". The last one only says that this plan shows no cause.
 pub type Mark = in_recipe | possible | untraced
 
-// `warnings` has the ingredients that give the cell a supplier mark.
+// `supplier_warnings` has the ingredients that give the cell a supplier mark.
 pub data Cell {
   key allergen: Allergen,
   mark: Mark,
   causes: List<Cause>,
-  warnings: List<IngredientId>,
+  supplier_warnings: List<IngredientId>,
   wording: Wording,
 }
 
@@ -52,14 +52,14 @@ spec fn is_faithful(cell: Cell, bakery: Bakery, id: ProductId, stretches: [Stret
 
   // A warning comes from the product's own recipe, so neither sharing nor dust passes one on.
   lists_the_warnings = every item: IngredientId {
-    cell.warnings.has(item)
+    cell.supplier_warnings.has(item)
       == (cell.mark != :in_recipe
         and product.recipe.has(item)
         and bakery.pantry.get(item) is some(ingredient)
         and ingredient.may_contain.has(cell.allergen))
   }
 
-  has_reason = not cell.causes.is_empty() or not cell.warnings.is_empty()
+  has_reason = not cell.causes.is_empty() or not cell.supplier_warnings.is_empty()
   lists_the_causes
     and lists_the_warnings
     and cell.wording == product.wording(cell.allergen)
@@ -76,9 +76,9 @@ fn cell_for(bakery: Bakery, id: ProductId, stretches: [Stretch], allergen: Aller
   product = bakery.products[id]
   causes = contact.causes(bakery, id, stretches, allergen)
   is_in_recipe = product.is_made_with(bakery.pantry, allergen)
-  warnings = if is_in_recipe { [] } else { product.warnings(bakery.pantry, allergen) }
+  warnings = if is_in_recipe { [] } else { product.supplier_warnings(bakery.pantry, allergen) }
   mark = mark_for(is_in_recipe, not causes.is_empty() or not warnings.is_empty())
-  Cell { allergen, mark, causes, warnings, wording: product.wording(allergen) }
+  Cell { allergen, mark, causes, supplier_warnings: warnings, wording: product.wording(allergen) }
 }
 
 table mark_for(is_in_recipe: Bool, has_reason: Bool) -> Mark {
@@ -96,7 +96,7 @@ pub fn Cell.is_gap(self) -> Bool {
   // A mark that the label is silent about is never let through.
   claim if @mark != :untraced and @wording == :nothing { result }
 
-  // Nor is a mere warning about an ingredient, and a full declaration is never flagged.
+  // Nor is a mere "May contain" for an ingredient, and a full declaration is never flagged.
   claim if @mark == :in_recipe and @wording == :may_contain { result }
   claim if @mark == :untraced or @wording == :contains { not result }
 
@@ -143,7 +143,7 @@ pub proof fn every_ingredient_is_marked(
 
   claim if row_for(bakery, id) returns row and bakery.pantry[item].may_contain.has(allergen) {
     row.cell(allergen).mark == :in_recipe
-      or (row.cell(allergen).mark == :possible and row.cell(allergen).warnings.has(item))
+      or (row.cell(allergen).mark == :possible and row.cell(allergen).supplier_warnings.has(item))
   }
 }
 
@@ -159,7 +159,8 @@ pub proof fn moving_keeps_warnings(
   require before.products.has(id)
   claim if before.after(change) returns after and row_for(before, id) returns was {
     if row_for(after, id) returns now {
-      now.cell(allergen).warnings.has(item) == was.cell(allergen).warnings.has(item)
+      now.cell(allergen).supplier_warnings.has(item)
+        == was.cell(allergen).supplier_warnings.has(item)
     }
   }
 }

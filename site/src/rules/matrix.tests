@@ -36,14 +36,14 @@ test "a product with no route still has its ingredients" {
   expect rows(bakery)[0].gaps().map(cell => (cell.allergen, cell.mark)) == [(:wheat, :in_recipe)]
 }
 
-test "a warning covers contact, but an ingredient has to be declared" {
+test "“May contain” covers contact, but an ingredient has to be declared" {
   for (mark, gaps) in [
     (Mark.in_recipe, [true, true, false]),
     (Mark.possible, [true, false, false]),
     (Mark.untraced, [false, false, false]),
   ] {
     expect Wording.all.map(
-      wording => Cell { allergen: :egg, mark, causes: [], warnings: [], wording }.is_gap()
+      wording => Cell { allergen: :egg, mark, causes: [], supplier_warnings: [], wording }.is_gap()
     ) == gaps
   }
 }
@@ -63,7 +63,7 @@ test "a supplier's warning marks its own product, and neither sharing nor dust p
     allergen: :peanut,
     mark: :possible,
     causes: [],
-    warnings: [almonds],
+    supplier_warnings: [almonds],
     wording: :nothing,
   }
 

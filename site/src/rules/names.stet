@@ -1,4 +1,4 @@
-// The names of stations and products.
+// The names of stations, products and ingredients.
 
 pub type Name = Text where not it.is_blank()
 

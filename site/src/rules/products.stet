@@ -50,7 +50,7 @@ pub fn Product.is_made_with(self, pantry: Pantry, allergen: Allergen) -> Bool {
 }
 
 // The ingredients of the recipe whose suppliers say that they may contain an allergen.
-pub fn Product.warnings(self, pantry: Pantry, allergen: Allergen) -> List<IngredientId> {
+pub fn Product.supplier_warnings(self, pantry: Pantry, allergen: Allergen) -> List<IngredientId> {
   claim every id: IngredientId {
     result.has(id) == (@recipe.has(id) and pantry.has(id) and pantry[id].may_contain.has(allergen))
   }

@@ -60,7 +60,7 @@ fn product_lines(bakery: Bakery, row: Row, earlier: [Row]) -> List<Text> {
     lines.push("{if cell.is_gap() { "!" } else { "-" }} {sentences.reason(earlier, row, cell)}")
     if cell.mark != :possible { continue }
     for cause in cell.causes { lines.push("    {sentences.cause(bakery, row, cause)}") }
-    for warning in sentences.warnings(bakery, cell) { lines.push("    {warning}") }
+    for warning in sentences.supplier_warnings(bakery, cell) { lines.push("    {warning}") }
   }
 
   lines

@@ -41,7 +41,7 @@ fn basis(cell: Cell) -> Basis {
 pub fn summary(cell: Cell) -> Text {
   found = match basis(cell) {
     :in_recipe => "in the recipe"
-    :contact if cell.warnings.is_empty() => "possible contact"
+    :contact if cell.supplier_warnings.is_empty() => "possible contact"
     :contact => "possible contact and a supplier's warning"
     :supplier => "a supplier's warning"
     :untraced => "no contact traced"
@@ -108,7 +108,7 @@ pub fn finding(bakery: Bakery, row: Row, cell: Cell) -> Text {
       besides = if count > 0 { " It could also arrive by contact:" } else { "" }
       "It's in the recipe, as {names}. No move can change that.{besides}"
     }
-    :contact if not cell.warnings.is_empty() => "Contact is possible, and is lit on the plan. A supplier also warns of it, so no move can clear the mark."
+    :contact if not cell.supplier_warnings.is_empty() => "Contact is possible, and is lit on the plan. A supplier also warns of it, so no move can clear the mark."
     :contact if count == 1 => "Contact is possible. Its one cause is lit on the plan."
     :contact => "Contact is possible. The mark stays until the last of its {count} causes is gone."
     :supplier =>
@@ -117,8 +117,8 @@ pub fn finding(bakery: Bakery, row: Row, cell: Cell) -> Text {
   }
 }
 
-pub fn warnings(bakery: Bakery, cell: Cell) -> List<Text> {
-  cell.warnings.map(
+pub fn supplier_warnings(bakery: Bakery, cell: Cell) -> List<Text> {
+  cell.supplier_warnings.map(
     id => "The supplier of {bakery.pantry[id].name} says it may contain {cell.allergen.word()}."
   )
 }
@@ -167,7 +167,8 @@ pub fn detours(bakery: Bakery, row: Row, baseline: Bakery, earlier: [Row]) -> Li
   })
 }
 
-pub fn users(bakery: Bakery, id: StationId) -> Text {
+// Names the products that stop at a station.
+pub fn station_usage(bakery: Bakery, id: StationId) -> Text {
   products = bakery.products.values().filter(product => product.stops_at(id))
   if products.is_empty() { return "No route stops here." }
   "Used by {listed(products.map(product => product.name))}."
@@ -213,7 +214,7 @@ fn entered(list: [Allergen]) -> Text {
 }
 
 // Names the recipes that use an ingredient, if there are any.
-pub fn used_in(bakery: Bakery, id: IngredientId) -> Text? {
+fn in_recipes(bakery: Bakery, id: IngredientId) -> Text? {
   names = bakery.made_with(id).map(product => bakery.products[product].name)
   if names.is_empty() { none } else { "It's used in {listed(names)}." }
 }
@@ -227,8 +228,9 @@ pub fn raised_at(bakery: Bakery, id: IngredientId, baseline: Bakery) -> Text? {
   if names.is_empty() { none } else { "Its dust is raised at {listed(names)}." }
 }
 
-pub fn uses(bakery: Bakery, id: IngredientId, baseline: Bakery) -> Text {
-  found = [used_in(bakery, id), raised_at(bakery, id, baseline)].filter_map(part => part)
+// Names the recipes and the stations that need an ingredient.
+pub fn ingredient_usage(bakery: Bakery, id: IngredientId, baseline: Bakery) -> Text {
+  found = [in_recipes(bakery, id), raised_at(bakery, id, baseline)].filter_map(part => part)
   if found.is_empty() { "No recipe or station uses it." } else { found.join(" ") }
 }
 

@@ -10,8 +10,9 @@ pub data Spot { key corner: Square, change: Int }
 
 // A cell with a supplier mark isn't counted, since no move could clear it.
 pub fn contact_count(bakery: Bakery) -> Int {
-  matrix.rows(bakery)
-    .sum(row => row.cells.count(cell => cell.has_contact_mark() and cell.warnings.is_empty()))
+  matrix.rows(bakery).sum(
+    row => row.cells.count(cell => cell.has_contact_mark() and cell.supplier_warnings.is_empty())
+  )
 }
 
 // Every other square that the station's corner could be on.

@@ -15,7 +15,7 @@ const commands: List<Command<Shortcut>> = [
 
 var listener = shortcuts.Listener()
 
-pub fn press(key: KeyEvent) {
+pub fn run_shortcut(key: KeyEvent) {
   match @listener.press(key, commands) else return {
     :undo if drafting.is_drawing => drafting.take_back()
     :undo => plan.step_back()

@@ -35,7 +35,8 @@ live current = if @is_store_empty { @older_store.value } else { @store.value }
 
 var history = undo.History<Saved>.new()
 
-// A change that's shown but not yet saved, because a drag is under way.
+// A change that's shown but not yet saved, because she's still dragging something on the plan or
+// sliding a dust's reach.
 var trial: Change? = none
 
 // This goes up whenever the saved plan changes, so that a drag can tell that it's out of date.
@@ -56,7 +57,7 @@ pub live has_floor_changed = outcome(:restore_floor(@baseline)) != @shown
 
 pub live unwanted = @current.unwanted
 pub live arranged = columns.arrange(@shown, @rows, @baseline_rows, @unwanted)
-pub live allergens = @arranged.shown
+pub live shown_columns = @arranged.shown
 
 pub live can_undo = @history.can_undo()
 pub live can_redo = @history.can_redo()

@@ -57,7 +57,7 @@ pub live lit_places = find_places()
 
 fn find_trace() -> Trace? {
   (id, allergen) = try @chosen_mark
-  if not plan.allergens.has(allergen) { return none }
+  if not plan.shown_columns.has(allergen) { return none }
   row = try plan.row(id)
   Trace { row, cell: row.cell(allergen) }
 }

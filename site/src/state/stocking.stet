@@ -47,8 +47,9 @@ pub fn remove(id: IngredientId) {
   name = copy plan.saved.pantry[id].name
   match plan.make(:remove_ingredient(id, plan.baseline)) {
     :done => toasts.show("Removed {name} from the pantry.")
-    :refused =>
-      toasts.show("{name} can't be removed. {sentences.uses(plan.saved, id, plan.baseline)}")
+    :refused => toasts.show(
+      "{name} can't be removed. {sentences.ingredient_usage(plan.saved, id, plan.baseline)}"
+    )
     :out_of_date => {}
   }
 }
