@@ -1,5 +1,5 @@
 import test_tabs { BoundingBox, css, open_tab }
-import ./driver { drag, signs, store_text, stored_text }
+import ./driver { corner_of, drag, sign, signs, store_text, stored_text, tags }
 
 with test_tabs
 
@@ -19,6 +19,20 @@ test "the first screen has the stations, their dust and the routes" {
   // The cake mixer's dust is a block of four squares by four, from C13.
   hazelnut = tab.attribute(css(".zone.shade-2 .wash"), "d") else ""
   expect hazelnut.starts_with("M80 480h") and hazelnut.bytes.count(byte => byte == 'M') == 16
+}
+
+test "the README's worked example runs as shown" {
+  tab = open_tab("/")
+  (totals, cell) = (css(".totals .badge"), "Croissant, almond")
+  expect tab.texts(totals) == ["0 labels affected", "3 marks missing from labels"]
+  expect sign(tab, cell) == "D!" and corner_of(tab, "Almond grinder") == "K9"
+  drag(tab, "K9", "K12")
+  expect tab.texts(totals) == ["1 label affected", "2 marks missing from labels"]
+  expect sign(tab, cell) == "." and tags(tab, cell) == ["changed"]
+  expect tab.texts(css(".affected li"))
+    == ["Croissant Almond contact is no longer traced, and the label says nothing."]
+  tab.press("ctrl+z")
+  expect corner_of(tab, "Almond grinder") == "K9"
 }
 
 test "a product whose last contact has gone isn't called safe" {
