@@ -44,7 +44,7 @@ You need Stet, and Node 22.15 or later. Run this in the project's folder.
 Ctrl+Z puts the grinder back. If this browser already has a plan, press *Start over* first.
 
 To publish the page, run this. It proves the claims, runs all the tests and writes the site to
-site/dist. That takes about ten minutes, and needs Chromium, as "Working on the code" explains.
+site/dist. That takes several minutes, and needs Chromium, as "Working on the code" explains.
 
     stet release --scripts
 
@@ -70,8 +70,11 @@ site/dist. That takes about ten minutes, and needs Chromium, as "Working on the 
 - *Review sheet* downloads the findings, the ingredients that a recipe or a station uses, and the
   assumptions.
 - A printout has every sign, flag, tag and swatch, with or without background graphics, from light or
-  dark mode. A wide matrix is fitted to the paper.
-- Each change is saved at once. Ctrl+Z undoes it until the page is reloaded, and Escape backs out.
+  dark mode. All 24 columns fit A4 upright, or US Letter on its side.
+- The plan and the top of the matrix are in view together, even on a phone. Long names fit the screen,
+  and a tag stays on one line.
+- Each change is saved at once, in storage that outlasts a crash. Ctrl+Z undoes it until the page is
+  reloaded, and Escape backs out.
 - Open tabs share one plan. A tab that has missed another's save catches up at its next change, and
   asks for that change again.
 
@@ -209,8 +212,9 @@ stops with an error or hangs. They cover what the page works out, and not how it
 - **Every cause has a place to light up** on the product's own route. A route runs unbroken through
   its stops, so it can't jump a zone.
 - **Dust covers exactly its station and the squares within reach,** with just its powders' allergens.
-- **Flags, affected labels, columns and hidden columns follow the rules above.** So a new baseline
-  can't hide a flag, and no mark, flag or changed cell is without a column.
+- **The rules above decide which marks are flagged, which labels are affected, and which columns are
+  shown or hidden.** So a new baseline can't hide a flag, and no mark, flag or changed cell is without
+  a column.
 - **A change does what it says,** and leaves every other station, step, recipe, label and ingredient
   alone. Removing a station also takes its stops off the routes. If *Put the floor back* brings it
   back, it has the baseline's assumptions, less any powder that has gone.
